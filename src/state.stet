@@ -1,0 +1,17 @@
+// The stored data. Each part has its own module, which alone can edit its tables.
+import server/saved_state
+import server/store
+import ./counts { Counts }
+
+pub type State { pub counts: Counts = Counts() }
+
+pub State is store.Tables
+
+pub const database = saved_state.Database<State>.new()
+
+pub State is saved_state.Stored {
+  // This runs after every change, and nothing is saved if a rule is broken.
+  fn rules(before: State, after: State, edit tx: saved_state.Tx) {
+    counts.check_rules(before.counts, after.counts, edit tx)
+  }
+}
