@@ -1,14 +1,40 @@
-// The count of crashes. It's kept apart from the samples, so that it never depends on them.
+// The counts of crashes. They're kept apart from the samples, so that they never depend on them.
 import server/saved_state
 import server/store
 import ./rejection { Rejection }
-import ./summary { CrashId }
+import ./signature { GroupId, Signature }
+import ./summary { Build, CrashId, Summary }
 
-data Crash { fingerprint: [u8; 32] }
+// A summary, with all that the counts need worked out before the change that saves it.
+pub data Crash {
+  id: CrashId,
+  fingerprint: [u8; 32],
+  signature: Signature,
+  group: GroupId,
+  build: Build,
+}
+
+pub fn Crash.new(summary: Summary) -> Crash {
+  signature = Signature.of_stack(summary.stack)
+  Crash {
+    id: summary.crash,
+    fingerprint: summary.fingerprint(),
+    signature,
+    group: signature.group(),
+    build: summary.build(),
+  }
+}
+
+data Receipt { fingerprint: [u8; 32], group: GroupId, build: Build }
+
+pub data Tally { crashes: Int, first_seen: Moment, last_seen: Moment }
+pub data Group { signature: Signature, tally: Tally }
 
 pub type Counts {
-  // A crash's row is kept for good, so that a repeat is recognized however late it comes.
-  crashes: store.Table<CrashId, Crash, store.OnDisk> = store.Table(),
+  // These are kept for good, so that a repeat is recognized however late it comes.
+  receipts: store.Table<CrashId, Receipt, store.OnDisk> = store.Table(),
+  pub readonly groups: store.Table<GroupId, Group, store.OnDisk> = store.Table(),
+  pub readonly builds: store.Table<(GroupId, Build), Tally, store.OnDisk> = store.Table(),
 }
 
 pub Counts is store.Tables
@@ -16,18 +42,46 @@ pub Counts is store.Tables
 pub fn Counts.new() -> Counts { Counts {} }
 
 // Counts a crash unless it has been counted already, and returns whether it was new.
-pub fn Counts.add(edit self, crash: CrashId, fingerprint: [u8; 32]) -> Bool fails Rejection {
-  if @crashes.get(crash) is some(earlier) {
+pub fn Counts.add(edit self, crash: Crash, now: Moment) -> Bool fails Rejection {
+  Crash { id, fingerprint, signature, group, build } = crash
+  if @receipts.get(id) is some(earlier) {
     if earlier.fingerprint != fingerprint { fail Rejection.conflict }
     return false
   }
 
-  @crashes.insert(crash, Crash { fingerprint })
+  @receipts.insert(id, Receipt { fingerprint, group, build })
+  @groups.put(group, Group { signature, tally: plus_one(@groups.get(group)?.tally, now) })
+  @builds.put((group, build), plus_one(@builds.get((group, build)), now))
   true
+}
+
+fn plus_one(tally: Tally?, now: Moment) -> Tally {
+  earlier = tally else return Tally { crashes: 1, first_seen: now, last_seen: now }
+  Tally { ..earlier, crashes: earlier.crashes + 1, last_seen: now }
 }
 
 // Checks a change to the counts before it's saved.
 pub fn check_rules(before: Counts, after: Counts, edit tx: saved_state.Tx) {
-  stays_counted = after.crashes.all_old_rows(before.crashes, _ => false)
+  stays_counted = after.receipts.all_old_rows(before.receipts, _ => false)
   tx.guard_rule("a counted crash is never changed or forgotten", stays_counted)
+
+  groups_add_up = after.receipts.totals_match(
+    before.receipts,
+    key: receipt => receipt.group,
+    amount: _ => 1,
+    totals: after.groups,
+    totals_before: before.groups,
+    total: group => group.tally.crashes,
+  )
+  tx.guard_rule("a group's count is the number of its crashes", groups_add_up)
+
+  builds_add_up = after.receipts.totals_match(
+    before.receipts,
+    key: receipt => (receipt.group, receipt.build),
+    amount: _ => 1,
+    totals: after.builds,
+    totals_before: before.builds,
+    total: tally => tally.crashes,
+  )
+  tx.guard_rule("a build's count is the number of its crashes", builds_add_up)
 }

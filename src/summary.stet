@@ -8,6 +8,9 @@ pub type CrashId = Text where it.size == 32 and is_hex(it)
 
 pub type Label = Text where 1 <= it.size <= 64
 
+// Samples are collected for each version and platform, which together are called a build.
+pub data Build is Ordered { version: Label, platform: Label }
+
 pub data Summary is Json {
   crash: CrashId,
   version: Label,
@@ -16,6 +19,8 @@ pub data Summary is Json {
 }
 
 fn is_hex(text: Str) -> Bool { text.bytes.all(c => c is '0'..='9' | 'a'..='f') }
+
+pub fn Summary.build(self) -> Build { Build { version: @version, platform: @platform } }
 
 // Two reports with the same id and the same fingerprint are one crash.
 pub fn Summary.fingerprint(self) -> [u8; 32] { sha256.sha256(json.encode(self)) }

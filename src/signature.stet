@@ -1,0 +1,83 @@
+// Decides which crashes are similar. Their stacks have the same innermost functions, once the
+// details that differ between runs and builds are left out.
+import codec
+import json
+import sha256
+
+const max_functions = 5
+const max_name_size = 256
+
+// These run after the fault, so they say nothing about where it was.
+const crash_handlers: List<Text> = [
+  "abort",
+  "raise",
+  "pthread_kill",
+  "__pthread_kill",
+  "__assert_fail",
+  "__cxa_throw",
+  "_sigtramp",
+  "std::terminate",
+  "RaiseException",
+  "KiUserExceptionDispatcher",
+  "_CxxThrowException",
+]
+
+// Compilers add these to the names of the functions that they split or specialize.
+const clone_markers: List<Text> = [".cold", ".constprop", ".isra", ".llvm", ".part"]
+
+pub type GroupId = distinct Text
+
+pub data Signature { functions: List<Text> }
+
+pub fn Signature.of_stack(stack: [Text]) -> Signature {
+  var functions = List<Text>()
+  for frame in stack {
+    if functions.size == max_functions { break }
+    name = function_name(frame).first_bytes(max_name_size)
+    if name.is_empty() or is_address(name) or crash_handlers.has(name) { continue }
+
+    // A function counts once, so that the depth of a recursion doesn't matter.
+    functions.push_unique(name)
+  }
+
+  Signature { functions }
+}
+
+pub fn Signature.group(self) -> GroupId {
+  GroupId(codec.hex(sha256.sha256(json.encode(@functions))[..16]))
+}
+
+// Takes "draw" from a frame such as "app.exe!draw.isra.0+0x1f".
+fn function_name(frame: Str) -> Str {
+  without_clone_suffix(without_module(without_offset(frame.trim())))
+}
+
+fn without_offset(frame: Str) -> Str {
+  (name, offset) = frame.cut_last('+')
+  if offset is some(text) and is_address(text.trim()) { name.trim() } else { frame }
+}
+
+fn without_module(frame: Str) -> Str {
+  (module_name, rest) = frame.cut('!')
+  name = rest else return frame
+  if module_name.ends_with("operator") or name.is_empty() { frame } else { name }
+}
+
+fn without_clone_suffix(name: Str) -> Str {
+  for marker in clone_markers {
+    (original, rest) = name.cut_text(marker)
+    if rest is some(suffix) and (suffix.is_empty() or is_clone_number(suffix)) {
+      return without_clone_suffix(original)
+    }
+  }
+
+  name
+}
+
+fn is_clone_number(suffix: Str) -> Bool {
+  suffix.starts_with(".") and suffix.get(1) is some('0'..='9')
+}
+
+fn is_address(text: Str) -> Bool {
+  text.strip_prefix("0x") is some(digits) and digits.bytes.all(c => c.to_digit(16) is not none)
+}
