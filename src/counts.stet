@@ -1,4 +1,5 @@
 // The counts of crashes. They're kept apart from the samples, so that they never depend on them.
+import json { Json }
 import server/saved_state
 import server/store
 import ./rejection { Rejection }
@@ -27,19 +28,29 @@ pub fn Crash.new(summary: Summary) -> Crash {
 
 data Receipt { fingerprint: [u8; 32], group: GroupId, build: Build }
 
-pub data Tally { crashes: Int, first_seen: Moment, last_seen: Moment }
+pub data Tally is Json { crashes: Int, first_seen: Moment, last_seen: Moment }
 pub data Group { signature: Signature, tally: Tally }
+
+pub data GroupIndexes { crashes: store.Index<Int> }
+
+pub GroupIndexes is store.Indexes<GroupId, Group> {
+  fn add_keys(edit self, _id: GroupId, group: Group) { @crashes.add(group.tally.crashes) }
+}
 
 pub type Counts {
   // These are kept for good, so that a repeat is recognized however late it comes.
   receipts: store.Table<CrashId, Receipt, store.OnDisk> = store.Table(),
-  pub readonly groups: store.Table<GroupId, Group, store.OnDisk> = store.Table(),
+  pub readonly groups: store.Table<GroupId, Group, store.OnDisk, GroupIndexes> = store.Table(),
   pub readonly builds: store.Table<(GroupId, Build), Tally, store.OnDisk> = store.Table(),
 }
 
 pub Counts is store.Tables
 
 pub fn Counts.new() -> Counts { Counts {} }
+
+pub fn Counts.check_has_group(self, group: GroupId) fails Rejection {
+  if not @groups.has(group) { fail Rejection.missing }
+}
 
 // Counts a crash unless it has been counted already, and returns whether it was new.
 pub fn Counts.add(edit self, crash: Crash, now: Moment) -> Bool fails Rejection {

@@ -1,5 +1,5 @@
 import tasks
-import server/scenarios { close, power_loss, start, write_bytes }
+import server/scenarios { power_loss, start, write_bytes }
 import ./client { Crash, send, with_server }
 
 with scenarios
@@ -12,7 +12,6 @@ test "a crash is new only once, even after a power failure" {
 
     power_loss()
     start([])
-    close(crash.id())
     expect crash.report().contains(`"is_new":false`)
   })
 }

@@ -1,11 +1,15 @@
 // Parses a line into a request. README.md describes the protocol.
 import json
 import ./rejection { Rejection }
+import ./signature { GroupId }
 import ./summary { Summary }
 
 pub const max_line_size = 256 << 10
+const max_word_size = 1_024
 
-pub type Request = report(Summary)
+pub type Request = report(Summary) | sign_in(token: Text) | from_developer(DeveloperRequest)
+
+pub type DeveloperRequest = groups(cursor: Text) | builds(group: GroupId, cursor: Text)
 
 pub fn parse(line: [u8]) -> Request fails Rejection {
   text = line.utf8() else fail Rejection.unknown
@@ -13,6 +17,24 @@ pub fn parse(line: [u8]) -> Request fails Rejection {
   arguments = rest else ""
   match command {
     "REPORT" => :report(json.try_decode<Summary>(arguments) else fail Rejection.bad)
+    "AUTH" => :sign_in(arguments)
+    "GROUPS" | "BUILDS" => :from_developer(parse_developer_request(words_of(text)))
     else => fail Rejection.unknown
   }
+}
+
+fn parse_developer_request(words: [Str]) -> DeveloperRequest fails Rejection {
+  match words {
+    ["GROUPS"] => :groups("")
+    ["GROUPS", cursor] => :groups(cursor)
+    ["BUILDS", group] => :builds(GroupId(group), "")
+    ["BUILDS", group, cursor] => :builds(GroupId(group), cursor)
+    else => fail Rejection.bad
+  }
+}
+
+fn words_of(text: Str) -> List<Str> fails Rejection {
+  words = text.words().list()
+  if words.any(word => word.size > max_word_size) { fail Rejection.bad }
+  words
 }

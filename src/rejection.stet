@@ -1,5 +1,11 @@
 // Why a request was rejected. The client gets "ERR" and the case's name.
-pub type Rejection =
-  | unknown   // There's no such command.
-  | bad       // An argument is missing, malformed or out of range.
-  | conflict  // Another crash was reported with that id.
+//
+// Some end the connection, since what follows the request may be anything, or may rely on it.
+pub table Rejection | ends_connection: Bool {
+  unknown           | true   // There's no such command.
+  bad               | true   // An argument is missing, malformed or out of range.
+  denied            | true   // The token is wrong, or the command needs one.
+  busy              | true   // The server can't do it now. It's safe to send it again later.
+  conflict          | false  // Another crash was reported with that id.
+  missing           | false  // There's no such group.
+}

@@ -3,7 +3,9 @@ import error
 import json
 import net
 import tasks
+import server/config
 import server/listener
+import ./browsing { Developer }
 import ./protocol
 import ./rejection { Rejection }
 import ./reporting
@@ -15,30 +17,56 @@ pub const options: listener.Options = listener.Options {
   limits: tasks.Limits { cpu: :per_slice(10s), memory: 64 << 20 },
 }
 
-pub fn handle_connection(edit connection: listener.Connection) {
+pub fn handle_connection(edit connection: listener.Connection, tokens: config.Tokens) {
+  var developer: Developer? = none
   loop {
     connection.mark_idle()  // A shutdown doesn't wait for a connection that is between requests.
     line = connection.read_line(protocol.max_line_size)
-
-    // What follows a line that can't be parsed may be anything, so it mustn't run as commands.
-    request = protocol.parse(line) catch reason { return connection.send("ERR {reason.name}\n") }
-
-    respond(edit connection, request) catch e {
+    rejection = {
+      respond(edit connection, protocol.parse(line), edit developer, tokens)
+      continue
+    } catch e {
       match e {
-        Rejection(reason) => connection.send("ERR {reason.name}\n")
+        Rejection(reason) => reason
         listener.EndReason(reason) => fail reason
         error.Error(failure) => {
           Log.line("can't use the store: {failure}")
-          return connection.send("ERR busy\n")
+          Rejection.busy
         }
       }
     }
+
+    connection.send("ERR {rejection.name}\n")
+    if rejection.ends_connection { return }
   }
 }
 
-fn respond(edit connection: listener.Connection, request: protocol.Request) {
+fn respond(
+  edit connection: listener.Connection,
+  request: protocol.Request,
+  edit developer: Developer?,
+  tokens: config.Tokens,
+) {
   match request {
     :report(summary) => send_ok(edit connection, reporting.report(summary))
+    :sign_in(token) => {
+      developer = browsing.sign_in(connection.socket, token, tokens)
+      connection.send("OK \{}\n")
+    }
+    :from_developer(wanted) =>
+      respond_to_developer(edit connection, developer else fail Rejection.denied, wanted)
+  }
+}
+
+fn respond_to_developer(
+  edit connection: listener.Connection,
+  developer: Developer,
+  request: protocol.DeveloperRequest,
+) {
+  match request {
+    :groups(cursor) => send_ok(edit connection, browsing.list_groups(developer, cursor))
+    :builds(group, cursor) =>
+      send_ok(edit connection, browsing.list_builds(developer, group, cursor))
   }
 }
 
