@@ -1,0 +1,64 @@
+// One group's samples, and the rules for changing them. Other modules can't write its fields.
+import server/store
+import ./summary { Build, CrashId, Section }
+
+pub type Allowance = Int where 0 <= it <= 32
+
+pub type SampleId = distinct Text
+
+// Some or all of the sections of one crash's dump.
+pub data Sample {
+  id: SampleId,
+  crash: CrashId,
+  build: Build,
+  sections: List<Section>,
+  is_whole: Bool,  // It has every section of the dump. Once it's finished too, it's complete.
+  asked_at: Moment,
+}
+
+pub type Collection {
+  pub readonly allowance: Allowance,
+  pub readonly finished: List<Sample> = [],  // The oldest is first.
+  pub readonly promised: List<Sample> = [],
+}
+  // **Allowance.** Finished and promised samples never exceed it.
+  claim @finished.size + @promised.size <= @allowance
+
+pub Collection is store.Row
+
+pub fn Collection.new(allowance: Allowance) -> Collection { Collection { allowance } }
+
+pub fn Collection.samples(self) -> List<Sample> { @finished + @promised }
+
+pub fn Collection.free_places(self) -> Int { @allowance - @finished.size - @promised.size }
+
+// Gives a place to a sample that's yet to be uploaded. Returns false if there's none.
+pub fn Collection.promise(edit self, take sample: Sample) -> Bool {
+  claim result == (old @finished.size + old @promised.size < old @allowance)
+  claim @promised == if result { old @promised + [old sample] } else { old @promised }
+  claim @finished == old @finished
+
+  if @free_places() == 0 { return false }
+  @promised.push(sample)
+  true
+}
+
+// Records that a promised sample has been uploaded.
+pub fn Collection.finish(edit self, id: SampleId) {
+  claim @free_places() == old @free_places()
+  claim @finished.last()?.id == id and @finished[..@finished.size - 1] == old @finished
+
+  sample = @abandon(id)
+  @finished.push(sample)
+}
+
+// Takes back a promise, and returns the sample that it was for.
+pub fn Collection.abandon(edit self, id: SampleId) -> Sample {
+  // **Abandoning.** It frees a place, and takes no other sample's.
+  claim @free_places() == old @free_places() + 1 and result.id == id
+  claim @finished == old @finished
+  claim every other in old @promised { other.id == id or @promised.has(other) }
+
+  index = @promised.find_where(sample => sample.id == id) else panic("an upload has a promise")
+  @promised.remove(index)
+}

@@ -1,0 +1,35 @@
+// Decides which sections of a dump to ask for, from the samples that its group has of the same
+// build. Promised samples count too, or every caller would be asked until the first one finished.
+import ./collection { Sample }
+import ./summary { Section }
+
+// A small section, such as the threads' stacks, is cheap enough to keep from several crashes.
+const max_small_size = 1 << 20
+const small_copies = 3
+
+// Returns the sections that the build's samples still lack. Until there's a whole dump, that's all
+// of them, since sections of different crashes don't add up to one that a debugger can open.
+pub fn lacking(samples: [Sample], dump: [Section]) -> List<Section> {
+  claim if not samples.any(sample => sample.is_whole) { result == dump }
+  claim every section in result { dump.has(section) }
+
+  // **No repeats.** Once there's a whole dump, nobody is asked for a section that's here already.
+  claim if samples.any(sample => sample.is_whole) {
+    every section in result {
+      every sample in samples { not sample.sections.has(section) }
+    }
+  }
+
+  if not has_whole_dump(samples) { return dump }
+  dump.filter(section => lacks(samples, section))
+}
+
+pub fn has_whole_dump(samples: [Sample]) -> Bool { samples.any(sample => sample.is_whole) }
+
+pub fn is_small(section: Section) -> Bool { section.size <= max_small_size }
+
+fn lacks(samples: [Sample], section: Section) -> Bool {
+  if samples.any(sample => sample.sections.has(section)) { return false }
+  copies = samples.count(sample => sample.sections.any(held => held.name == section.name))
+  copies < if is_small(section) { small_copies } else { 1 }
+}
