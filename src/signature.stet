@@ -64,14 +64,13 @@ fn without_module(frame: Str) -> Str {
 }
 
 fn without_clone_suffix(name: Str) -> Str {
+  var original = name
   for marker in clone_markers {
-    (original, rest) = name.cut_text(marker)
-    if rest is some(suffix) and (suffix.is_empty() or is_clone_number(suffix)) {
-      return without_clone_suffix(original)
-    }
+    (head, rest) = original.cut_text(marker)
+    if rest is some(suffix) and (suffix.is_empty() or is_clone_number(suffix)) { original = head }
   }
 
-  name
+  original
 }
 
 fn is_clone_number(suffix: Str) -> Bool {
