@@ -1,14 +1,14 @@
 import server/scenarios { write_bytes }
-import ./client { ask, body_of, Crash, send, with_server }
+import ./client { ask, body_of, Caller, send, with_server }
 
 with scenarios
 
 test "groups are listed with the most crashes first, and a group's count is split by build" {
   with_server(() => {
-    _ = Crash { number: 1, stack: ["save"] }.report()
-    _ = Crash { number: 2, stack: ["app!draw+0x10"] }.report()
-    _ = Crash { number: 3, stack: ["app!draw+0x24"], version: "2.0" }.report()
-    _ = Crash { number: 4, stack: ["abort", "draw"], version: "2.0" }.report()
+    _ = Caller { number: 1, stack: ["save"] }.report()
+    _ = Caller { number: 2, stack: ["app!draw+0x10"] }.report()
+    _ = Caller { number: 3, stack: ["app!draw+0x24"], version: "2.0" }.report()
+    _ = Caller { number: 4, stack: ["abort", "draw"], version: "2.0" }.report()
 
     groups = body_of<Listing<GroupLine>>(ask("GROUPS")).items
     expect groups.map(line => "{line.functions[0]} {line.tally.value.crashes}")
@@ -25,7 +25,7 @@ test "groups are listed with the most crashes first, and a group's count is spli
 test "a long list comes in pages" {
   with_server(() => {
     for number in 0..101 {
-      _ = send("all", Crash { number, stack: ["f{number}"] }.report_line())
+      _ = send("all", Caller { number, stack: ["f{number}"] }.report_line())
     }
 
     first = body_of<Listing<GroupLine>>(ask("GROUPS"))
@@ -37,7 +37,7 @@ test "a long list comes in pages" {
 
 test "without a developer's token, a caller sees nothing and is disconnected" {
   with_server(() => {
-    crash = Crash { number: 1 }
+    crash = Caller { number: 1 }
     _ = crash.report()
     group = crash.group()
     for line in ["AUTH wrong", "AUTH", "GROUPS", "BUILDS {group}"] {

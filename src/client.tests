@@ -1,13 +1,20 @@
 // A client for scenes, which run the real main on a simulated network, disk and clock.
+import codec
 import json
+import sha256
 import server/scenarios { close, write_bytes_until }
 import ./main
+import ./reporting { Verdict }
 import ./signature { GroupId, Signature }
+import ./summary { Section }
 
 const token = "0123456789abcdef0123456789abcdef"
 
-pub fn with_server(scene: fn()) {
-  scenarios.run(main.main, settings: ["--listen", "127.0.0.1:8090", "TOKENS=ann:{token}"], scene)
+pub fn with_server(settings: [Str] = [], scene: fn()) {
+  tokens = "TOKENS=ann:{token}"
+  var all_settings: List<Str> = ["--listen", "127.0.0.1:8090", tokens]
+  all_settings.extend(settings)
+  scenarios.run(main.main, settings: all_settings, scene)
 }
 
 // Sends bytes on the named connection, which stays open, and waits for a line.
@@ -36,25 +43,43 @@ pub fn body_of<T: json.Json + Owned>(reply: Str) -> T {
   json.try_decode<T>(reply.trim_prefix("OK ")) else panic("unexpected reply: {reply}")
 }
 
-// A crash as its own computer knows it.
-pub data Crash {
+// A computer that has crashed. Its dump has two sections, whose bytes depend on its number.
+pub data Caller {
   number: Int,
   version: Text = "1.0",
   platform: Text = "linux",
   stack: List<Text> = ["draw", "main"],
+  threads_size: Size = 20,
+  heap_size: Size = 30,
 }
 
-pub fn Crash.id(self) -> Text { @number.hex(32) }
+pub fn Caller.id(self) -> Text { @number.hex(32) }
 
-pub fn Crash.group(self) -> GroupId { Signature.of_stack(@stack).group() }
+pub fn Caller.group(self) -> GroupId { Signature.of_stack(@stack).group() }
 
-pub fn Crash.report_line(self) -> Text {
+pub fn Caller.bytes_of(self, section: Str) -> List<u8> {
+  size = if section == "heap" { @heap_size } else { @threads_size }
+  pattern = "<{section} of {@number}>"
+  copy pattern.repeat(size / pattern.size + 1).bytes[..size]
+}
+
+pub fn hash_of(bytes: [u8]) -> Text { codec.hex(sha256.sha256(bytes)) }
+
+pub fn Caller.report_line(self) -> Text {
+  sections = ["threads", "heap"].map(name => {
+    bytes = @bytes_of(name)
+    Section { name, size: bytes.size, sha256: hash_of(bytes) }
+  })
+
   summary = json.object()
     .put("crash", @id())
     .put("version", @version)
     .put("platform", @platform)
     .put("stack", @stack)
+    .put("sections", sections)
   "REPORT {summary.finish()}"
 }
 
-pub fn Crash.report(self) -> Text { send(@id(), @report_line()) }
+pub fn Caller.report(self) -> Text { send(@id(), @report_line()) }
+
+pub fn Caller.verdict(self) -> Verdict { body_of<Verdict>(@report()) }

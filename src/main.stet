@@ -8,21 +8,24 @@ import server/config
 import server/listener
 import server/saved_state
 import server/saved_state_disk
+import ./archive { Policy }
+import ./collection { Allowance }
 import ./state { database }
 import ./talk
 
 data Options is cli.Cli {
-  listen: net.Address,  // where callers connect
-  data: cli.File?,      // the folder for counts and dumps (data by default)
+  listen: net.Address,       // where callers connect
+  data: cli.File?,           // the folder for counts and dumps (data by default)
+  allowance: Allowance = 8,  // how many samples a new group may have
 }
 
-fn run_listener(address: net.Address, tokens: config.Tokens) {
+fn run_listener(address: net.Address, setup: talk.Setup) {
   has_listened = listener.serve(
     address.host,
     address.port,
     talk.options,
     port => Console.line("listening on {address.line_with_port(port)}"),
-    connection => talk.handle_connection(edit connection, tokens),
+    connection => talk.handle_connection(edit connection, setup),
     talk.send_goodbye,
   )
   if not has_listened { tasks.quit(1) }
@@ -31,9 +34,10 @@ fn run_listener(address: net.Address, tokens: config.Tokens) {
 fn main() {
   system.private_file_modes()  // A dump holds a customer's memory.
   options = cli.read<Options>("triage")
-  tokens = config.tokens_from_env("TOKENS")
+  policy = Policy { allowance: options.allowance }
+  setup = talk.Setup { policy, tokens: config.tokens_from_env("TOKENS") }
   data: Path = options.data?.path() else "data"
   with saved_state.Store = saved_state_disk.open_in(database, data) {
-    database.upkeep().run(() => run_listener(options.listen, tokens))
+    database.upkeep().run(() => run_listener(options.listen, setup))
   }
 }

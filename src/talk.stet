@@ -5,6 +5,7 @@ import net
 import tasks
 import server/config
 import server/listener
+import ./archive { Policy }
 import ./browsing { Developer }
 import ./protocol
 import ./rejection { Rejection }
@@ -17,13 +18,16 @@ pub const options: listener.Options = listener.Options {
   limits: tasks.Limits { cpu: :per_slice(10s), memory: 64 << 20 },
 }
 
-pub fn handle_connection(edit connection: listener.Connection, tokens: config.Tokens) {
+// What main reads at startup.
+pub data Setup { policy: Policy, tokens: config.Tokens }
+
+pub fn handle_connection(edit connection: listener.Connection, setup: Setup) {
   var developer: Developer? = none
   loop {
     connection.mark_idle()  // A shutdown doesn't wait for a connection that is between requests.
     line = connection.read_line(protocol.max_line_size)
     rejection = {
-      respond(edit connection, protocol.parse(line), edit developer, tokens)
+      respond(edit connection, protocol.parse(line), edit developer, setup)
       continue
     } catch e {
       match e {
@@ -45,12 +49,12 @@ fn respond(
   edit connection: listener.Connection,
   request: protocol.Request,
   edit developer: Developer?,
-  tokens: config.Tokens,
+  setup: Setup,
 ) {
   match request {
-    :report(summary) => send_ok(edit connection, reporting.report(summary))
+    :report(summary) => send_ok(edit connection, reporting.report(setup.policy, summary))
     :sign_in(token) => {
-      developer = browsing.sign_in(connection.socket, token, tokens)
+      developer = browsing.sign_in(connection.socket, token, setup.tokens)
       connection.send("OK \{}\n")
     }
     :from_developer(wanted) =>

@@ -1,0 +1,69 @@
+// Every group's samples, and the uploads that are under way.
+import server/saved_state { Tx }
+import server/store
+import ./collection { Allowance, Collection, Sample, SampleId }
+import ./counts { Crash }
+import ./signature { GroupId }
+import ./summary { CrashId, Section }
+import ./upload { Upload }
+import ./wants
+
+// The operator's choices.
+pub data Policy { allowance: Allowance }
+
+pub type Archive {
+  collections: store.Table<GroupId, Collection, store.OnDisk> = store.Table(),
+  pub readonly uploads: store.Table<CrashId, Upload> = store.Table(),
+}
+
+pub Archive is store.Tables
+
+pub fn Archive.new() -> Archive { Archive {} }
+
+// Decides what to take of a crash's dump, and promises that a place. Returns the crash's upload,
+// which may have begun earlier, or none if the dump is declined.
+pub fn Archive.offer(
+  edit self,
+  edit tx: Tx,
+  policy: Policy,
+  crash: Crash,
+  dump: [Section],
+) -> Upload? {
+  if @uploads.get(crash.id) is some(begun) { return begun }
+
+  var collection = @collections.get(crash.group) else Collection(policy.allowance)
+  if collection.finished.any(sample => sample.crash == crash.id) { return none }
+
+  same_build = collection.samples().filter(sample => sample.build == crash.build)
+  sections = wants.lacking(same_build, dump)
+  if sections.is_empty() { return none }
+
+  sample = Sample {
+    id: SampleId(tx.new_id()),
+    crash: crash.id,
+    build: crash.build,
+    sections,
+    is_whole: sections.size == dump.size,
+    asked_at: tx.now,
+  }
+
+  if not collection.promise(sample) { return none }
+
+  upload = Upload(crash.group, sample)
+  @collections.put(crash.group, collection)
+  @uploads.insert(crash.id, upload)
+  upload
+}
+
+// Checks a change to the archive before it's saved.
+pub fn check_rules(before: Archive, after: Archive, edit tx: Tx) {
+  promises_match = after.uploads.totals_match(
+    before.uploads,
+    key: upload => upload.group,
+    amount: _ => 1,
+    totals: after.collections,
+    totals_before: before.collections,
+    total: collection => collection.promised.size,
+  )
+  tx.guard_rule("a place is promised for just as long as its upload lasts", promises_match)
+}
