@@ -3,9 +3,10 @@ import server/saved_state { Tx }
 import server/store
 import ./collection { Allowance, Collection, Sample, SampleId }
 import ./counts { Crash }
+import ./rejection { Rejection }
 import ./signature { GroupId }
 import ./summary { CrashId, Section }
-import ./upload { Upload }
+import ./upload { Progress, Upload }
 import ./wants
 
 // The operator's choices.
@@ -53,6 +54,42 @@ pub fn Archive.offer(
   @collections.put(crash.group, collection)
   @uploads.insert(crash.id, upload)
   upload
+}
+
+pub fn Archive.upload_of(self, crash: CrashId) -> Upload fails Rejection {
+  @uploads.get(crash) else fail Rejection.unwanted
+}
+
+// Records what a piece has done for a sample's upload.
+pub fn Archive.record(edit self, crash: CrashId, sample: SampleId, progress: Progress)
+    fails Rejection {
+  // While the piece was being written, the upload may have ended, and another may have begun.
+  upload = @upload_of(crash)
+  if upload.sample != sample { fail Rejection.unwanted }
+
+  match progress {
+    :unfinished(advanced) => @uploads.put(crash, advanced)
+    :finished => @finish(crash, upload)
+    :mismatched => @abandon(crash, upload)
+  }
+}
+
+fn Archive.finish(edit self, crash: CrashId, upload: Upload) {
+  var collection = @collection_of(upload)
+  collection.finish(upload.sample)
+  @collections.put(upload.group, collection)
+  @uploads.remove(crash)
+}
+
+fn Archive.abandon(edit self, crash: CrashId, upload: Upload) {
+  var collection = @collection_of(upload)
+  _ = collection.abandon(upload.sample)
+  @collections.put(upload.group, collection)
+  @uploads.remove(crash)
+}
+
+fn Archive.collection_of(self, upload: Upload) -> Collection {
+  @collections.get(upload.group) else panic("an upload has a place in its group's collection")
 }
 
 // Checks a change to the archive before it's saved.

@@ -4,9 +4,10 @@ import json
 import sha256
 import server/scenarios { close, write_bytes_until }
 import ./main
-import ./reporting { Verdict }
+import ./reporting { Receipt, Verdict, Want }
 import ./signature { GroupId, Signature }
 import ./summary { Section }
+import ./upload { Piece }
 
 const token = "0123456789abcdef0123456789abcdef"
 
@@ -83,3 +84,24 @@ pub fn Caller.report_line(self) -> Text {
 pub fn Caller.report(self) -> Text { send(@id(), @report_line()) }
 
 pub fn Caller.verdict(self) -> Verdict { body_of<Verdict>(@report()) }
+
+pub fn Caller.bytes_in(self, piece: Piece) -> List<u8> {
+  copy @bytes_of(piece.section)[piece.offset..piece.offset + piece.size]
+}
+
+pub fn Caller.piece_line(self, piece: Piece, bytes: [u8]) -> Text {
+  "PIECE {@id()} {piece.section} {piece.offset} {piece.size} {hash_of(bytes)}"
+}
+
+pub fn Caller.send_piece(self, piece: Piece) -> Text {
+  bytes = @bytes_in(piece)
+  send(@id(), @piece_line(piece, bytes), bytes)
+}
+
+// Reports the crash, sends all that's asked for, and returns what that was.
+pub fn Caller.upload(self) -> Want {
+  verdict = @verdict()
+  var next = verdict.next
+  while next is some(piece) { next = body_of<Receipt>(@send_piece(piece)).next }
+  verdict.want
+}

@@ -10,6 +10,7 @@ import server/saved_state
 import server/saved_state_disk
 import ./archive { Policy }
 import ./collection { Allowance }
+import ./dump_files { DumpFiles }
 import ./state { database }
 import ./talk
 
@@ -35,9 +36,10 @@ fn main() {
   system.private_file_modes()  // A dump holds a customer's memory.
   options = cli.read<Options>("triage")
   policy = Policy { allowance: options.allowance }
-  setup = talk.Setup { policy, tokens: config.tokens_from_env("TOKENS") }
+  tokens = config.tokens_from_env("TOKENS")
   data: Path = options.data?.path() else "data"
   with saved_state.Store = saved_state_disk.open_in(database, data) {
+    setup = talk.Setup { policy, tokens, files: DumpFiles.open(data) }
     database.upkeep().run(() => run_listener(options.listen, setup))
   }
 }

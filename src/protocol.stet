@@ -2,12 +2,20 @@
 import json
 import ./rejection { Rejection }
 import ./signature { GroupId }
-import ./summary { Summary }
+import ./summary { CrashId, SectionName, Sha256, Summary }
+import ./upload { Piece, PieceSize }
 
 pub const max_line_size = 256 << 10
 const max_word_size = 1_024
 
-pub type Request = report(Summary) | sign_in(token: Text) | from_developer(DeveloperRequest)
+// The line that comes before a piece's bytes.
+pub data PieceHeader { crash: CrashId, piece: Piece, sha256: Sha256 }
+
+pub type Request =
+  | report(Summary)
+  | piece(PieceHeader)
+  | sign_in(token: Text)
+  | from_developer(DeveloperRequest)
 
 pub type DeveloperRequest = groups(cursor: Text) | builds(group: GroupId, cursor: Text)
 
@@ -17,10 +25,22 @@ pub fn parse(line: [u8]) -> Request fails Rejection {
   arguments = rest else ""
   match command {
     "REPORT" => :report(json.try_decode<Summary>(arguments) else fail Rejection.bad)
+    "PIECE" => :piece(parse_piece_header(arguments) else fail Rejection.bad)
     "AUTH" => :sign_in(arguments)
     "GROUPS" | "BUILDS" => :from_developer(parse_developer_request(words_of(text)))
     else => fail Rejection.unknown
   }
+}
+
+fn parse_piece_header(arguments: Str) -> PieceHeader? {
+  [crash, section, offset, size, hash] = arguments.words().list() else return none
+  piece = Piece {
+    section: try SectionName.of(section),
+    offset: try Size.of(try offset.parse_digits(10)),
+    size: try PieceSize.of(try size.parse_digits(10)),
+  }
+
+  PieceHeader { crash: try CrashId.of(crash), piece, sha256: try Sha256.of(hash) }
 }
 
 fn parse_developer_request(words: [Str]) -> DeveloperRequest fails Rejection {

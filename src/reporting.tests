@@ -1,8 +1,12 @@
 import tasks
-import server/scenarios
+import server/scenarios { close, power_loss, start, write_bytes }
 import ./client { ask, Caller, send, with_server }
 
 with scenarios
+
+const threads = Piece { section: "threads", offset: 0, size: 20 }
+const heap = Piece { section: "heap", offset: 0, size: 30 }
+const done = `OK {"is_done":true}`
 
 test "a build's first crash is asked for everything, the next few for a section, the rest for nothing" {
   with_server(() => {
@@ -43,5 +47,56 @@ test "callers who arrive at once get no more places than the allowance, and all 
     expect wanted.count(want => want == :everything) == 2
     expect wanted.count(want => want == :nothing) == 2
     expect ask("GROUPS").contains(`"crashes":4`)
+  })
+}
+
+test "an upload resumes after a cut connection and a power failure, at the piece that it lacks" {
+  with_server(() => {
+    caller = Caller { number: 1, heap_size: upload.piece_size + 30 }
+    first = Piece { ..heap, size: upload.piece_size }
+    last = Piece { ..heap, offset: upload.piece_size }
+    _ = caller.report()
+    for piece in [threads, first] { expect caller.send_piece(piece).starts_with("OK") }
+
+    _ = write_bytes("cut", "{caller.piece_line(last, caller.bytes_in(last))}\nhalf", 1s)
+    close("cut")
+    power_loss()
+    start([])
+
+    verdict = caller.verdict()
+    expect not verdict.is_new and verdict.sections == ["heap"] and verdict.next == last
+    expect caller.send_piece(last) == done
+    expect caller.verdict().want == :nothing
+  })
+}
+
+test "a piece that's damaged, out of order or not asked for changes nothing" {
+  with_server(() => {
+    caller = Caller { number: 1 }
+    expect caller.send_piece(threads) == "ERR unwanted"
+
+    _ = caller.report()
+    line = caller.piece_line(threads, caller.bytes_in(threads))
+    expect send("noisy", line, "x".repeat(20)) == "ERR damaged"
+    expect caller.send_piece(heap) == "ERR order"
+    expect caller.send_piece(Piece { ..threads, size: 19 }) == "ERR order"
+    expect send("greedy", line.replace(" 20 ", " 1048577 ")) == "ERR bad"
+
+    expect caller.send_piece(threads).starts_with("OK")
+    expect caller.send_piece(threads) == "ERR order"
+    expect caller.send_piece(heap) == done
+    expect caller.send_piece(heap) == "ERR unwanted"
+  })
+}
+
+test "a section that isn't the one described ends its upload, and frees the place" {
+  with_server(settings: ["--allowance", "1"], () => {
+    (liar, other) = (Caller { number: 1 }, Caller { number: 2 })
+    _ = liar.report()
+    expect other.verdict().want == :nothing
+
+    bytes = other.bytes_in(threads)
+    expect send("liar", liar.piece_line(threads, bytes), bytes) == "ERR mismatch"
+    expect other.upload() == :everything
   })
 }

@@ -1,5 +1,6 @@
 // Handles one connection: it reads each request, has it carried out, and sends the reply.
 import error
+import io
 import json
 import net
 import tasks
@@ -7,6 +8,7 @@ import server/config
 import server/listener
 import ./archive { Policy }
 import ./browsing { Developer }
+import ./dump_files { DumpFiles }
 import ./protocol
 import ./rejection { Rejection }
 import ./reporting
@@ -19,7 +21,7 @@ pub const options: listener.Options = listener.Options {
 }
 
 // What main reads at startup.
-pub data Setup { policy: Policy, tokens: config.Tokens }
+pub data Setup { policy: Policy, tokens: config.Tokens, files: DumpFiles }
 
 pub fn handle_connection(edit connection: listener.Connection, setup: Setup) {
   var developer: Developer? = none
@@ -33,6 +35,10 @@ pub fn handle_connection(edit connection: listener.Connection, setup: Setup) {
       match e {
         Rejection(reason) => reason
         listener.EndReason(reason) => fail reason
+        io.Error(failure) => {
+          Log.line("can't use a dump's file: {failure}")
+          Rejection.busy
+        }
         error.Error(failure) => {
           Log.line("can't use the store: {failure}")
           Rejection.busy
@@ -53,6 +59,10 @@ fn respond(
 ) {
   match request {
     :report(summary) => send_ok(edit connection, reporting.report(setup.policy, summary))
+    :piece(header) => {
+      bytes = connection.read_exact(header.piece.size)
+      send_ok(edit connection, reporting.receive_piece(setup.files, header, bytes))
+    }
     :sign_in(token) => {
       developer = browsing.sign_in(connection.socket, token, setup.tokens)
       connection.send("OK \{}\n")

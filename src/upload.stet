@@ -1,5 +1,7 @@
 // How far a promised sample has got. Its sections arrive in order, in pieces of a fixed size.
+import codec
 import json { Json }
+import sha256
 import server/store
 import ./collection { Sample, SampleId }
 import ./signature { GroupId }
@@ -11,12 +13,16 @@ pub const piece_size = 1 << 20
 pub type PieceSize = Int where 1 <= it <= piece_size
 pub data Piece is Json { section: SectionName, offset: Size, size: PieceSize }
 
+const empty_hash = sha256.Sha256.new().save_state()
+
 pub type Upload {
   pub readonly group: GroupId,
   pub readonly sample: SampleId,
   pub readonly is_whole: Bool,
   pub readonly remaining: List<Section>,  // The first is the one that's arriving.
   pub readonly offset: Size = 0,          // How much of that one has arrived.
+  hash_state: [u8; 106] = empty_hash,     // Its hash so far, so that it needn't be read again.
+  pub readonly position: Size = 0,        // How much of the whole sample has arrived.
 }
   where remaining.size > 0
     and offset < remaining[0].size
@@ -31,4 +37,31 @@ pub fn Upload.new(group: GroupId, sample: Sample) -> Upload {
 pub fn Upload.next_piece(self) -> Piece {
   section = @remaining[0]
   Piece { section: section.name, offset: @offset, size: min(section.size - @offset, piece_size) }
+}
+
+pub type Progress =
+  | unfinished(Upload)
+  | finished
+  | mismatched  // A section has arrived, and it isn't the one that the summary described.
+
+// Returns how the upload stands once it has the bytes of its next piece.
+pub fn Upload.after_piece(self, bytes: [u8]) -> Progress {
+  require bytes.size == @next_piece().size
+
+  var hash = sha256.Sha256.restore_state(@hash_state) else panic("the state is from save_state")
+  hash.add(bytes)
+  (section, offset, position) = (@remaining[0], @offset + bytes.size, @position + bytes.size)
+  if offset < section.size {
+    return :unfinished(Upload { ..self, offset, position, hash_state: hash.save_state() })
+  }
+
+  if codec.hex(hash.digest()) != section.sha256 { return :mismatched }
+  if @remaining.size == 1 { return :finished }
+  :unfinished(Upload {
+    ..self,
+    remaining: @remaining[1..],
+    offset: 0,
+    position,
+    hash_state: empty_hash,
+  })
 }
