@@ -3,6 +3,7 @@ import server/saved_state { Tx }
 import server/store
 import ./collection { Allowance, Collection, Sample, SampleId }
 import ./counts { Crash }
+import ./dump_files
 import ./rejection { Rejection }
 import ./signature { GroupId }
 import ./summary { CrashId, Section }
@@ -10,11 +11,20 @@ import ./upload { Progress, Upload }
 import ./wants
 
 // The operator's choices.
-pub data Policy { allowance: Allowance }
+pub data Policy {
+  allowance: Allowance,
+  patience: Duration,  // How long an upload keeps its place without a piece.
+}
+
+pub data UploadIndexes { deadlines: store.Due }
+
+pub UploadIndexes is store.Indexes<CrashId, Upload> {
+  fn add_keys(edit self, _crash: CrashId, upload: Upload) { @deadlines.add(upload.deadline) }
+}
 
 pub type Archive {
   collections: store.Table<GroupId, Collection, store.OnDisk> = store.Table(),
-  pub readonly uploads: store.Table<CrashId, Upload> = store.Table(),
+  pub readonly uploads: store.Table<CrashId, Upload, store.InMemory, UploadIndexes> = store.Table(),
 }
 
 pub Archive is store.Tables
@@ -30,7 +40,11 @@ pub fn Archive.offer(
   crash: Crash,
   dump: [Section],
 ) -> Upload? {
-  if @uploads.get(crash.id) is some(begun) { return begun }
+  if @uploads.get(crash.id) is some(begun) {
+    // Asking doesn't move the deadline, so that only progress keeps a place.
+    if not begun.is_overdue(tx.now) { return begun }
+    @abandon(edit tx, crash.id)
+  }
 
   var collection = @collections.get(crash.group) else Collection(policy.allowance)
   if collection.finished.any(sample => sample.crash == crash.id) { return none }
@@ -50,42 +64,56 @@ pub fn Archive.offer(
 
   if not collection.promise(sample) { return none }
 
-  upload = Upload(crash.group, sample)
+  upload = Upload(crash.group, sample, tx.now + policy.patience)
   @collections.put(crash.group, collection)
   @uploads.insert(crash.id, upload)
   upload
 }
 
-pub fn Archive.upload_of(self, crash: CrashId) -> Upload fails Rejection {
-  @uploads.get(crash) else fail Rejection.unwanted
+pub fn Archive.upload_of(self, crash: CrashId, now: Moment) -> Upload fails Rejection {
+  upload = @uploads.get(crash) else fail Rejection.unwanted
+  if upload.is_overdue(now) { fail Rejection.unwanted }
+  upload
 }
 
 // Records what a piece has done for a sample's upload.
-pub fn Archive.record(edit self, crash: CrashId, sample: SampleId, progress: Progress)
-    fails Rejection {
+pub fn Archive.record(
+  edit self,
+  edit tx: Tx,
+  policy: Policy,
+  crash: CrashId,
+  sample: SampleId,
+  progress: Progress,
+) fails Rejection {
   // While the piece was being written, the upload may have ended, and another may have begun.
-  upload = @upload_of(crash)
-  if upload.sample != sample { fail Rejection.unwanted }
+  if @upload_of(crash, tx.now).sample != sample { fail Rejection.unwanted }
 
   match progress {
-    :unfinished(advanced) => @uploads.put(crash, advanced)
-    :finished => @finish(crash, upload)
-    :mismatched => @abandon(crash, upload)
+    :unfinished(advanced) => @uploads.put(crash, advanced.due_at(tx.now + policy.patience))
+    :finished => @finish(crash)
+    :mismatched => @abandon(edit tx, crash)
   }
 }
 
-fn Archive.finish(edit self, crash: CrashId, upload: Upload) {
+fn Archive.finish(edit self, crash: CrashId) {
+  upload = @end_upload(crash)
   var collection = @collection_of(upload)
   collection.finish(upload.sample)
   @collections.put(upload.group, collection)
-  @uploads.remove(crash)
 }
 
-fn Archive.abandon(edit self, crash: CrashId, upload: Upload) {
+// Ends a crash's upload, and frees its place.
+pub fn Archive.abandon(edit self, edit tx: Tx, crash: CrashId) {
+  upload = @end_upload(crash)
   var collection = @collection_of(upload)
-  _ = collection.abandon(upload.sample)
+  dump_files.remove_later(edit tx, collection.abandon(upload.sample))
   @collections.put(upload.group, collection)
+}
+
+fn Archive.end_upload(edit self, crash: CrashId) -> Upload {
+  upload = @uploads.get(crash) else panic("only an upload that's under way is ended")
   @uploads.remove(crash)
+  upload
 }
 
 fn Archive.collection_of(self, upload: Upload) -> Collection {

@@ -1,6 +1,12 @@
 // The samples' bytes. Each sample is one file, which has its sections one after another.
+import error
 import io
-import ./collection { SampleId }
+import json { Json }
+import server/jobs
+import server/saved_state { Tx }
+import server/slots
+import ./collection { Sample, SampleId }
+import ./summary { CrashId }
 
 pub type DumpFiles { folder: Path }
 
@@ -12,6 +18,12 @@ pub fn DumpFiles.open(data: Path) -> DumpFiles {
 
 fn DumpFiles.path_of(self, sample: SampleId) -> Path { "{@folder}/{sample}" }
 
+// Runs `work` while nothing else writes or removes a file of this crash. A caller that reconnects
+// may have two pieces here at once. Returns none if the wait is too long.
+pub fn with_lock<T, E>(crash: CrashId, work: fn() -> T fails E) -> T? fails E {
+  slots.run_when_free("files of {crash}", () => 1, 30s, work)
+}
+
 // Returns once the bytes would survive a power failure.
 pub fn DumpFiles.write(self, sample: SampleId, position: Size, bytes: [u8]) {
   claim if succeeds {
@@ -21,4 +33,29 @@ pub fn DumpFiles.write(self, sample: SampleId, position: Size, bytes: [u8]) {
   file = io.open_to_write(@path_of(sample), create: position == 0)
   file.write_at(position, bytes)
   file.sync()
+}
+
+// ## Removing
+// A file is removed by a job, which is saved in the change that drops its sample. So a crash can
+// neither leave a file behind, nor remove one that's still listed.
+
+pub data Removal { crash: CrashId, sample: SampleId }
+pub Removal is Json { is_saved = true }
+
+pub data Removals {}
+
+pub Removals is jobs.Queue {
+  name = "file removals"
+  Value = Removal
+}
+
+pub fn remove_later(edit tx: Tx, sample: Sample) {
+  Removals {}.add(edit tx, "{sample.id}", Removal { crash: sample.crash, sample: sample.id })
+}
+
+pub fn DumpFiles.remove(self, removal: Removal) fails error.Error {
+  // Without the lock, a piece that's being saved could create the file again.
+  with_lock(removal.crash, () => {
+    io.remove(@path_of(removal.sample)) catch e { fail e.error() }
+  }) else fail error.other("a piece is still being written")
 }

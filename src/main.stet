@@ -5,19 +5,35 @@ import net
 import system
 import tasks
 import server/config
+import server/jobs { Queue }
 import server/listener
 import server/saved_state
 import server/saved_state_disk
 import ./archive { Policy }
 import ./collection { Allowance }
-import ./dump_files { DumpFiles }
+import ./dump_files { DumpFiles, Removals }
 import ./state { database }
 import ./talk
+
+type Patience = Duration where it >= 1s
 
 data Options is cli.Cli {
   listen: net.Address,       // where callers connect
   data: cli.File?,           // the folder for counts and dumps (data by default)
   allowance: Allowance = 8,  // how many samples a new group may have
+  patience: Patience = 10m,  // how long an upload keeps its place without sending a piece
+}
+
+// Ends the uploads that were abandoned, and removes the files of samples that are gone.
+fn tidy_up(files: DumpFiles) {
+  _ = tasks.all(
+    () => jobs.when_due(
+      database,
+      state => state.archive.uploads.times(it => it.deadlines),
+      (state, tx, crash) => state.archive.abandon(edit tx, crash),
+    ),
+    () => Removals {}.run_calls(database, :one_peer, job => files.remove(job.value)),
+  )
 }
 
 fn run_listener(address: net.Address, setup: talk.Setup) {
@@ -28,6 +44,7 @@ fn run_listener(address: net.Address, setup: talk.Setup) {
     port => Console.line("listening on {address.line_with_port(port)}"),
     connection => talk.handle_connection(edit connection, setup),
     talk.send_goodbye,
+    background: () => tidy_up(setup.files),
   )
   if not has_listened { tasks.quit(1) }
 }
@@ -35,7 +52,7 @@ fn run_listener(address: net.Address, setup: talk.Setup) {
 fn main() {
   system.private_file_modes()  // A dump holds a customer's memory.
   options = cli.read<Options>("triage")
-  policy = Policy { allowance: options.allowance }
+  policy = Policy { allowance: options.allowance, patience: options.patience }
   tokens = config.tokens_from_env("TOKENS")
   data: Path = options.data?.path() else "data"
   with saved_state.Store = saved_state_disk.open_in(database, data) {

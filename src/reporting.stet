@@ -3,7 +3,6 @@ import codec
 import json { Json }
 import sha256
 import server/rules
-import server/slots
 import ./archive { Policy }
 import ./counts { Crash }
 import ./dump_files { DumpFiles }
@@ -11,7 +10,7 @@ import ./protocol { PieceHeader }
 import ./rejection { Rejection }
 import ./signature { GroupId }
 import ./state { database }
-import ./summary { CrashId, SectionName, Summary }
+import ./summary { SectionName, Summary }
 import ./upload { Piece, Progress, Upload }
 
 pub type Want = everything | sections | nothing
@@ -47,31 +46,36 @@ fn Verdict.new(group: GroupId, is_new: Bool, accepted: Upload?) -> Verdict {
 pub data Receipt is Json { is_done: Bool, next: Piece? = none }
 
 // Checks a piece, and adds it to its upload.
-pub fn receive_piece(files: DumpFiles, header: PieceHeader, bytes: [u8]) -> Receipt {
+pub fn receive_piece(
+  policy: Policy,
+  files: DumpFiles,
+  header: PieceHeader,
+  bytes: [u8],
+) -> Receipt {
   if codec.hex(sha256.sha256(bytes)) != header.sha256 { fail Rejection.damaged }
-  match with_file_lock(header.crash, () => save_piece(files, header, bytes)) {
+  progress = dump_files.with_lock(header.crash, () => save_piece(policy, files, header, bytes))
+    else fail Rejection.busy
+  match progress {
     :unfinished(upload) => Receipt { is_done: false, next: upload.next_piece() }
     :finished => Receipt { is_done: true }
     :mismatched => fail Rejection.mismatch
   }
 }
 
-fn save_piece(files: DumpFiles, header: PieceHeader, bytes: [u8]) -> Progress {
+fn save_piece(policy: Policy, files: DumpFiles, header: PieceHeader, bytes: [u8]) -> Progress {
   // This reads in a change, so that it comes after an earlier piece's, even one whose caller
   // stopped waiting for it. Otherwise we could write over a piece that's about to be recorded.
-  upload = database.change(rules.no_caller(), (state, _) => state.archive.upload_of(header.crash))
+  upload = database.change(rules.no_caller(), (state, tx) => {
+    state.archive.upload_of(header.crash, tx.now)
+  })
+
   if header.piece != upload.next_piece() { fail Rejection.order }
 
   progress = upload.after_piece(bytes)
   files.write(upload.sample, upload.position, bytes)
-  database.change(rules.no_caller(), (state, _) => {
-    state.archive.record(header.crash, upload.sample, progress)
+  database.change(rules.no_caller(), (state, tx) => {
+    state.archive.record(edit tx, policy, header.crash, upload.sample, progress)
   })
 
   progress
-}
-
-// A caller that reconnects may have two pieces here at once, and only one may touch its file.
-fn with_file_lock<T, E>(crash: CrashId, work: fn() -> T fails E) -> T {
-  slots.run_when_free("file of {crash}", () => 1, 30s, work) else fail Rejection.busy
 }

@@ -1,5 +1,7 @@
 import tasks
-import server/scenarios { close, power_loss, start, write_bytes }
+import server/scenarios {
+  close, count_files_containing, kill, power_loss, start, wait, write_bytes,
+}
 import ./client { ask, Caller, send, with_server }
 
 with scenarios
@@ -98,5 +100,43 @@ test "a section that isn't the one described ends its upload, and frees the plac
     bytes = other.bytes_in(threads)
     expect send("liar", liar.piece_line(threads, bytes), bytes) == "ERR mismatch"
     expect other.upload() == :everything
+  })
+}
+
+test "an abandoned upload frees its place and its file, and its crash stays counted" {
+  with_server(settings: ["--allowance", "1", "--patience", "1m"], () => {
+    (quitter, other) = (Caller { number: 1 }, Caller { number: 2 })
+    _ = quitter.report()
+    _ = quitter.send_piece(threads)
+    wait(55s)
+    expect other.verdict().want == :nothing
+    expect count_files_containing("<threads of 1>") == 1
+
+    if each(false, true) {
+      kill()
+      start([])
+    }
+
+    wait(10s)
+    expect count_files_containing("<threads of 1>") == 0
+    expect quitter.send_piece(heap) == "ERR unwanted"
+    expect other.upload() == :everything
+    expect quitter.verdict().want == :nothing
+    expect ask("GROUPS").contains(`"crashes":2`)
+  })
+}
+
+test "a piece keeps an upload's place, and asking again doesn't" {
+  with_server(settings: ["--patience", "1m"], () => {
+    caller = Caller { number: 1 }
+    _ = caller.report()
+    wait(40s)
+    _ = caller.send_piece(threads)
+    wait(40s)
+    expect caller.verdict().next == heap
+
+    wait(40s)
+    expect caller.send_piece(heap) == "ERR unwanted"
+    expect caller.verdict().next == threads  // The place is still free, so it starts again.
   })
 }

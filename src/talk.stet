@@ -61,7 +61,7 @@ fn respond(
     :report(summary) => send_ok(edit connection, reporting.report(setup.policy, summary))
     :piece(header) => {
       bytes = connection.read_exact(header.piece.size)
-      send_ok(edit connection, reporting.receive_piece(setup.files, header, bytes))
+      send_ok(edit connection, reporting.receive_piece(setup.policy, setup.files, header, bytes))
     }
     :sign_in(token) => {
       developer = browsing.sign_in(connection.socket, token, setup.tokens)

@@ -19,6 +19,8 @@ pub type Upload {
   pub readonly group: GroupId,
   pub readonly sample: SampleId,
   pub readonly is_whole: Bool,
+  // The upload is abandoned unless its next piece comes before this.
+  pub readonly deadline: Moment,
   pub readonly remaining: List<Section>,  // The first is the one that's arriving.
   pub readonly offset: Size = 0,          // How much of that one has arrived.
   hash_state: [u8; 106] = empty_hash,     // Its hash so far, so that it needn't be read again.
@@ -30,9 +32,19 @@ pub type Upload {
 
 pub Upload is store.Row
 
-pub fn Upload.new(group: GroupId, sample: Sample) -> Upload {
-  Upload { group, sample: sample.id, is_whole: sample.is_whole, remaining: sample.sections }
+pub fn Upload.new(group: GroupId, sample: Sample, deadline: Moment) -> Upload {
+  Upload {
+    group,
+    sample: sample.id,
+    is_whole: sample.is_whole,
+    deadline,
+    remaining: sample.sections,
+  }
 }
+
+pub fn Upload.due_at(self, deadline: Moment) -> Upload { Upload { ..self, deadline } }
+
+pub fn Upload.is_overdue(self, now: Moment) -> Bool { now >= @deadline }
 
 pub fn Upload.next_piece(self) -> Piece {
   section = @remaining[0]

@@ -9,6 +9,7 @@ fn upload_of(sections: List<Section>) -> Upload {
     group: GroupId("group"),
     sample: SampleId("sample"),
     is_whole: true,
+    deadline: Moment.epoch(),
     remaining: sections,
   }
 }
