@@ -23,13 +23,18 @@ pub UploadIndexes is store.Indexes<CrashId, Upload> {
 }
 
 pub type Archive {
-  collections: store.Table<GroupId, Collection, store.OnDisk> = store.Table(),
+  pub readonly collections: store.Table<GroupId, Collection, store.OnDisk> = store.Table(),
   pub readonly uploads: store.Table<CrashId, Upload, store.InMemory, UploadIndexes> = store.Table(),
 }
 
 pub Archive is store.Tables
 
 pub fn Archive.new() -> Archive { Archive {} }
+
+// A group's collection is saved only once it has something to record.
+pub fn Archive.collection_for(self, policy: Policy, group: GroupId) -> Collection {
+  @collections.get(group) else Collection(policy.allowance)
+}
 
 // Decides what to take of a crash's dump, and promises that a place. Returns the crash's upload,
 // which may have begun earlier, or none if the dump is declined.
@@ -46,7 +51,7 @@ pub fn Archive.offer(
     @abandon(edit tx, crash.id)
   }
 
-  var collection = @collections.get(crash.group) else Collection(policy.allowance)
+  var collection = @collection_for(policy, crash.group)
   if collection.finished.any(sample => sample.crash == crash.id) { return none }
 
   same_build = collection.samples().filter(sample => sample.build == crash.build)
@@ -68,6 +73,11 @@ pub fn Archive.offer(
   @collections.put(crash.group, collection)
   @uploads.insert(crash.id, upload)
   upload
+}
+
+pub fn Archive.finished_sample(self, group: GroupId, id: SampleId) -> Sample fails Rejection {
+  collection = @collections.get(group) else fail Rejection.missing
+  collection.finished.first_where(sample => sample.id == id) else fail Rejection.missing
 }
 
 pub fn Archive.upload_of(self, crash: CrashId, now: Moment) -> Upload fails Rejection {

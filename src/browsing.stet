@@ -5,11 +5,15 @@ import net
 import server/auth_throttle
 import server/config
 import server/store
+import ./archive { Policy }
+import ./collection { Allowance, Sample, SampleId }
 import ./counts { Tally }
+import ./dump_files { Download, DumpFiles }
+import ./protocol { Fetch }
 import ./rejection { Rejection }
 import ./signature { GroupId }
-import ./state { database, State }
-import ./summary { Label }
+import ./state { database }
+import ./summary { Label, Section }
 
 const page_size = 100
 
@@ -27,7 +31,13 @@ pub fn sign_in(socket: net.Conn, token: Str, tokens: config.Tokens) -> Developer
 pub data Listing<T: Owned> { items: List<T>, next: Text? }
 pub Listing<T: Json> is Json
 
-pub data GroupLine is Json { group: GroupId, functions: List<Text>, tally: format.Flat<Tally> }
+pub data GroupLine is Json {
+  group: GroupId,
+  functions: List<Text>,
+  tally: format.Flat<Tally>,
+  representative: SampleId?,
+}
+
 pub data BuildLine is Json { version: Label, platform: Label, tally: format.Flat<Tally> }
 
 // Lists the groups, with the most crashes first.
@@ -41,6 +51,7 @@ pub fn list_groups(_developer: Developer, cursor: Str) -> Listing<GroupLine> {
           group: id,
           functions: group.signature.functions,
           tally: format.Flat(group.tally),
+          representative: state.archive.collections.get(id)?.representative(),
         }
       })
 
@@ -57,4 +68,50 @@ pub fn list_builds(_developer: Developer, group: GroupId, cursor: Str) -> Listin
 
     Listing { items: page.items, next: page.next }
   })
+}
+
+// It leaves out the crash's id, which is all that a caller needs to act as that crash.
+pub data SampleLine is Json {
+  sample: SampleId,
+  version: Label,
+  platform: Label,
+  is_complete: Bool,
+  asked_at: Moment,
+  sections: List<Section>,
+}
+
+pub data SampleListing is Json { allowance: Allowance, promised: Int, finished: List<SampleLine> }
+
+pub fn list_samples(_developer: Developer, policy: Policy, group: GroupId) -> SampleListing {
+  collection = store.read_state(database.state(), state => {
+    state.counts.check_has_group(group)
+    state.archive.collection_for(policy, group)
+  })
+
+  SampleListing {
+    allowance: collection.allowance,
+    promised: collection.promised.size,
+    finished: collection.finished.map(describe),
+  }
+}
+
+fn describe(sample: Sample) -> SampleLine {
+  SampleLine {
+    sample: sample.id,
+    version: sample.build.version,
+    platform: sample.build.platform,
+    is_complete: sample.is_whole,
+    asked_at: sample.asked_at,
+    sections: sample.sections,
+  }
+}
+
+pub fn start_download(_developer: Developer, files: DumpFiles, fetch: Fetch) -> Download {
+  sample = store.read_state(database.state(), state => {
+    state.archive.finished_sample(fetch.group, fetch.sample)
+  })
+
+  (start, size) = sample.span_of(fetch.section) else fail Rejection.missing
+  if fetch.offset > size { fail Rejection.bad }
+  files.download(sample.id, start + fetch.offset, size - fetch.offset)
 }

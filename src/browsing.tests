@@ -1,5 +1,5 @@
-import server/scenarios { write_bytes }
-import ./client { ask, body_of, Caller, send, with_server }
+import server/scenarios { write_bytes, write_file }
+import ./client { ask, body_of, Caller, fetch, samples_of, send, with_server }
 
 with scenarios
 
@@ -38,11 +38,57 @@ test "a long list comes in pages" {
 test "without a developer's token, a caller sees nothing and is disconnected" {
   with_server(() => {
     crash = Caller { number: 1 }
-    _ = crash.report()
+    _ = crash.upload()
     group = crash.group()
-    for line in ["AUTH wrong", "AUTH", "GROUPS", "BUILDS {group}"] {
+    sample = samples_of(group).finished[0].sample
+    for line in [
+      "AUTH wrong",
+      "AUTH",
+      "GROUPS",
+      "BUILDS {group}",
+      "SAMPLES {group}",
+      "FETCH {group} {sample} heap 0",
+    ] {
       reply = write_bytes(line, "{line}\nGROUPS\n", 1s)
       expect reply.bytes() == "ERR denied\n" and reply.is_closed()
     }
+  })
+}
+
+test "a group's representative is its newest complete dump, which comes back as it was sent" {
+  with_server(() => {
+    newest = Caller { number: 2, version: "2.0", heap_size: (1 << 20) + 7 }
+    group = newest.group()
+    expect Caller { number: 1 }.upload() == :everything
+    expect newest.upload() == :everything
+    expect Caller { ..newest, number: 3 }.upload() == :sections
+    expect Caller { number: 4, version: "3.0" }.verdict().want == :everything
+
+    listing = samples_of(group)
+    expect listing.allowance == 8 and listing.promised == 1
+    expect listing.finished.map(line => line.is_complete) == [true, true, false]
+
+    (whole, partial) = (listing.finished[1].sample, listing.finished[2].sample)
+    expect body_of<Listing<GroupLine>>(ask("GROUPS")).items[0].representative == whole
+    for name in ["threads", "heap"] { expect fetch(group, whole, name) == newest.bytes_of(name) }
+    expect fetch(group, whole, "heap", 1 << 20) == newest.bytes_of("heap")[1 << 20..]
+    expect fetch(group, whole, "threads", 20).is_empty()
+
+    expect ask("FETCH {group} {whole} threads 21") == "ERR bad"
+    expect ask("FETCH {group} {partial} heap 0") == "ERR missing"
+    expect ask("FETCH {group} ../store heap 0") == "ERR missing"
+  })
+}
+
+test "a download from a file that was cut short breaks off, and isn't padded" {
+  with_server(() => {
+    caller = Caller { number: 1 }
+    _ = caller.upload()
+    sample = samples_of(caller.group()).finished[0].sample
+    write_file("data/dumps/{sample}", "short")
+
+    client.sign_in("ann")
+    reply = write_bytes("ann", "FETCH {caller.group()} {sample} heap 0\n", 1s)
+    expect reply.bytes() == "OK \{\"size\":30}\n" and reply.is_closed()
   })
 }

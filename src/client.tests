@@ -2,7 +2,9 @@
 import codec
 import json
 import sha256
-import server/scenarios { close, write_bytes_until }
+import server/scenarios { close, write_bytes, write_bytes_until }
+import ./browsing { SampleListing }
+import ./collection { SampleId }
 import ./main
 import ./reporting { Receipt, Verdict, Want }
 import ./signature { GroupId, Signature }
@@ -37,6 +39,21 @@ pub fn sign_in(connection: Str) { expect exchange(connection, "AUTH {token}\n") 
 pub fn ask(line: Str) -> Text {
   sign_in("developer")
   send("developer", line)
+}
+
+pub fn samples_of(group: GroupId) -> SampleListing {
+  body_of<SampleListing>(ask("SAMPLES {group}"))
+}
+
+// Downloads a section, which has to be there.
+pub fn fetch(group: GroupId, sample: SampleId, section: Str, offset: Int = 0) -> List<u8> {
+  sign_in("download")
+  reply = write_bytes("download", "FETCH {group} {sample} {section} {offset}\n", 30s).bytes()
+  close("download")
+  (header, rest) = reply.cut('\n')
+  bytes = rest else panic("there was no reply")
+  expect header == "OK \{\"size\":{bytes.size}}"
+  bytes
 }
 
 // Reads a reply, which has to be OK.

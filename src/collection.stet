@@ -16,6 +16,12 @@ pub data Sample {
   asked_at: Moment,
 }
 
+// Returns where a section starts in the sample's file, and its size.
+pub fn Sample.span_of(self, name: Str) -> (Int, Int)? {
+  index = try @sections.find_where(section => section.name == name)
+  (@sections[..index].sum(section => Int(section.size)), @sections[index].size)
+}
+
 pub type Collection {
   pub readonly allowance: Allowance,
   pub readonly finished: List<Sample> = [],  // The oldest is first.
@@ -31,6 +37,11 @@ pub fn Collection.new(allowance: Allowance) -> Collection { Collection { allowan
 pub fn Collection.samples(self) -> List<Sample> { @finished + @promised }
 
 pub fn Collection.free_places(self) -> Int { @allowance - @finished.size - @promised.size }
+
+// The dump for a developer to open first, which is the newest complete one.
+pub fn Collection.representative(self) -> SampleId? {
+  @finished.last_where(sample => sample.is_whole)?.id
+}
 
 // Gives a place to a sample that's yet to be uploaded. Returns false if there's none.
 pub fn Collection.promise(edit self, take sample: Sample) -> Bool {

@@ -8,6 +8,8 @@ import server/slots
 import ./collection { Sample, SampleId }
 import ./summary { CrashId }
 
+const chunk_size = 128 << 10
+
 pub type DumpFiles { folder: Path }
 
 pub fn DumpFiles.open(data: Path) -> DumpFiles {
@@ -33,6 +35,21 @@ pub fn DumpFiles.write(self, sample: SampleId, position: Size, bytes: [u8]) {
   file = io.open_to_write(@path_of(sample), create: position == 0)
   file.write_at(position, bytes)
   file.sync()
+}
+
+// A run of bytes in an open file, which stays readable even if its sample is removed meanwhile.
+pub type Download { file: io.File, position: Int, pub readonly remaining: Int }
+
+pub fn DumpFiles.download(self, sample: SampleId, position: Int, size: Int) -> Download {
+  Download { file: io.open(@path_of(sample)), position, remaining: size }
+}
+
+pub fn Download.next_chunk(edit self) -> List<u8> {
+  var chunk = List.filled(min(@remaining, chunk_size), u8(0))
+  if @file.read_at(@position, edit chunk) < chunk.size { fail @file.error(:changed) }
+  @position += chunk.size
+  @remaining -= chunk.size
+  chunk
 }
 
 // ## Removing

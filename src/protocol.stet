@@ -1,5 +1,6 @@
 // Parses a line into a request. README.md describes the protocol.
 import json
+import ./collection { SampleId }
 import ./rejection { Rejection }
 import ./signature { GroupId }
 import ./summary { CrashId, SectionName, Sha256, Summary }
@@ -17,7 +18,13 @@ pub type Request =
   | sign_in(token: Text)
   | from_developer(DeveloperRequest)
 
-pub type DeveloperRequest = groups(cursor: Text) | builds(group: GroupId, cursor: Text)
+pub type DeveloperRequest =
+  | groups(cursor: Text)
+  | builds(group: GroupId, cursor: Text)
+  | samples(GroupId)
+  | fetch(Fetch)
+
+pub data Fetch { group: GroupId, sample: SampleId, section: Text, offset: Size }
 
 pub fn parse(line: [u8]) -> Request fails Rejection {
   text = line.utf8() else fail Rejection.unknown
@@ -27,7 +34,8 @@ pub fn parse(line: [u8]) -> Request fails Rejection {
     "REPORT" => :report(json.try_decode<Summary>(arguments) else fail Rejection.bad)
     "PIECE" => :piece(parse_piece_header(arguments) else fail Rejection.bad)
     "AUTH" => :sign_in(arguments)
-    "GROUPS" | "BUILDS" => :from_developer(parse_developer_request(words_of(text)))
+    "GROUPS" | "BUILDS" | "SAMPLES" | "FETCH" =>
+      :from_developer(parse_developer_request(words_of(text)))
     else => fail Rejection.unknown
   }
 }
@@ -36,8 +44,8 @@ fn parse_piece_header(arguments: Str) -> PieceHeader? {
   [crash, section, offset, size, hash] = arguments.words().list() else return none
   piece = Piece {
     section: try SectionName.of(section),
-    offset: try Size.of(try offset.parse_digits(10)),
-    size: try PieceSize.of(try size.parse_digits(10)),
+    offset: try parse_size(offset),
+    size: try PieceSize.of(try parse_size(size)),
   }
 
   PieceHeader { crash: try CrashId.of(crash), piece, sha256: try Sha256.of(hash) }
@@ -49,9 +57,18 @@ fn parse_developer_request(words: [Str]) -> DeveloperRequest fails Rejection {
     ["GROUPS", cursor] => :groups(cursor)
     ["BUILDS", group] => :builds(GroupId(group), "")
     ["BUILDS", group, cursor] => :builds(GroupId(group), cursor)
+    ["SAMPLES", group] => :samples(GroupId(group))
+    ["FETCH", group, sample, section, offset] => :fetch(Fetch {
+      group: GroupId(group),
+      sample: SampleId(sample),
+      section,
+      offset: parse_size(offset) else fail Rejection.bad,
+    })
     else => fail Rejection.bad
   }
 }
+
+fn parse_size(word: Str) -> Size? { Size.of(try word.parse_digits(10)) }
 
 fn words_of(text: Str) -> List<Str> fails Rejection {
   words = text.words().list()

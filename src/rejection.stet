@@ -7,7 +7,7 @@ pub table Rejection | ends_connection: Bool {
   denied            | true  // The token is wrong, or the command needs one.
   busy              | true  // The server can't do it now. It's safe to send it again later.
   conflict          | false  // Another crash was reported with that id.
-  missing           | false  // There's no such group.
+  missing           | false  // There's no such group, finished sample or section.
   damaged           | false  // The piece doesn't have the hash that it came with.
   order             | false  // It isn't the upload's next piece.
   unwanted          | false  // The crash has no upload under way.

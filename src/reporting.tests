@@ -2,7 +2,7 @@ import tasks
 import server/scenarios {
   close, count_files_containing, kill, power_loss, start, wait, write_bytes,
 }
-import ./client { ask, Caller, send, with_server }
+import ./client { ask, Caller, fetch, samples_of, send, with_server }
 
 with scenarios
 
@@ -138,5 +138,23 @@ test "a piece keeps an upload's place, and asking again doesn't" {
     wait(40s)
     expect caller.send_piece(heap) == "ERR unwanted"
     expect caller.verdict().next == threads  // The place is still free, so it starts again.
+  })
+}
+
+test "when two versions of one piece arrive at once, the sample has the one that was confirmed" {
+  with_server(() => {
+    caller = Caller { number: 1, heap_size: 0 }
+    _ = caller.report()
+    versions = [caller.bytes_in(threads), Caller { number: 2 }.bytes_in(threads)]
+    replies = simulate(only: [], () => tasks.map_index(2, i => {
+      send("try-{i}", caller.piece_line(threads, versions[i]), versions[i])
+    }))
+
+    expect replies == [done, "ERR unwanted"] or replies == ["ERR unwanted", "ERR mismatch"]
+    finished = samples_of(caller.group()).finished
+    expect finished.size == replies.count(reply => reply == done)
+    for line in finished {
+      expect fetch(caller.group(), line.sample, "threads") == versions[0]
+    }
   })
 }

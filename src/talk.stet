@@ -8,7 +8,7 @@ import server/config
 import server/listener
 import ./archive { Policy }
 import ./browsing { Developer }
-import ./dump_files { DumpFiles }
+import ./dump_files { Download, DumpFiles }
 import ./protocol
 import ./rejection { Rejection }
 import ./reporting
@@ -68,7 +68,7 @@ fn respond(
       connection.send("OK \{}\n")
     }
     :from_developer(wanted) =>
-      respond_to_developer(edit connection, developer else fail Rejection.denied, wanted)
+      respond_to_developer(edit connection, developer else fail Rejection.denied, wanted, setup)
   }
 }
 
@@ -76,11 +76,31 @@ fn respond_to_developer(
   edit connection: listener.Connection,
   developer: Developer,
   request: protocol.DeveloperRequest,
+  setup: Setup,
 ) {
   match request {
     :groups(cursor) => send_ok(edit connection, browsing.list_groups(developer, cursor))
     :builds(group, cursor) =>
       send_ok(edit connection, browsing.list_builds(developer, group, cursor))
+    :samples(group) =>
+      send_ok(edit connection, browsing.list_samples(developer, setup.policy, group))
+    :fetch(fetch) =>
+      send_download(edit connection, browsing.start_download(developer, setup.files, fetch))
+  }
+}
+
+data DownloadHeader is json.Json { size: Int }
+
+fn send_download(edit connection: listener.Connection, take download: Download) {
+  send_ok(edit connection, DownloadHeader { size: download.remaining })
+  while download.remaining > 0 {
+    chunk = download.next_chunk() catch failure {
+      // An ERR line would now be taken for part of the dump.
+      Log.line("can't read a dump: {failure}")
+      fail listener.EndReason.aborted
+    }
+
+    connection.send(chunk)
   }
 }
 
