@@ -67,6 +67,11 @@ pub fn Archive.offer(
     asked_at: tx.now,
   }
 
+  // Only a build's first whole dump is worth another sample's place.
+  if collection.free_places() == 0 and not wants.has_whole_dump(same_build) {
+    dump_files.remove_later(edit tx, try collection.remove_spare(tx.now))
+  }
+
   if not collection.promise(sample) { return none }
 
   upload = Upload(crash.group, sample, tx.now + policy.patience)
@@ -141,4 +146,10 @@ pub fn check_rules(before: Archive, after: Archive, edit tx: Tx) {
     total: collection => collection.promised.size,
   )
   tx.guard_rule("a place is promised for just as long as its upload lasts", promises_match)
+
+  keeps_complete_sample = after.collections.all_changes(before.collections, (_, was, now) => {
+    was?.has_complete_sample() != true or now?.has_complete_sample() == true
+  })
+
+  tx.guard_rule("a group that has a complete sample keeps one", keeps_complete_sample)
 }

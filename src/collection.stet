@@ -4,6 +4,10 @@ import ./summary { Build, CrashId, Section }
 
 pub type Allowance = Int where 0 <= it <= 32
 
+// A complete sample that no other covers is kept for this long. Otherwise, with more builds than
+// places, each would keep pushing out another, and the huge uploads would never stop.
+const min_stay = 24h
+
 pub type SampleId = distinct Text
 
 // Some or all of the sections of one crash's dump.
@@ -14,6 +18,12 @@ pub data Sample {
   sections: List<Section>,
   is_whole: Bool,  // It has every section of the dump. Once it's finished too, it's complete.
   asked_at: Moment,
+}
+
+// Whether this sample is of the same build, and has every kind of section that the other has.
+fn Sample.covers(self, other: Sample) -> Bool {
+  @build == other.build
+    and other.sections.all(theirs => @sections.any(ours => ours.name == theirs.name))
 }
 
 // Returns where a section starts in the sample's file, and its size.
@@ -37,6 +47,8 @@ pub fn Collection.new(allowance: Allowance) -> Collection { Collection { allowan
 pub fn Collection.samples(self) -> List<Sample> { @finished + @promised }
 
 pub fn Collection.free_places(self) -> Int { @allowance - @finished.size - @promised.size }
+
+pub fn Collection.has_complete_sample(self) -> Bool { @finished.any(sample => sample.is_whole) }
 
 // The dump for a developer to open first, which is the newest complete one.
 pub fn Collection.representative(self) -> SampleId? {
@@ -72,4 +84,29 @@ pub fn Collection.abandon(edit self, id: SampleId) -> Sample {
 
   index = @promised.find_where(sample => sample.id == id) else panic("an upload has a promise")
   @promised.remove(index)
+}
+
+// Makes room, by removing the finished sample that will be missed least. Returns none if all of
+// them have to stay.
+pub fn Collection.remove_spare(edit self, now: Moment) -> Sample? {
+  // **Making room.** It never removes the only complete sample, or takes back a promise.
+  claim if (old self).has_complete_sample() { @has_complete_sample() }
+  claim @promised == old @promised and @allowance == old @allowance
+
+  claim if result is some(removed) {
+    (old @finished).has(removed) and @finished.size == old @finished.size - 1
+  } else {
+    @finished == old @finished
+  }
+
+  @finished.remove(try @find_spare(now))
+}
+
+fn Collection.find_spare(self, now: Moment) -> Size? {
+  if @finished.find_where(sample => not sample.is_whole) is some(partial) { return partial }
+  if @finished.size < 2 { return none }
+
+  // There are several, and they're all complete.
+  @finished.find_where(sample => @finished.count(other => other.covers(sample)) > 1)
+    else @finished.find_where(sample => now >= sample.asked_at + min_stay)
 }

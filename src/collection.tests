@@ -21,3 +21,46 @@ test "finished and promised samples both take a place, and an abandoned one free
   expect collection.promise(sample("c"))
   expect collection.finished == [sample("a")] and collection.promised == [sample("c")]
 }
+
+fn with_finished(samples: [Sample]) -> Collection {
+  var collection = Collection(8)
+  for sample in samples {
+    expect collection.promise(sample)
+    collection.finish(sample.id)
+  }
+
+  collection
+}
+
+// Makes all the room that it can, and returns the ids that went, in order.
+fn Collection.remove_all_spares(edit self, age: Duration) -> Text {
+  var removed = ""
+  while @remove_spare(Moment.epoch() + age) is some(spare) { removed.add("{spare.id}") }
+  removed
+}
+
+test "partial samples go first, then a build's older dumps, and after a day its last one" {
+  var collection = with_finished([
+    sample("a", "1.0"),
+    sample("b", "2.0"),
+    sample("c", "2.0"),
+    sample("d", "3.0"),
+    sample("e", "3.0", is_whole: false),
+  ])
+  expect collection.remove_all_spares(24h - 1ms) == "eb"
+  expect collection.remove_all_spares(24h) == "ac"
+  expect collection.remove_all_spares(100_000h) == ""
+  expect collection.representative() == SampleId("d")
+}
+
+test "a promised dump doesn't stand in for the only complete one" {
+  var collection = with_finished([sample("a")])
+  expect collection.promise(sample("b"))
+  expect collection.remove_all_spares(100_000h) == ""
+}
+
+test "a newer dump with fewer kinds of section goes before the older one of its build" {
+  heap = Section { name: "heap", size: 1, sha256: 0.hex(64) }
+  var collection = with_finished([Sample { ..sample("a"), sections: [heap] }, sample("b")])
+  expect collection.remove_all_spares(0s) == "b"
+}

@@ -1,7 +1,8 @@
 import tasks
 import server/scenarios {
-  close, count_files_containing, kill, power_loss, start, wait, write_bytes,
+  close, count_files_containing, kill, move_clock, power_loss, start, wait, write_bytes,
 }
+import ./browsing { SampleListing }
 import ./client { ask, Caller, fetch, samples_of, send, with_server }
 
 with scenarios
@@ -156,5 +157,42 @@ test "when two versions of one piece arrive at once, the sample has the one that
     for line in finished {
       expect fetch(caller.group(), line.sample, "threads") == versions[0]
     }
+  })
+}
+
+test "a new build takes a partial sample's place at once, and an old build's after a day" {
+  with_server(settings: ["--allowance", "2"], () => {
+    caller = Caller { number: 1, heap_size: 2 << 20 }
+    expect caller.upload() == :everything
+    expect Caller { ..caller, number: 2 }.upload() == :sections
+    expect Caller { ..caller, number: 3 }.upload() == :nothing
+
+    expect Caller { number: 4, version: "2.0" }.upload() == :everything
+    expect Caller { number: 5, version: "3.0" }.upload() == :nothing
+    move_clock(24h)
+    expect Caller { number: 6, version: "3.0" }.upload() == :everything
+
+    expect samples_of(caller.group()).finished.map(line => line.version) == ["2.0", "3.0"]
+    wait(5s)
+    expect count_files_containing("<threads of 1>") + count_files_containing("<threads of 2>") == 0
+  })
+}
+
+test "new builds that arrive at once and then give up leave the group a complete sample" {
+  with_server(settings: ["--allowance", "2", "--patience", "10s"], () => {
+    kept = Caller { number: 11, version: "old" }
+    for caller in [Caller { number: 10, version: "older" }, kept] { _ = caller.upload() }
+    move_clock(24h)
+
+    wanted = simulate(only: [], () => {
+      tasks.map_index(3, number => Caller { number, version: "{number}.0" }.verdict().want)
+    })
+
+    expect wanted.count(want => want == :everything) == 1
+
+    wait(15s)
+    SampleListing { promised, finished, .. } = samples_of(kept.group())
+    expect promised == 0 and finished.size == 1
+    expect fetch(kept.group(), finished[0].sample, "heap") == kept.bytes_of("heap")
   })
 }
