@@ -10,10 +10,24 @@ import ./summary { CrashId, Section }
 import ./upload { Progress, Upload }
 import ./wants
 
+// Other changes wait while room is looked for, so only this many groups are asked to give some.
+const max_donors = 1_000
+
 // The operator's choices.
 pub data Policy {
   allowance: Allowance,
   patience: Duration,  // How long an upload keeps its place without a piece.
+  space: Size,         // The most that all finished and promised samples may take, in bytes.
+  max_dump: Size,      // The most that one may.
+}
+
+pub data CollectionIndexes { spare_charge: store.Index<Int> }
+
+pub CollectionIndexes is store.Indexes<GroupId, Collection> {
+  fn add_keys(edit self, _group: GroupId, collection: Collection) {
+    spare = collection.spare_charge()
+    if spare > 0 { @spare_charge.add(spare) }
+  }
 }
 
 pub data UploadIndexes { deadlines: store.Due }
@@ -23,8 +37,10 @@ pub UploadIndexes is store.Indexes<CrashId, Upload> {
 }
 
 pub type Archive {
-  pub readonly collections: store.Table<GroupId, Collection, store.OnDisk> = store.Table(),
+  pub readonly collections: store.Table<GroupId, Collection, store.OnDisk, CollectionIndexes> =
+    store.Table(),
   pub readonly uploads: store.Table<CrashId, Upload, store.InMemory, UploadIndexes> = store.Table(),
+  pub readonly used: Int = 0,  // The sum of the collections' charges.
 }
 
 pub Archive is store.Tables
@@ -51,33 +67,79 @@ pub fn Archive.offer(
     @abandon(edit tx, crash.id)
   }
 
-  var collection = @collection_for(policy, crash.group)
+  collection = @collection_for(policy, crash.group)
   if collection.finished.any(sample => sample.crash == crash.id) { return none }
 
+  // Only a build's first whole dump is worth removing other samples for.
   same_build = collection.samples().filter(sample => sample.build == crash.build)
-  sections = wants.lacking(same_build, dump)
-  if sections.is_empty() { return none }
+  choices = [
+    (wants.lacking(same_build, dump), not wants.has_whole_dump(same_build)),
+    (wants.lacking_small(same_build, dump), false),
+  ]
+  for (sections, may_remove) in choices {
+    if sections.is_empty() { continue }
+    sample = Sample {
+      id: SampleId(tx.new_id()),
+      crash: crash.id,
+      build: crash.build,
+      sections,
+      is_whole: sections.size == dump.size,
+      asked_at: tx.now,
+    }
 
-  sample = Sample {
-    id: SampleId(tx.new_id()),
-    crash: crash.id,
-    build: crash.build,
-    sections,
-    is_whole: sections.size == dump.size,
-    asked_at: tx.now,
+    plan = @plan_room(policy, crash.group, sample, may_remove) else continue
+    for group, changed in plan.changed { @save(group, changed) }
+    for spare in plan.removed { dump_files.remove_later(edit tx, spare) }
+
+    upload = Upload(crash.group, sample, tx.now + policy.patience)
+    @uploads.insert(crash.id, upload)
+    return upload
   }
 
-  // Only a build's first whole dump is worth another sample's place.
-  if collection.free_places() == 0 and not wants.has_whole_dump(same_build) {
-    dump_files.remove_later(edit tx, try collection.remove_spare(tx.now))
+  none
+}
+
+// The collections as they'll be once a sample is promised, and the samples that go to make room.
+data Plan { changed: Map<GroupId, Collection>, removed: List<Sample> }
+
+// Finds a place and space for a sample. It changes nothing, so that no sample is removed for one
+// that turns out not to fit.
+fn Archive.plan_room(
+  self,
+  policy: Policy,
+  group: GroupId,
+  sample: Sample,
+  may_remove: Bool,
+) -> Plan? {
+  if sample.size() > min(policy.max_dump, policy.space) { return none }
+
+  now = sample.asked_at
+  var own = @collection_for(policy, group), removed = List<Sample>()
+  if own.free_places() == 0 and may_remove { removed.push(try own.remove_spare(now)) }
+  if not own.promise(sample) { return none }
+
+  var changed = Map.of_pairs([(group, own)])
+  var excess = @used + sample.charge() - removed.sum(spare => spare.charge()) - policy.space
+  if excess > 0 and may_remove {
+    for row in @collections.all_by(it => it.spare_charge).reversed().limit(max_donors) {
+      var donor = changed.get(row.key()) else row.value()
+      while excess > 0 and donor.remove_spare(now) is some(spare) {
+        excess -= spare.charge()
+        removed.push(spare)
+        changed[row.key()] = donor
+      }
+
+      if excess <= 0 { break }
+    }
   }
 
-  if not collection.promise(sample) { return none }
+  if excess > 0 { none } else { Plan { changed, removed } }
+}
 
-  upload = Upload(crash.group, sample, tx.now + policy.patience)
-  @collections.put(crash.group, collection)
-  @uploads.insert(crash.id, upload)
-  upload
+// Every change to a collection is saved here, which keeps `used` up to date.
+fn Archive.save(edit self, group: GroupId, take collection: Collection) {
+  @used += collection.charge() - (@collections.get(group)?.charge() else 0)
+  @collections.put(group, collection)
 }
 
 pub fn Archive.finished_sample(self, group: GroupId, id: SampleId) -> Sample fails Rejection {
@@ -114,7 +176,7 @@ fn Archive.finish(edit self, crash: CrashId) {
   upload = @end_upload(crash)
   var collection = @collection_of(upload)
   collection.finish(upload.sample)
-  @collections.put(upload.group, collection)
+  @save(upload.group, collection)
 }
 
 // Ends a crash's upload, and frees its place.
@@ -122,7 +184,7 @@ pub fn Archive.abandon(edit self, edit tx: Tx, crash: CrashId) {
   upload = @end_upload(crash)
   var collection = @collection_of(upload)
   dump_files.remove_later(edit tx, collection.abandon(upload.sample))
-  @collections.put(upload.group, collection)
+  @save(upload.group, collection)
 }
 
 fn Archive.end_upload(edit self, crash: CrashId) -> Upload {
@@ -146,6 +208,9 @@ pub fn check_rules(before: Archive, after: Archive, edit tx: Tx) {
     total: collection => collection.promised.size,
   )
   tx.guard_rule("a place is promised for just as long as its upload lasts", promises_match)
+
+  charged = after.collections.total_change(before.collections, collection => collection.charge())
+  tx.guard_rule("the space in use is what the samples take", charged == after.used - before.used)
 
   keeps_complete_sample = after.collections.all_changes(before.collections, (_, was, now) => {
     was?.has_complete_sample() != true or now?.has_complete_sample() == true

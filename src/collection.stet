@@ -20,6 +20,11 @@ pub data Sample {
   asked_at: Moment,
 }
 
+pub fn Sample.size(self) -> Int { @sections.sum(section => Int(section.size)) }
+
+// What it counts for against the space. The minimum keeps the number of files and uploads bounded.
+pub fn Sample.charge(self) -> Int { max(@size(), 1 << 20) }
+
 // Whether this sample is of the same build, and has every kind of section that the other has.
 fn Sample.covers(self, other: Sample) -> Bool {
   @build == other.build
@@ -47,6 +52,16 @@ pub fn Collection.new(allowance: Allowance) -> Collection { Collection { allowan
 pub fn Collection.samples(self) -> List<Sample> { @finished + @promised }
 
 pub fn Collection.free_places(self) -> Int { @allowance - @finished.size - @promised.size }
+
+pub fn Collection.charge(self) -> Int {
+  @finished.sum(sample => sample.charge()) + @promised.sum(sample => sample.charge())
+}
+
+// About how much making room could free here, once the samples are old enough.
+pub fn Collection.spare_charge(self) -> Int {
+  kept = @representative()
+  @finished.sum(sample => if kept == sample.id { 0 } else { sample.charge() })
+}
 
 pub fn Collection.has_complete_sample(self) -> Bool { @finished.any(sample => sample.is_whole) }
 

@@ -16,12 +16,15 @@ import ./state { database }
 import ./talk
 
 type Patience = Duration where it >= 1s
+type Mebibytes = Int where 1 <= it <= 1 << 30
 
 data Options is cli.Cli {
-  listen: net.Address,       // where callers connect
-  data: cli.File?,           // the folder for counts and dumps (data by default)
-  allowance: Allowance = 8,  // how many samples a new group may have
-  patience: Patience = 10m,  // how long an upload keeps its place without sending a piece
+  listen: net.Address,               // where callers connect
+  data: cli.File?,                   // the folder for counts and dumps (data by default)
+  allowance: Allowance = 8,          // how many samples a new group may have
+  patience: Patience = 10m,          // how long an upload keeps its place without sending a piece
+  space_mib: Mebibytes = 102_400,    // the disk space for all samples
+  max_dump_mib: Mebibytes = 16_384,  // the largest dump to ask for
 }
 
 // Ends the uploads that were abandoned, and removes the files of samples that are gone.
@@ -52,7 +55,13 @@ fn run_listener(address: net.Address, setup: talk.Setup) {
 fn main() {
   system.private_file_modes()  // A dump holds a customer's memory.
   options = cli.read<Options>("triage")
-  policy = Policy { allowance: options.allowance, patience: options.patience }
+  policy = Policy {
+    allowance: options.allowance,
+    patience: options.patience,
+    space: options.space_mib << 20,
+    max_dump: options.max_dump_mib << 20,
+  }
+
   tokens = config.tokens_from_env("TOKENS")
   data: Path = options.data?.path() else "data"
   with saved_state.Store = saved_state_disk.open_in(database, data) {

@@ -24,9 +24,18 @@ pub fn lacking(samples: [Sample], dump: [Section]) -> List<Section> {
   dump.filter(section => lacks(samples, section))
 }
 
+// Returns what's still worth having when there's no room for all that's lacking.
+pub fn lacking_small(samples: [Sample], dump: [Section]) -> List<Section> {
+  claim every section in result {
+    dump.has(section) and every sample in samples { not sample.sections.has(section) }
+  }
+
+  dump.filter(section => is_small(section) and lacks(samples, section))
+}
+
 pub fn has_whole_dump(samples: [Sample]) -> Bool { samples.any(sample => sample.is_whole) }
 
-pub fn is_small(section: Section) -> Bool { section.size <= max_small_size }
+fn is_small(section: Section) -> Bool { section.size <= max_small_size }
 
 fn lacks(samples: [Sample], section: Section) -> Bool {
   if samples.any(sample => sample.sections.has(section)) { return false }

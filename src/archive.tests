@@ -1,0 +1,139 @@
+import ./signature { Signature }
+
+const mib = 1 << 20
+
+// An archive with a clock, for which a sample's bytes needn't exist.
+type Bench {
+  policy: Policy,
+  archive: Archive = Archive(),
+  now: Moment = Moment.epoch(),
+  crash_count: Int = 0,
+}
+
+fn Bench.new(space_mib: Size, allowance: Allowance = 8, max_dump_mib: Size = 100) -> Bench {
+  Bench {
+    policy: Policy {
+      allowance,
+      patience: 10m,
+      space: space_mib * mib,
+      max_dump: max_dump_mib * mib,
+    },
+  }
+}
+
+// Runs a change as the store would, and fails the test if it breaks a rule.
+fn Bench.change<T, E>(edit self, work: fn(edit Archive, edit Tx) -> T fails E) -> T {
+  @now += 1ms  // Fake transactions at one moment would make the same ids.
+  before = copy @archive
+  var tx = saved_state.fake_tx("", @now)
+  outcome = work(edit @archive, edit tx)
+  check_rules(before, @archive, edit tx)
+  expect tx.broken_rule is none
+  outcome
+}
+
+// Offers a new crash's dump, which has a small section and then a heap.
+fn Bench.offer(
+  edit self,
+  group: Str,
+  version: summary.Label,
+  dump_mib: Size,
+) -> (CrashId, Upload)? {
+  @crash_count += 1
+  crash = Crash {
+    id: @crash_count.hex(32),
+    fingerprint: [0; 32],
+    signature: Signature { functions: [] },
+    group: GroupId(group),
+    build: summary.Build { version, platform: "linux" },
+  }
+
+  sha256 = @crash_count.hex(64)
+  dump = [
+    Section { name: "threads", size: 9, sha256 },
+    Section { name: "heap", size: dump_mib * mib - 9, sha256 },
+  ]
+  policy = copy @policy
+  (crash.id, try @change((archive, tx) => archive.offer(edit tx, policy, crash, dump)))
+}
+
+// Offers a dump and finishes its upload. Returns the names of the sections that were taken.
+fn Bench.add(edit self, group: Str, version: summary.Label, dump_mib: Size) -> Text {
+  (crash, upload) = @offer(group, version, dump_mib) else return ""
+  @change((archive, _) => archive.finish(crash))
+  upload.remaining.map(section => "{section.name}").join(" ")
+}
+
+// Describes each finished sample, as "group version" for a complete one.
+fn Bench.contents(self) -> List<Text> {
+  @archive.collections.all().to_list().flat_map(((group, collection)) => {
+    collection.finished.map(sample => {
+      "{group} {sample.build.version}{if sample.is_whole { "" } else { " partial" }}"
+    })
+  })
+}
+
+test "promised samples take space, until they're abandoned" {
+  var bench = Bench(10)
+  (crash, _) = bench.offer("a", "1", 10) else panic("it fits exactly")
+  expect bench.add("b", "1", 2) == ""
+
+  bench.change((archive, tx) => archive.abandon(edit tx, crash))
+  expect bench.archive.used == 0
+  expect bench.add("b", "1", 2) == "threads heap"
+}
+
+test "a dump that doesn't fit still gives its small sections" {
+  var bench = if each(true, false) { Bench(5) } else { Bench(100, max_dump_mib: 5) }
+  expect bench.add("a", "1", 6) == "threads"
+  expect bench.add("a", "1", 5) == "threads heap"
+}
+
+test "space comes from the group with most to spare, and never from an only complete sample" {
+  var bench = Bench(20)
+  for (group, version, size) in [("a", "1", 2), ("a", "2", 2), ("b", "1", 8), ("b", "2", 8)] {
+    expect bench.add(group, version, size) == "threads heap"
+  }
+
+  expect bench.add("c", "1", 2) == ""  // Nothing is a day old yet.
+  bench.now += 24h
+  expect bench.add("c", "1", 2) == "threads heap"
+  expect bench.contents() == ["a 1", "a 2", "b 2", "c 1"]
+
+  expect bench.add("d", "1", 8) == "threads heap"
+  expect bench.add("e", "1", 2) == ""
+  expect bench.contents() == ["a 2", "b 2", "c 1", "d 1"]
+}
+
+test "nothing is removed for a dump that wouldn't fit anyway" {
+  var bench = Bench(5, allowance: 2)
+  expect bench.add("a", "1", 4) == "threads heap"
+  expect bench.add("a", "1", 4) == "threads"
+  bench.now += 24h
+  expect bench.add(each("a", "b"), "2", 2) == ""
+  expect bench.contents() == ["a 1", "a 1 partial"]
+}
+
+test "a group can give up both a place and more space for its own new build" {
+  var bench = Bench(9, allowance: 3)
+  for version in ["1", "2", "3"] { _ = bench.add("a", version, 3) }
+  bench.now += 24h
+  expect bench.add("a", "4", 6) == "threads heap"
+  expect bench.contents() == ["a 3", "a 4"]
+}
+
+test "the rules refuse a lost complete sample, a promise with no upload, and miscounted space" {
+  var bench = Bench(10)
+  _ = bench.add("a", "1", 2)
+  (crash, _) = bench.offer("b", "1", 2) else panic("there's room")
+
+  var after = copy bench.archive, tx = saved_state.fake_tx("", bench.now)
+  match each(0..3) {
+    0 => after.save(GroupId("a"), Collection(8))
+    1 => after.uploads.remove(crash)
+    else => after.used += 1
+  }
+
+  check_rules(bench.archive, after, edit tx)
+  expect tx.broken_rule is not none
+}
