@@ -197,6 +197,18 @@ fn Archive.collection_of(self, upload: Upload) -> Collection {
   @collections.get(upload.group) else panic("an upload has a place in its group's collection")
 }
 
+pub fn Archive.delete(edit self, edit tx: Tx, group: GroupId, id: SampleId) fails Rejection {
+  var collection = @collections.get(group) else fail Rejection.missing
+  dump_files.remove_later(edit tx, collection.delete(id) else fail Rejection.missing)
+  @save(group, collection)
+}
+
+pub fn Archive.set_allowance(edit self, group: GroupId, allowance: Allowance) fails Rejection {
+  var collection = @collections.get(group) else Collection(allowance)
+  if not collection.set_allowance(allowance) { fail Rejection.taken }
+  @save(group, collection)
+}
+
 // Checks a change to the archive before it's saved.
 pub fn check_rules(before: Archive, after: Archive, edit tx: Tx) {
   promises_match = after.uploads.totals_match(
@@ -213,8 +225,12 @@ pub fn check_rules(before: Archive, after: Archive, edit tx: Tx) {
   tx.guard_rule("the space in use is what the samples take", charged == after.used - before.used)
 
   keeps_complete_sample = after.collections.all_changes(before.collections, (_, was, now) => {
-    was?.has_complete_sample() != true or now?.has_complete_sample() == true
+    earlier = was else return true
+    later = now else return not earlier.has_complete_sample()
+    later.has_complete_sample()
+      or not earlier.has_complete_sample()
+      or later.deletions > earlier.deletions
   })
 
-  tx.guard_rule("a group that has a complete sample keeps one", keeps_complete_sample)
+  tx.guard_rule("only a developer removes a last complete sample", keeps_complete_sample)
 }

@@ -4,6 +4,7 @@ import json { Json }
 import net
 import server/auth_throttle
 import server/config
+import server/rules
 import server/store
 import ./archive { Policy }
 import ./collection { Allowance, Sample, SampleId }
@@ -114,4 +115,20 @@ pub fn start_download(_developer: Developer, files: DumpFiles, fetch: Fetch) -> 
   (start, size) = sample.span_of(fetch.section) else fail Rejection.missing
   if fetch.offset > size { fail Rejection.bad }
   files.download(sample.id, start + fetch.offset, size - fetch.offset)
+}
+
+// This is the only way for a group to lose its last complete sample, as when its bug is fixed.
+pub fn delete_sample(developer: Developer, group: GroupId, sample: SampleId) {
+  database.change(rules.no_caller(), (state, tx) => {
+    state.archive.delete(edit tx, group, sample)
+    tx.allow_when_full()
+    tx.log_after_commit("{developer.name} deleted sample {sample}")
+  })
+}
+
+pub fn set_allowance(_developer: Developer, group: GroupId, allowance: Allowance) {
+  database.change(rules.no_caller(), (state, _) => {
+    state.counts.check_has_group(group)
+    state.archive.set_allowance(group, allowance)
+  })
 }

@@ -1,4 +1,4 @@
-import server/scenarios { write_bytes, write_file }
+import server/scenarios { count_files_containing, wait, write_bytes, write_file }
 import ./client { ask, body_of, Caller, fetch, samples_of, send, with_server }
 
 with scenarios
@@ -48,6 +48,8 @@ test "without a developer's token, a caller sees nothing and is disconnected" {
       "BUILDS {group}",
       "SAMPLES {group}",
       "FETCH {group} {sample} heap 0",
+      "DELETE {group} {sample}",
+      "ALLOW {group} 1",
     ] {
       reply = write_bytes(line, "{line}\nGROUPS\n", 1s)
       expect reply.bytes() == "ERR denied\n" and reply.is_closed()
@@ -90,5 +92,26 @@ test "a download from a file that was cut short breaks off, and isn't padded" {
     client.sign_in("ann")
     reply = write_bytes("ann", "FETCH {caller.group()} {sample} heap 0\n", 1s)
     expect reply.bytes() == "OK \{\"size\":30}\n" and reply.is_closed()
+  })
+}
+
+test "a developer can free a fixed bug's space and stop its uploads, and its count goes on" {
+  with_server(settings: ["--space-mib", "1"], () => {
+    (fixed, other) = (Caller { number: 1 }, Caller { number: 2, stack: ["save"] })
+    group = fixed.group()
+    expect fixed.upload() == :everything and other.upload() == :nothing
+    expect ask("ALLOW {group} 0") == "ERR taken"
+
+    sample = samples_of(group).finished[0].sample
+    expect ask("DELETE {group} {sample}") == "OK \{}"
+    expect ask("DELETE {group} {sample}") == "ERR missing"
+    expect ask("ALLOW {group} 0") == "OK \{}"
+    wait(5s)
+    expect count_files_containing("<threads of 1>") == 0
+
+    expect Caller { number: 3 }.upload() == :nothing and other.upload() == :everything
+    expect ask("BUILDS {group}").contains(`"crashes":2`)
+
+    expect ask("ALLOW {group} 33") == "ERR bad" and ask("ALLOW 0123 1") == "ERR missing"
   })
 }

@@ -41,9 +41,15 @@ pub type Collection {
   pub readonly allowance: Allowance,
   pub readonly finished: List<Sample> = [],  // The oldest is first.
   pub readonly promised: List<Sample> = [],
+  pub readonly deletions: Int = 0,  // How many samples developers have deleted.
 }
   // **Allowance.** Finished and promised samples never exceed it.
   claim @finished.size + @promised.size <= @allowance
+
+  // **The only complete sample.** It's lost only if a developer deletes it.
+  claim every method except [delete] {
+    if (old self).has_complete_sample() { @has_complete_sample() }
+  }
 
 pub Collection is store.Row
 
@@ -124,4 +130,22 @@ fn Collection.find_spare(self, now: Moment) -> Size? {
   // There are several, and they're all complete.
   @finished.find_where(sample => @finished.count(other => other.covers(sample)) > 1)
     else @finished.find_where(sample => now >= sample.asked_at + min_stay)
+}
+
+// ## What developers can do
+
+// Returns none if there's no such finished sample.
+pub fn Collection.delete(edit self, id: SampleId) -> Sample? {
+  claim every other in old @finished { other.id == id or @finished.has(other) }
+
+  index = try @finished.find_where(sample => sample.id == id)
+  @deletions += 1
+  @finished.remove(index)
+}
+
+// Returns false if more places than that are taken.
+pub fn Collection.set_allowance(edit self, allowance: Allowance) -> Bool {
+  if @finished.size + @promised.size > allowance { return false }
+  @allowance = allowance
+  true
 }

@@ -33,7 +33,10 @@ fn tidy_up(files: DumpFiles) {
     () => jobs.when_due(
       database,
       state => state.archive.uploads.times(it => it.deadlines),
-      (state, tx, crash) => state.archive.abandon(edit tx, crash),
+      (state, tx, crash) => {
+        state.archive.abandon(edit tx, crash)
+        tx.allow_when_full()
+      },
     ),
     () => Removals {}.run_calls(database, :one_peer, job => files.remove(job.value)),
   )

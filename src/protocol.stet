@@ -1,6 +1,6 @@
 // Parses a line into a request. README.md describes the protocol.
 import json
-import ./collection { SampleId }
+import ./collection { Allowance, SampleId }
 import ./rejection { Rejection }
 import ./signature { GroupId }
 import ./summary { CrashId, SectionName, Sha256, Summary }
@@ -23,6 +23,8 @@ pub type DeveloperRequest =
   | builds(group: GroupId, cursor: Text)
   | samples(GroupId)
   | fetch(Fetch)
+  | delete(group: GroupId, sample: SampleId)
+  | allow(group: GroupId, allowance: Allowance)
 
 pub data Fetch { group: GroupId, sample: SampleId, section: Text, offset: Size }
 
@@ -34,7 +36,7 @@ pub fn parse(line: [u8]) -> Request fails Rejection {
     "REPORT" => :report(json.try_decode<Summary>(arguments) else fail Rejection.bad)
     "PIECE" => :piece(parse_piece_header(arguments) else fail Rejection.bad)
     "AUTH" => :sign_in(arguments)
-    "GROUPS" | "BUILDS" | "SAMPLES" | "FETCH" =>
+    "GROUPS" | "BUILDS" | "SAMPLES" | "FETCH" | "DELETE" | "ALLOW" =>
       :from_developer(parse_developer_request(words_of(text)))
     else => fail Rejection.unknown
   }
@@ -64,11 +66,16 @@ fn parse_developer_request(words: [Str]) -> DeveloperRequest fails Rejection {
       section,
       offset: parse_size(offset) else fail Rejection.bad,
     })
+    ["DELETE", group, sample] => :delete(GroupId(group), SampleId(sample))
+    ["ALLOW", group, number] =>
+      :allow(GroupId(group), parse_allowance(number) else fail Rejection.bad)
     else => fail Rejection.bad
   }
 }
 
 fn parse_size(word: Str) -> Size? { Size.of(try word.parse_digits(10)) }
+
+fn parse_allowance(word: Str) -> Allowance? { Allowance.of(try word.parse_digits(10)) }
 
 fn words_of(text: Str) -> List<Str> fails Rejection {
   words = text.words().list()

@@ -65,7 +65,7 @@ fn respond(
     }
     :sign_in(token) => {
       developer = browsing.sign_in(connection.socket, token, setup.tokens)
-      connection.send("OK \{}\n")
+      send_ok(edit connection, Done {})
     }
     :from_developer(wanted) =>
       respond_to_developer(edit connection, developer else fail Rejection.denied, wanted, setup)
@@ -86,9 +86,18 @@ fn respond_to_developer(
       send_ok(edit connection, browsing.list_samples(developer, setup.policy, group))
     :fetch(fetch) =>
       send_download(edit connection, browsing.start_download(developer, setup.files, fetch))
+    :delete(group, sample) => {
+      browsing.delete_sample(developer, group, sample)
+      send_ok(edit connection, Done {})
+    }
+    :allow(group, allowance) => {
+      browsing.set_allowance(developer, group, allowance)
+      send_ok(edit connection, Done {})
+    }
   }
 }
 
+data Done is json.Json {}
 data DownloadHeader is json.Json { size: Int }
 
 fn send_download(edit connection: listener.Connection, take download: Download) {
