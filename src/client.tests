@@ -71,6 +71,10 @@ pub data Caller {
   heap_size: Size = 30,
 }
 
+// The two pieces of a dump that has the default sizes.
+pub const threads = Piece { section: "threads", offset: 0, size: 20 }
+pub const heap = Piece { section: "heap", offset: 0, size: 30 }
+
 pub fn Caller.id(self) -> Text { @number.hex(32) }
 
 pub fn Caller.group(self) -> GroupId { Signature.of_stack(@stack).group() }

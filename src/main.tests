@@ -1,6 +1,9 @@
 import tasks
-import server/scenarios { power_loss, start, write_bytes }
-import ./client { Caller, send, with_server }
+import server/scenarios {
+  checkpoint, count_files_containing, move_clock, power_loss, send_sigterm, start, wait,
+  write_bytes,
+}
+import ./client { ask, Caller, fetch, heap, samples_of, send, threads, with_server }
 
 with scenarios
 
@@ -46,5 +49,68 @@ test "a line that can't be parsed closes the connection, and the lines after it 
     }
 
     expect crash.report().contains(`"is_new":true`)
+  })
+}
+
+// Expects that the caller's group has just one sample, which is this caller's whole dump.
+fn expect_complete_sample_of(caller: Caller) {
+  [line] = samples_of(caller.group()).finished else panic("there should be one sample")
+  for name in ["threads", "heap"] {
+    expect fetch(caller.group(), line.sample, name) == caller.bytes_of(name)
+  }
+}
+
+// This runs many times, with a crash, a power loss, a full disk or a failed sync at each write.
+test "whatever fails, a crash is counted once, confirmed pieces are kept, and the dump is exact" {
+  with_server(() => {
+    caller = Caller { number: 1 }
+    replies = simulate(() => [caller.report(), caller.send_piece(threads), caller.send_piece(heap)])
+
+    verdict = caller.verdict()
+    if replies[0].starts_with("OK") { expect not verdict.is_new }
+    if replies[1].starts_with("OK") { expect not verdict.sections.has("threads") }
+    if replies[2].starts_with("OK") { expect verdict.want == :nothing }
+
+    _ = caller.upload()
+    power_loss()
+    start([])
+    expect ask("GROUPS").contains(`"crashes":1,`)
+    expect_complete_sample_of(caller)
+  })
+}
+
+test "whatever fails while room is made, a complete sample stays, and no file is left behind" {
+  with_server(settings: ["--allowance", "2", "--patience", "10s"], () => {
+    (removed, kept) = (Caller { number: 1 }, Caller { number: 2, version: "2.0" })
+    quitter = Caller { number: 3, version: "3.0" }
+    for caller in [removed, kept] { _ = caller.upload() }
+    move_clock(24h)
+
+    simulate(() => {
+      _ = quitter.report()
+      _ = quitter.send_piece(threads)
+      wait(12s)
+    })
+
+    expect quitter.verdict().want == :everything
+    wait(2m)
+    expect samples_of(kept.group()).promised == 0
+    expect_complete_sample_of(kept)
+    expect count_files_containing("<threads of 1>") + count_files_containing("<threads of 3>") == 0
+  })
+}
+
+test "a shutdown doesn't wait for an idle caller, and an upload goes on after it" {
+  with_server(() => {
+    caller = Caller { number: 1 }
+    _ = write_bytes("idle", "{caller.report_line()}\n", 1s)
+    _ = caller.send_piece(threads)
+
+    since = checkpoint()
+    send_sigterm()
+    expect since.exit_codes() == [0] and checkpoint().at - since.at < 1000
+
+    start([])
+    expect caller.verdict().next == heap
   })
 }

@@ -3,12 +3,10 @@ import server/scenarios {
   close, count_files_containing, kill, move_clock, power_loss, start, wait, write_bytes,
 }
 import ./browsing { SampleListing }
-import ./client { ask, Caller, fetch, samples_of, send, with_server }
+import ./client { ask, Caller, fetch, heap, samples_of, send, threads, with_server }
 
 with scenarios
 
-const threads = Piece { section: "threads", offset: 0, size: 20 }
-const heap = Piece { section: "heap", offset: 0, size: 30 }
 const done = `OK {"is_done":true}`
 
 test "a build's first crash is asked for everything, the next few for a section, the rest for nothing" {
