@@ -1,3 +1,4 @@
+import sim
 import ./signature { Signature }
 
 const mib = 1 << 20
@@ -136,4 +137,68 @@ test "the rules refuse a lost complete sample, a promise with no upload, and mis
 
   check_rules(bench.archive, after, edit tx)
   expect tx.broken_rule is not none
+}
+
+// ## Random histories
+// These check the spec's rules from the outside, with none of the code's own sums or tests.
+
+fn Bench.all_samples(self) -> List<Sample> {
+  @archive.collections.all().values().flat_map(each => each.finished + each.promised)
+}
+
+fn Bench.groups_with_complete_sample(self) -> Set<GroupId> {
+  Set.of(@archive.collections.all().to_list().filter_map(((group, collection)) => {
+    if collection.finished.any(sample => sample.sections.size == 2) { group } else { none }
+  }))
+}
+
+fn Bench.take_random_step(edit self) {
+  uploading = @archive.uploads.all().keys()
+  if uploading.is_empty() or Sim.below(2) == 0 {
+    if Sim.below(6) == 0 { @now += 25h }
+    _ = @offer(sim.one_of(["a", "b", "c"]), "{Sim.below(4)}", 2 + Sim.below(4))
+    return
+  }
+
+  crash = uploading[Sim.below(uploading.size)]
+  if Sim.below(3) == 0 {
+    @change((archive, tx) => archive.abandon(edit tx, crash))
+  } else {
+    @change((archive, _) => archive.finish(crash))
+  }
+}
+
+test "in any history, the allowance and the space hold, and samples go only for a whole dump" {
+  simulate(() => {
+    (space_mib, allowance) = (5 + Sim.below(30), Allowance(1 + Sim.below(4)))
+    var bench = Bench(space_mib, allowance)
+    for _ in 0..80 {
+      before = copy bench
+      bench.take_random_step()
+
+      for collection in bench.archive.collections.all().values() {
+        expect collection.finished.size + collection.promised.size <= allowance
+      }
+
+      expect bench.all_samples().sum(sample => sample.sections.sum(each => Int(each.size)))
+        <= space_mib * mib
+      expect bench.groups_with_complete_sample().has_all(before.groups_with_complete_sample())
+
+      if not Set.of(bench.contents()).has_all(Set.of(before.contents())) {
+        expect bench.archive.uploads.get(bench.crash_count.hex(32))?.remaining.size == 2
+      }
+
+      // No build has its heap twice.
+      for collection in bench.archive.collections.all().values() {
+        heaps = (collection.finished + collection.promised).filter(each => each.sections.size == 2)
+        expect Set.of(heaps.map(each => each.build)).size == heaps.size
+      }
+    }
+
+    for crash in bench.archive.uploads.all().keys() {
+      bench.change((archive, tx) => archive.abandon(edit tx, crash))
+    }
+
+    expect bench.archive.collections.all().values().all(each => each.promised.is_empty())
+  })
 }

@@ -1,0 +1,30 @@
+type Command = report | piece | auth | groups | builds | samples | fetch | delete | allow
+
+test "any line is parsed or rejected" (command: Command, words: List<Text>) {
+  _ = parse("{command.name.upper_ascii()} {words.join(" ")}") catch reason {
+    expect reason is :bad
+    return
+  }
+}
+
+fn report_of(sections: [(Str, Int)]) -> Text {
+  table_json = sections.map(((name, size)) => {
+    json.object().put("name", name).put("size", size).put("sha256", 0.hex(64)).finish()
+  })
+
+  `REPORT {"crash":"`
+    + 0.hex(32)
+    + `","version":"1","platform":"p","stack":[],"sections":[`
+    + table_json.join(",")
+    + "]}"
+}
+
+test "a section table has its limits" {
+  expect parse(report_of([("heap", 1 << 40)])) is :report(_)
+  bad_section = each(("heap", (1 << 40) + 1), ("heap", -1), ("", 1), ("two words", 1))
+  expect parse(report_of([bad_section])) fails :bad
+
+  names = List.filled_by(257, i => "s{i}")
+  expect parse(report_of(names[..256].map(name => (name[..], 1)))) is :report(_)
+  expect parse(report_of(names.map(name => (name[..], 1)))) fails :bad
+}
