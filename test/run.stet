@@ -1,0 +1,126 @@
+// Tries the built server on a bad release: thousands of callers with the same huge dump, a kill
+// partway through its upload, and the largest summary. Set HEAP_MIB to try a larger dump.
+import codec
+import exec
+import json
+import net
+import settings
+import sha256
+import tasks
+import server/listener { Connection }
+
+const mib = 1 << 20
+const caller_count = 5_000
+const token: Literal = "0123456789abcdef0123456789abcdef"
+
+data Section is json.Json { name: Text, size: Int, sha256: Text }
+
+fn check(holds: Bool, what: Str) {
+  if not holds { panic("expected that {what}") }
+}
+
+fn start_server(port: net.Port) -> exec.Child {
+  program = Env.get("PROGRAM") else panic("PROGRAM isn't set")
+  command = exec.any_program(program, ["--listen", "127.0.0.1:{port}"])
+  tokens = exec.EnvVar { name: "TOKENS", value: "ann:{token}" }
+  :started(server) = exec.start(command, exec.Start {
+    output: :pipe,
+    error: :inherit,
+    settings: [tokens],
+  }) else panic("the server didn't start")
+
+  check(Exec.stream(server, :output)?.next() is not none, "the server starts")
+  server
+}
+
+fn with_connection<T, E>(port: net.Port, talk: fn(edit Connection) -> T fails E) -> T {
+  socket = net.connect("127.0.0.1", port)
+  var connection = listener.wrap_outgoing(socket.id(), 60s)
+  talk(edit connection)
+}
+
+// Sends a request, and returns the JSON in its reply, which has to be OK.
+fn request(edit connection: Connection, line: Str, body: [u8] = []) -> json.Doc {
+  connection.send(concat(["{line}\n", body]))
+  reply = connection.read_line(16 * mib).utf8_lossy()
+  json.parse(reply.strip_prefix("OK ") else panic("unexpected reply: {reply}"))
+}
+
+fn report(port: net.Port, number: Int, stack: [Text], sections: List<Section>) -> json.Doc {
+  summary = json.object()
+    .put("crash", number.hex(32))
+    .put("version", "2.0")
+    .put("platform", "linux")
+    .put("stack", stack)
+    .put("sections", sections)
+    .finish()
+  with_connection(port, connection => request(edit connection, "REPORT {summary}"))
+}
+
+fn heap_piece(index: Int) -> List<u8> { index.hex(16).repeat(mib / 16).into_bytes() }
+
+fn hash_of_heap(heap_mib: Int) -> Text {
+  var hash = sha256.Sha256.new()
+  for index in 0..heap_mib { hash.add(heap_piece(index)) }
+  codec.hex(hash.digest())
+}
+
+fn send_pieces(port: net.Port, number: Int, from: Int, to: Int) {
+  with_connection(port, connection => {
+    for index in from..to {
+      bytes = heap_piece(index)
+      hash = codec.hex(sha256.sha256(bytes))
+      _ = request(edit connection, "PIECE {number.hex(32)} heap {index * mib} {mib} {hash}", bytes)
+    }
+  })
+}
+
+fn check_what_a_developer_gets(edit connection: Connection, heap_mib: Int) {
+  _ = request(edit connection, "AUTH {token}")
+  groups = request(edit connection, "GROUPS")
+  top = groups.at("items").item(0)
+  check(top.at("crashes").int() == caller_count, "every crash is counted once")
+
+  line = "FETCH {top.at("group").text()} {top.at("representative").text()} heap 0"
+  check(request(edit connection, line).at("size").int() == heap_mib * mib, "the size is right")
+  for index in 0..heap_mib {
+    check(connection.read_exact(mib) == heap_piece(index), "the dump comes back as it was sent")
+  }
+}
+
+// The most sections with the longest names, and a stack that nearly fills the line.
+fn check_largest_summary(port: net.Port) {
+  sections = List.filled_by(256, i => Section { name: i.hex(64), size: 1, sha256: 0.hex(64) })
+  verdict = report(port, caller_count, List.filled(53_000, "f"), sections)
+  check(verdict.at("want").text() == "everything", "the largest summary is accepted")
+}
+
+fn main() {
+  port = settings.port("PORT") else panic("PORT isn't set")
+  heap_mib = Env.get("HEAP_MIB")?.to_int() else 256
+  stack: List<Text> = ["draw", "main"]
+  sections: List<Section> = [
+    Section { name: "heap", size: heap_mib * mib, sha256: hash_of_heap(heap_mib) },
+  ]
+
+  first_server = start_server(port)
+  wanted = tasks.map_index(caller_count, max_tasks: 200, number => {
+    copy report(port, number, stack, sections).at("want").text()
+  })
+
+  check(wanted.count(want => want == "nothing") == caller_count - 1, "all but one are declined")
+  chosen = wanted.find("everything") else panic("nobody was asked for the dump")
+
+  half = heap_mib / 2
+  send_pieces(port, chosen, 0, half)
+  _ = exec.stop(first_server, :kill, 10s)
+
+  server = start_server(port)
+  verdict = report(port, chosen, stack, sections)
+  check(verdict.at("next").at("offset").int() == half * mib, "the upload resumes where it was")
+  send_pieces(port, chosen, half, heap_mib)
+
+  check_largest_summary(port)
+  with_connection(port, connection => check_what_a_developer_gets(edit connection, heap_mib))
+  check(exec.stop(server, :term, 10s) is :exited(0), "the server stops cleanly")
+}
