@@ -102,6 +102,16 @@ pub fn Archive.offer(
 // The collections as they'll be once a sample is promised, and the samples that go to make room.
 data Plan { changed: Map<GroupId, Collection>, removed: List<Sample> }
 
+spec fn Archive.has_complete_sample(self, group: GroupId) -> Bool {
+  @collections.row(group) is some(collection) and collection.has_complete_sample()
+}
+
+spec fn Archive.keeps_complete_samples_in(self, changed: Map<GroupId, Collection>) -> Bool {
+  every group, collection in changed {
+    if @has_complete_sample(group) { collection.has_complete_sample() }
+  }
+}
+
 // Finds a place and space for a sample. It changes nothing, so that no sample is removed for one
 // that turns out not to fit.
 fn Archive.plan_room(
@@ -111,6 +121,8 @@ fn Archive.plan_room(
   sample: Sample,
   may_remove: Bool,
 ) -> Plan? {
+  claim if result is some(plan) { @keeps_complete_samples_in(plan.changed) }
+
   if sample.size() > min(policy.max_dump, policy.space) { return none }
 
   now = sample.asked_at
@@ -122,11 +134,17 @@ fn Archive.plan_room(
   var excess = @used + sample.charge() - removed.sum(spare => spare.charge()) - policy.space
   if excess > 0 and may_remove {
     for row in @collections.all_by(it => it.spare_charge).reversed().limit(max_donors) {
-      var donor = changed.get(row.key()) else row.value()
+      invariant @keeps_complete_samples_in(changed)
+
+      id = row.key()
+      var donor = changed.get(id) else @collection_for(policy, id)
       while excess > 0 and donor.remove_spare(now) is some(spare) {
+        invariant @keeps_complete_samples_in(changed)
+        invariant if @has_complete_sample(id) { donor.has_complete_sample() }
+
         excess -= spare.charge()
         removed.push(spare)
-        changed[row.key()] = donor
+        changed[id] = donor
       }
 
       if excess <= 0 { break }
@@ -209,28 +227,30 @@ pub fn Archive.set_allowance(edit self, group: GroupId, allowance: Allowance) fa
   @save(group, collection)
 }
 
-// Checks a change to the archive before it's saved.
-pub fn check_rules(before: Archive, after: Archive, edit tx: Tx) {
-  promises_match = after.uploads.totals_match(
+// ## Rules for a change, which `State.rules` applies
+
+pub inline fn Archive.promises_match_uploads(self, before: Archive) -> Bool {
+  @uploads.totals_match(
     before.uploads,
     key: upload => upload.group,
     amount: _ => 1,
-    totals: after.collections,
+    totals: @collections,
     totals_before: before.collections,
     total: collection => collection.promised.size,
   )
-  tx.guard_rule("a place is promised for just as long as its upload lasts", promises_match)
+}
 
-  charged = after.collections.total_change(before.collections, collection => collection.charge())
-  tx.guard_rule("the space in use is what the samples take", charged == after.used - before.used)
+pub inline fn Archive.space_adds_up(self, before: Archive) -> Bool {
+  @collections.total_change(before.collections, collection => collection.charge())
+    == @used - before.used
+}
 
-  keeps_complete_sample = after.collections.all_changes(before.collections, (_, was, now) => {
+pub inline fn Archive.keeps_complete_samples_of(self, before: Archive) -> Bool {
+  @collections.all_changes(before.collections, (_, was, now) => {
     earlier = was else return true
     later = now else return not earlier.has_complete_sample()
     later.has_complete_sample()
       or not earlier.has_complete_sample()
       or later.deletions > earlier.deletions
   })
-
-  tx.guard_rule("only a developer removes a last complete sample", keeps_complete_sample)
 }

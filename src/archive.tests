@@ -1,5 +1,7 @@
 import sim
+import ./rule_check { rules_allow }
 import ./signature { Signature }
+import ./state { State }
 
 const mib = 1 << 20
 
@@ -28,8 +30,7 @@ fn Bench.change<T, E>(edit self, work: fn(edit Archive, edit Tx) -> T fails E) -
   before = copy @archive
   var tx = saved_state.fake_tx("", @now)
   outcome = work(edit @archive, edit tx)
-  check_rules(before, @archive, edit tx)
-  expect tx.broken_rule is none
+  expect rules_allow(State { archive: before }, State { archive: copy @archive })
   outcome
 }
 
@@ -128,15 +129,14 @@ test "the rules refuse a lost complete sample, a promise with no upload, and mis
   _ = bench.add("a", "1", 2)
   (crash, _) = bench.offer("b", "1", 2) else panic("there's room")
 
-  var after = copy bench.archive, tx = saved_state.fake_tx("", bench.now)
+  var after = copy bench.archive
   match each(0..3) {
     0 => after.save(GroupId("a"), Collection(8))
     1 => after.uploads.remove(crash)
     else => after.used += 1
   }
 
-  check_rules(bench.archive, after, edit tx)
-  expect tx.broken_rule is not none
+  expect not rules_allow(State { archive: bench.archive }, State { archive: after })
 }
 
 // ## Random histories

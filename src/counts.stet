@@ -1,6 +1,5 @@
 // The counts of crashes. They're kept apart from the samples, so that they never depend on them.
 import json { Json }
-import server/saved_state
 import server/store
 import ./rejection { Rejection }
 import ./signature { GroupId, Signature }
@@ -52,8 +51,30 @@ pub fn Counts.check_has_group(self, group: GroupId) fails Rejection {
   if not @groups.has(group) { fail Rejection.missing }
 }
 
+spec fn Counts.in_group(self, group: GroupId) -> Int { @groups.row(group)?.tally.crashes else 0 }
+
+spec fn Counts.in_build(self, group: GroupId, build: Build) -> Int {
+  @builds.row((group, build))?.crashes else 0
+}
+
 // Counts a crash unless it has been counted already, and returns whether it was new.
 pub fn Counts.add(edit self, crash: Crash, now: Moment) -> Bool fails Rejection {
+  // **Counted once.** A new id adds one to its group's count and its build's, and a known one
+  // changes nothing.
+  claim succeeds
+    == (old @receipts.row(crash.id) is none
+      or old @receipts.row(crash.id)?.fingerprint == crash.fingerprint)
+  claim if succeeds {
+    result == (old @receipts.row(crash.id) is none) and @receipts.row(crash.id) is not none
+  }
+
+  claim if succeeds and result {
+    @in_group(crash.group) == (old self).in_group(crash.group) + 1
+      and @in_build(crash.group, crash.build) == (old self).in_build(crash.group, crash.build) + 1
+  } else {
+    identical(self, old self)
+  }
+
   Crash { id, fingerprint, signature, group, build } = crash
   if @receipts.get(id) is some(earlier) {
     if earlier.fingerprint != fingerprint { fail Rejection.conflict }
@@ -71,28 +92,30 @@ fn plus_one(tally: Tally?, now: Moment) -> Tally {
   Tally { ..earlier, crashes: earlier.crashes + 1, last_seen: now }
 }
 
-// Checks a change to the counts before it's saved.
-pub fn check_rules(before: Counts, after: Counts, edit tx: saved_state.Tx) {
-  stays_counted = after.receipts.all_old_rows(before.receipts, _ => false)
-  tx.guard_rule("a counted crash is never changed or forgotten", stays_counted)
+// ## Rules for a change, which `State.rules` applies
 
-  groups_add_up = after.receipts.totals_match(
+pub inline fn Counts.keeps_every_crash_of(self, before: Counts) -> Bool {
+  @receipts.all_old_rows(before.receipts, _ => false)
+}
+
+pub inline fn Counts.groups_add_up(self, before: Counts) -> Bool {
+  @receipts.totals_match(
     before.receipts,
     key: receipt => receipt.group,
     amount: _ => 1,
-    totals: after.groups,
+    totals: @groups,
     totals_before: before.groups,
     total: group => group.tally.crashes,
   )
-  tx.guard_rule("a group's count is the number of its crashes", groups_add_up)
+}
 
-  builds_add_up = after.receipts.totals_match(
+pub inline fn Counts.builds_add_up(self, before: Counts) -> Bool {
+  @receipts.totals_match(
     before.receipts,
     key: receipt => (receipt.group, receipt.build),
     amount: _ => 1,
-    totals: after.builds,
+    totals: @builds,
     totals_before: before.builds,
     total: tally => tally.crashes,
   )
-  tx.guard_rule("a build's count is the number of its crashes", builds_add_up)
 }

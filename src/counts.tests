@@ -1,3 +1,6 @@
+import ./rule_check { rules_allow }
+import ./state { State }
+
 const start = Moment.epoch()
 
 fn crash(number: Int, version: summary.Label = "1.0", function: Str = "draw") -> Crash {
@@ -24,10 +27,9 @@ test "a crash is counted once, in its group and under its build" {
 fn is_allowed(make_edit: fn(edit Counts) fails Rejection) -> Bool {
   var before = Counts()
   _ = before.add(crash(1), start)
-  var after = copy before, tx = saved_state.fake_tx("", start)
+  var after = copy before
   make_edit(edit after)
-  check_rules(before, after, edit tx)
-  tx.broken_rule is none
+  rules_allow(State { counts: before }, State { counts: after })
 }
 
 test "the rules refuse a count that doesn't match the crashes" {

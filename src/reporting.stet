@@ -52,6 +52,10 @@ pub fn receive_piece(
   header: PieceHeader,
   bytes: [u8],
 ) -> Receipt {
+  // **Checked pieces.** Only the caller's bytes are written, and success means they're on disk.
+  claim before DumpFiles.write(_, _, _, written) { written == bytes }
+  claim if succeeds { DumpFiles.write returned _ }
+
   if codec.hex(sha256.sha256(bytes)) != header.sha256 { fail Rejection.damaged }
   progress = dump_files.with_lock(header.crash, () => save_piece(policy, files, header, bytes))
     else fail Rejection.busy

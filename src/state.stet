@@ -15,7 +15,32 @@ pub State is saved_state.Stored {
 
   // This runs after every change, and nothing is saved if a rule is broken.
   fn rules(before: State, after: State, edit tx: saved_state.Tx) {
-    counts.check_rules(before.counts, after.counts, edit tx)
-    archive.check_rules(before.archive, after.archive, edit tx)
+    stays_counted = tx.keeps_rule(
+      "a counted crash is never changed or forgotten",
+      after.counts.keeps_every_crash_of(before.counts),
+    )
+    proved require stays_counted
+
+    counts_add_up = tx.keeps_rule(
+      "each count is the number of its crashes",
+      after.counts.groups_add_up(before.counts) and after.counts.builds_add_up(before.counts),
+    )
+    proved require counts_add_up
+
+    keeps_complete_samples = tx.keeps_rule(
+      "only a developer removes a group's last complete sample",
+      after.archive.keeps_complete_samples_of(before.archive),
+    )
+    proved require keeps_complete_samples
+
+    tx.guard_rule(
+      "a place is promised for just as long as its upload lasts",
+      after.archive.promises_match_uploads(before.archive),
+    )
+
+    tx.guard_rule(
+      "the space in use is what the samples take",
+      after.archive.space_adds_up(before.archive),
+    )
   }
 }

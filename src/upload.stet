@@ -51,6 +51,8 @@ pub fn Upload.next_piece(self) -> Piece {
   Piece { section: section.name, offset: @offset, size: min(section.size - @offset, piece_size) }
 }
 
+spec fn Upload.bytes_left(self) -> Int { @remaining.sum(section => section.size) - @offset }
+
 pub type Progress =
   | unfinished(Upload)
   | finished
@@ -59,6 +61,13 @@ pub type Progress =
 // Returns how the upload stands once it has the bytes of its next piece.
 pub fn Upload.after_piece(self, bytes: [u8]) -> Progress {
   require bytes.size == @next_piece().size
+
+  // A piece moves the upload on by just its size, and the last one alone can finish it.
+  claim if result is :unfinished(next) {
+    next.position == @position + bytes.size and next.bytes_left() == @bytes_left() - bytes.size
+  }
+
+  claim if result is :finished { @bytes_left() == bytes.size }
 
   var hash = sha256.Sha256.restore_state(@hash_state) else panic("the state is from save_state")
   hash.add(bytes)
