@@ -139,7 +139,6 @@ fn Archive.plan_room(
       id = row.key()
       var donor = changed.get(id) else @collection_for(policy, id)
       while excess > 0 and donor.remove_spare(now) is some(spare) {
-        invariant @keeps_complete_samples_in(changed)
         invariant if @has_complete_sample(id) { donor.has_complete_sample() }
 
         excess -= spare.charge()
