@@ -2,18 +2,59 @@
 
 ## Open questions
 - **Who may report a crash?** The spec doesn't say, and a secret that ships to every customer isn't
-  one. So anyone who can reach the port may report and upload, and only developers need a token.
+  one. So anyone who can reach the port may report and upload, and only developers need a token. A
+  hostile caller could inflate counts, fill the space with junk, or push out spare samples by
+  promising dumps. If that matters, reports need a sign-in, or a proxy that checks callers.
 - **What is a "complete sample"?** Here it's a finished upload of every section of one dump. A dump
   that's only promised doesn't count, since it may never arrive.
 - **Is the allowance for a group, or for each of its versions and platforms?** Here it's for the
   whole group, as the spec words it.
+- **May a developer delete a group's only complete sample?** Here they may, since that isn't making
+  room, and otherwise fixed bugs would fill the space for good.
 
 ## Rules that must always hold
 1. Every crash is counted once, whether or not its dump is wanted, and however often it's reported.
 2. A group's finished and promised samples never exceed its allowance.
 3. An abandoned upload frees its place.
 4. Making room never removes a group's only complete sample.
-5. Nobody is asked to upload what the collection already has for that version and platform.
+5. Once a group has a whole dump of a version and platform, nobody is asked to upload a section
+   that it already has for them.
 6. A dump that a developer gets is the one that was described, byte for byte, and a piece that was
    confirmed never has to be sent again while its upload lasts.
 7. Only developers see counts and dumps.
+
+## Grouping
+- Crashes are similar if they have the same five innermost functions, in the same order, whatever
+  their build. A function counts once, and only the first 256 bytes of its name matter.
+- Module prefixes (`app.exe!`), offsets (`+0x1f`) and compilers' suffixes (`.cold`, `.isra.0`) are
+  ignored. So are bare addresses, and crash handlers such as `abort`. Crashes with no other frame
+  share one group.
+- Versions and platforms are compared exactly as they're spelled.
+- A crash's id is remembered for good. A different summary with that id is refused, and not counted.
+
+## Asking
+- Everything is asked for until the group has a whole dump of that build, finished or promised.
+- After that, a section of up to 1 MiB is wanted until there are three different copies with its
+  name, and a larger one only if there's none. An empty section is never asked for.
+- If that doesn't fit, just the small sections that are lacking are asked for, if those fit.
+- A crash gives one sample at most. One that was declined is considered afresh if it's reported again.
+- The representative is the complete sample that finished last.
+
+## Uploads
+- Only an accepted piece renews an upload's time. Reporting again doesn't, and the time runs on
+  while the server is down. An upload that ran out starts from nothing if it's asked for again.
+- A section that arrives with another hash than its summary gave ends the whole upload.
+- A connection is closed after a minute of silence, or if one request takes ten minutes to arrive.
+
+## Making room
+- Only a build's first whole dump removes other samples, and only if it then fits. They go when
+  it's promised, and don't come back if it's abandoned. A promise is never taken back to make room.
+- Partial samples go first. Next is a complete one, if another of its build has all of its kinds of
+  section. Any other complete one stays until a day after it was asked for. Within each of those,
+  the one that finished first goes first.
+- For space, the groups with the most to spare give first, and at most 1,000 of them are tried.
+- Each sample counts for at least 1 MiB of the space, from when it's promised. A removed sample's
+  file is deleted a moment later.
+- A group keeps the allowance that it had at its first promise, until `ALLOW` changes it. That
+  refuses a number below the places that are taken.
+- Lowering `--space-mib` removes nothing until room is next needed.

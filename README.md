@@ -1,3 +1,84 @@
 # Crash dump triage
 
-A TCP server that counts crashes, and asks only for the parts of their dumps that it lacks.
+A TCP server that counts every crash, and asks only for the parts of its dump that the collection lacks. When a bad release crashes thousands of computers, one uploads its whole dump, two more send any small sections that differ, and the rest are counted and sent away.
+
+## Running it
+
+    stet build
+    TOKENS=ann:$(head -c16 /dev/urandom | od -An -tx1 | tr -d ' \n' | tee token) \
+      tmp/main --listen 127.0.0.1:7000
+
+`TOKENS` has a `name:token` pair for each developer, with commas between them. The connection isn't encrypted, and dumps hold customers' memory, so put a TLS proxy in front of it on any network that you don't trust.
+
+| Option | Default | |
+|-|-|-|
+| `--data` | `data` | The folder for counts and dumps |
+| `--allowance` | 8 | How many samples a new group may have, from 0 to 32 |
+| `--patience` | `10m` | How long an upload keeps its place without sending a piece |
+| `--space-mib` | 102400 | The space for all samples. Leave some of the disk for the counts |
+| `--max-dump-mib` | 16384 | The largest dump to ask for |
+
+In a second bash, in the same folder, report a crash, upload its dump, and look at it as a developer:
+
+    exec 3<>/dev/tcp/127.0.0.1/7000
+    say() { printf '%s\n%s' "$1" "$2" >&3; read -r reply <&3; echo "$reply"; }
+    id=5f1c0e9a7b3d48a2916c0d4e8f7a2b63 hash=$(printf hello | sha256sum | cut -c-64)
+
+    say 'REPORT {"crash":"'$id'","version":"2.0","platform":"linux","stack":["draw+0x1f","main"],"sections":[{"name":"heap","size":5,"sha256":"'$hash'"}]}'
+    say "PIECE $id heap 0 5 $hash" hello
+    say "AUTH $(cat token)"
+    say GROUPS
+
+## The protocol
+A request is a line of UTF-8, of up to 256 KiB. The reply is one line: `OK` and a JSON object, or `ERR` and a word. An `OK` means that what it says is on disk. Hashes are SHA-256 in lower-case hex.
+
+### For a computer that crashed
+`REPORT summary` counts a crash. The summary is JSON, as above:
+- `crash` is 32 random lower-case hex digits, made once for each crash. Keep it secret.
+- `version` and `platform` have 1 to 64 bytes each. Together they're called a *build*.
+- `stack` has the active functions, innermost first. Cut a very deep one to fit the line.
+- `sections` is the dump's table, of up to 256 sections. Each has a `size` of up to 1 TiB, a `sha256`, and its own `name` of 1 to 64 ASCII characters with no space.
+
+The reply says whether the server wants `everything`, some `sections` or `nothing`, and which piece to send next:
+
+    OK {"group":"…","is_new":true,"want":"everything","sections":["heap"],"next":{"section":"heap","offset":0,"size":5}}
+
+`PIECE crash section offset size sha256` is followed by that many bytes, and has their hash. Sections go in the order of the reply, in pieces of 1 MiB, of which a section's last may be shorter. The reply has the `next` piece, or `"is_done":true`.
+
+**To resume,** after any break, error or lost reply, send the same `REPORT` again. It isn't counted twice, and its reply says where to go on.
+
+### For developers
+| Request | Reply |
+|-|-|
+| `AUTH token` | Signs in, which the others need |
+| `GROUPS [cursor]` | The groups, most crashes first, each with its functions and its `representative` sample |
+| `BUILDS group [cursor]` | The group's crashes for each version and platform |
+| `SAMPLES group` | Its allowance, its number of promised samples, and its finished ones with their section tables |
+| `FETCH group sample section offset` | `OK {"size":N}`, and then the section's N bytes from that offset on |
+| `DELETE group sample` | Removes a finished sample, even the last, as when its bug is fixed |
+| `ALLOW group number` | Sets the group's allowance. With 0, its crashes are only counted |
+
+`GROUPS` and `BUILDS` give 100 `items` at a time, and a cursor in `next` if there are more. src/rejection.stet explains each `ERR` word, and says which ones close the connection. NOTES.md has the rules for grouping, asking and making room.
+
+## What's proved
+These take the store's library at its word.
+- **Counted once.** Counting a new crash adds one to its group and to its build, and a repeat changes no count. No change to the store forgets a crash, or moves a count without one. That every report reaches the count, even if its dump is declined, is only tested.
+- **The allowance.** A group's finished and promised samples never exceed it.
+- **Abandoning** an upload frees its place, and takes no other sample's. Noticing that one was abandoned is only tested.
+- **The only complete sample.** No change to the store leaves a group without a complete sample if it had one, unless that change is a deletion. This is about the records. That only developers can delete, and that the right files are removed, is only tested.
+- **No repeats.** Given a build's samples, all of a dump counts as lacking until one of them is whole. After that, no section that one of them has does. Finding those samples, and asking for what's lacking, is only tested.
+- **Pieces.** A piece is accepted only once its bytes have been written to a file and synced.
+
+Two more rules are checked at every change, and nothing is saved if one is broken: a group has as many promised places as uploads, and the space in use is what the samples take.
+
+The rest is only tested. That includes grouping, the hash checks, resuming, the limit on space, the order in which samples go, sign-in, and that counts and dumps survive kills, power failures and a full disk. test/run.stet tries the built server with 5,000 callers, and a kill partway through a 256 MiB upload.
+
+## The code
+| In src/ | |
+|-|-|
+| main, talk, protocol, rejection | Options, each connection's loop, parsing and errors |
+| reporting, browsing | The requests of crashed computers, and of developers |
+| summary, signature, counts | What a caller says, which group it's in, and the counts |
+| wants, collection, archive | What's lacking, one group's samples, and room across all groups |
+| upload, dump_files | An upload's progress, and the samples' files |
+| state | The stored data, and the rules for every change |
