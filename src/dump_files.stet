@@ -34,6 +34,10 @@ pub fn DumpFiles.write(self, sample: SampleId, position: Size, bytes: [u8]) {
   }
 
   file = io.open_to_write(@path_of(sample), create: position == 0)
+
+  // An earlier try may have left bytes here. If its sync failed, writing over them wouldn't save
+  // them, so they're cut off first.
+  if file.size() > position { file.resize(position) }
   file.write_at(position, bytes)
   file.sync()
 }

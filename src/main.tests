@@ -79,6 +79,23 @@ test "whatever fails, a crash is counted once, confirmed pieces are kept, and th
   })
 }
 
+test "a piece that's sent again after its sync failed survives a power failure" {
+  with_server(() => {
+    caller = Caller { number: 1 }
+    faults = "error(Disk.sync_yielding, 5, failed(other)), restart(after_failed_sync, 1)"
+    simulate(replay: faults, () => {
+      _ = caller.report()
+      for piece in [threads, heap] { _ = caller.send_piece(piece) }
+    })
+
+    expect caller.verdict().next == heap
+    expect caller.send_piece(heap).starts_with("OK")
+    power_loss()
+    start([])
+    expect_complete_sample_of(caller)
+  })
+}
+
 test "whatever fails while room is made, a complete sample stays, and no file is left behind" {
   with_server(settings: ["--allowance", "2", "--patience", "10s"], () => {
     (removed, kept) = (Caller { number: 1 }, Caller { number: 2, version: "2.0" })
