@@ -71,6 +71,7 @@ test "whatever fails, a crash is counted once, confirmed pieces are kept, and th
     if replies[1].starts_with("OK") { expect not verdict.sections.has("threads") }
     if replies[2].starts_with("OK") { expect verdict.want == :nothing }
 
+    wait(5s)  // A piece whose connection was reset may still be on its way to the disk.
     _ = caller.upload()
     power_loss()
     start([])
