@@ -13,11 +13,13 @@ import ./upload { Piece }
 
 const token = "0123456789abcdef0123456789abcdef"
 
-pub fn with_server(settings: [Str] = [], scene: fn()) {
+pub fn with_server(settings: [Str] = [], scene: fn()) { with_program(main.main, settings, scene) }
+
+pub fn with_program(program: concurrent fn() -> u8, settings: [Str] = [], scene: fn()) {
   tokens = "TOKENS=ann:{token}"
   var all_settings: List<Str> = ["--listen", "127.0.0.1:8090", tokens]
   all_settings.extend(settings)
-  scenarios.run(main.main, settings: all_settings, scene)
+  scenarios.run(program, settings: all_settings, scene)
 }
 
 // Sends bytes on the named connection, which stays open, and waits for a line.

@@ -1,0 +1,64 @@
+// Scenes whose data was saved by a server that grouped crashes differently.
+import json
+import server/rules
+import server/saved_state
+import server/saved_state_disk
+import server/scenarios { wait }
+import ./archive { Policy }
+import ./browsing { GroupLine, Listing }
+import ./client { ask, body_of, Caller, fetch, samples_of, with_program }
+import ./counts { Crash }
+import ./main
+import ./signature { Signature }
+import ./state { database }
+import ./summary { Summary }
+
+with scenarios
+
+// That server knew no handlers, and took the five innermost frames as they were spelled.
+fn old_signature(caller: Caller) -> Signature {
+  Signature { functions: caller.stack.first_items(5) }
+}
+
+fn save_old_reports(callers: [Caller]) {
+  policy = Policy { allowance: 8, patience: 1m, space: 1 << 30, max_dump: 1 << 30 }
+  with saved_state.Store = saved_state_disk.open_in(database, "data") {
+    database.upkeep().run(() => {
+      for caller in callers {
+        summary = json.decode<Summary>(caller.report_line().trim_prefix("REPORT "))
+        signature = old_signature(caller)
+        crash = Crash { ..Crash(summary), signature, group: signature.group() }
+        database.change(rules.no_caller(), (state, tx) => {
+          _ = state.counts.add(crash, tx.now)
+          _ = state.archive.offer(edit tx, policy, crash, summary.dump())
+        })
+      }
+    })
+  }
+}
+
+// Runs today's server, on the data that the old one saved for these callers' reports.
+fn with_old_reports(callers: [Caller], scene: fn()) {
+  with_program(() => {
+    save_old_reports(callers) catch e { panic("the old data wasn't saved: {e}") }
+    main.main()
+  }, scene)
+}
+
+fn listed_groups() -> List<GroupLine> { body_of<Listing<GroupLine>>(ask("GROUPS")).items }
+
+test "a counted crash that starts its upload again gives its sample to the group that it's in" {
+  caller = Caller { number: 1, stack: ["abort", "draw", "main"] }
+  group = old_signature(caller).group()
+  with_old_reports([caller], () => {
+    wait(2m)
+    expect samples_of(group).promised == 0
+    expect caller.upload() == :everything
+
+    [line] = listed_groups() else panic("there should be one group")
+    expect line.group == group and line.tally.value.crashes == 1
+    sample = line.representative else panic("the group should have the sample")
+    expect fetch(group, sample, "heap") == caller.bytes_of("heap")
+    expect caller.verdict().group == group
+  })
+}
