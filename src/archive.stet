@@ -2,7 +2,7 @@
 import server/saved_state { Tx }
 import server/store
 import ./collection { Allowance, Collection, Sample, SampleId }
-import ./counts { Crash }
+import ./counts { Counts, Crash }
 import ./dump_files
 import ./rejection { Rejection }
 import ./signature { GroupId }
@@ -237,6 +237,17 @@ pub inline fn Archive.promises_match_uploads(self, before: Archive) -> Bool {
     totals_before: before.collections,
     total: collection => collection.promised.size,
   )
+}
+
+pub inline fn Archive.groups_are_listed(self, before: Archive, counts: Counts) -> Bool {
+  @collections.all_changes(before.collections, (group, _, _) => counts.groups.has(group))
+}
+
+pub inline fn Archive.uploads_follow_crashes(self, before: Archive, counts: Counts) -> Bool {
+  @uploads.all_changes(before.uploads, (crash, _, now) => {
+    upload = now else return true
+    counts.group_of(crash) == upload.group
+  })
 }
 
 pub inline fn Archive.space_adds_up(self, before: Archive) -> Bool {

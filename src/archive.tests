@@ -8,6 +8,7 @@ const mib = 1 << 20
 // An archive with a clock, for which a sample's bytes needn't exist.
 type Bench {
   policy: Policy,
+  counts: Counts = Counts(),
   archive: Archive = Archive(),
   now: Moment = Moment.epoch(),
   crash_count: Int = 0,
@@ -24,23 +25,24 @@ fn Bench.new(space_mib: Size, allowance: Allowance = 8, max_dump_mib: Size = 100
   }
 }
 
+fn Bench.allows(self, before: Archive, after: Archive) -> Bool {
+  rules_allow(
+    State { counts: copy @counts, archive: copy before },
+    State { counts: copy @counts, archive: copy after },
+  )
+}
+
 // Runs a change as the store would, and fails the test if it breaks a rule.
 fn Bench.change<T, E>(edit self, work: fn(edit Archive, edit Tx) -> T fails E) -> T {
   @now += 1ms  // Fake transactions at one moment would make the same ids.
   before = copy @archive
   var tx = saved_state.fake_tx("", @now)
   outcome = work(edit @archive, edit tx)
-  expect rules_allow(State { archive: before }, State { archive: copy @archive })
+  expect @allows(before, @archive)
   outcome
 }
 
-// Offers a new crash's dump, which has a small section and then a heap.
-fn Bench.offer(
-  edit self,
-  group: Str,
-  version: summary.Label,
-  dump_mib: Size,
-) -> (CrashId, Upload)? {
+fn Bench.count_crash(edit self, group: Str, version: summary.Label) -> Crash {
   @crash_count += 1
   crash = Crash {
     id: @crash_count.hex(32),
@@ -50,6 +52,18 @@ fn Bench.offer(
     build: summary.Build { version, platform: "linux" },
   }
 
+  _ = @counts.add(crash, @now)
+  crash
+}
+
+// Offers a new crash's dump, which has a small section and then a heap.
+fn Bench.offer(
+  edit self,
+  group: Str,
+  version: summary.Label,
+  dump_mib: Size,
+) -> (CrashId, Upload)? {
+  crash = @count_crash(group, version)
   sha256 = @crash_count.hex(64)
   dump = [
     Section { name: "threads", size: 9, sha256 },
@@ -136,7 +150,28 @@ test "the rules refuse a lost complete sample, a promise with no upload, and mis
     else => after.used += 1
   }
 
-  expect not rules_allow(State { archive: bench.archive }, State { archive: after })
+  expect not bench.allows(bench.archive, after)
+}
+
+test "the rules refuse a sample in a group that isn't listed" {
+  var bench = Bench(10)
+  _ = bench.add("a", "1", 2)
+
+  var after = copy bench.archive
+  after.save(GroupId("unlisted"), after.collection_for(bench.policy, GroupId("a")))
+  expect not bench.allows(bench.archive, after)
+}
+
+test "the rules refuse an upload to any group but its crash's" {
+  var bench = Bench(10)
+  _ = bench.add("a", "1", 2)
+  crash = bench.count_crash("b", "2")
+
+  group = each("a", "b")
+  var after = copy bench.archive, tx = saved_state.fake_tx("", bench.now + 1ms)
+  dump = [Section { name: "heap", size: 9, sha256: 0.hex(64) }]
+  _ = after.offer(edit tx, bench.policy, Crash { ..crash, group: GroupId(group) }, dump)
+  expect bench.allows(bench.archive, after) == (group == "b")
 }
 
 // ## Random histories

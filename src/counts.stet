@@ -51,6 +51,9 @@ pub fn Counts.check_has_group(self, group: GroupId) fails Rejection {
   if not @groups.has(group) { fail Rejection.missing }
 }
 
+// Returns none if the crash hasn't been counted.
+pub fn Counts.group_of(self, crash: CrashId) -> GroupId? { @receipts.get(crash)?.group }
+
 spec fn Counts.in_group(self, group: GroupId) -> Int { @groups.row(group)?.tally.crashes else 0 }
 
 spec fn Counts.in_build(self, group: GroupId, build: Build) -> Int {

@@ -34,6 +34,16 @@ pub State is saved_state.Stored {
     proved require keeps_complete_samples
 
     tx.guard_rule(
+      "every sample belongs to a group that developers can list",
+      after.archive.groups_are_listed(before.archive, after.counts),
+    )
+
+    tx.guard_rule(
+      "a crash's sample goes to the group that it's counted in",
+      after.archive.uploads_follow_crashes(before.archive, after.counts),
+    )
+
+    tx.guard_rule(
       "a place is promised for just as long as its upload lasts",
       after.archive.promises_match_uploads(before.archive),
     )
