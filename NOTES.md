@@ -22,6 +22,8 @@
 6. A dump that a developer gets is the one that was described, byte for byte, and a piece that was
    confirmed never has to be sent again while its upload lasts.
 7. Only developers see counts and dumps.
+8. No crash that's already counted is moved or counted again, and every sample belongs to a group
+   that developers can list.
 
 ## Grouping
 - Crashes are similar if they have the same five innermost functions, in the same order, whatever

@@ -45,7 +45,7 @@ The reply says whether the server wants `everything`, some `sections` or `nothin
 
 `PIECE crash section offset size sha256` is followed by that many bytes, and has their hash. Sections go in the order of the reply, in pieces of 1 MiB, of which a section's last may be shorter. The reply has the `next` piece, or `"is_done":true`.
 
-**To resume,** after any break, error or lost reply, send the same `REPORT` again. It isn't counted twice, and its reply says where to go on.
+**To resume,** after any break, error or lost reply, send the same `REPORT` again. It isn't counted twice, and its reply says where to go on. A crash stays in the group where it was first counted, even by a server that grouped differently. The reply names that group, and any sample goes there.
 
 ### For developers
 | Request | Reply |
@@ -69,7 +69,7 @@ These take the store's library at its word.
 - **No repeats.** Given a build's samples, all of a dump counts as lacking until one of them is whole. After that, no section that one of them has does. Finding those samples, and asking for what's lacking, is only tested.
 - **Pieces.** A piece is accepted only once its bytes have been written to a file and synced.
 
-Two more rules are checked at every change, and nothing is saved if one is broken: a group has as many promised places as uploads, and the space in use is what the samples take.
+Four more rules are checked at every change, and nothing is saved if one is broken: every sample belongs to a group that developers can list, an upload goes to the group that its crash is counted in, a group has as many promised places as uploads, and the space in use is what the samples take.
 
 The rest is only tested. That includes grouping, the hash checks, resuming, the limit on space, the order in which samples go, sign-in, and that counts and dumps survive kills, power failures and a full disk. test/run.stet tries the built server with 5,000 callers, and a kill partway through a 256 MiB upload.
 

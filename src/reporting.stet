@@ -28,7 +28,11 @@ pub fn report(policy: Policy, summary: Summary) -> Verdict {
   (crash, dump) = (Crash(summary), summary.dump())
   database.change(rules.no_caller(), (state, tx) => {
     is_new = state.counts.add(crash, tx.now)
-    Verdict.new(crash.group, is_new, state.archive.offer(edit tx, policy, crash, dump))
+
+    // A repeat stays where it was counted, even if its stack would be grouped differently today.
+    group = state.counts.group_of(crash.id) else panic("the crash has been counted")
+    accepted = state.archive.offer(edit tx, policy, Crash { ..crash, group }, dump)
+    Verdict.new(group, is_new, accepted)
   })
 }
 
