@@ -3,7 +3,7 @@ import codec
 import json
 import sha256
 import server/scenarios { close, write_bytes, write_bytes_until }
-import ./browsing { SampleListing }
+import ./browsing { GroupLine, Listing, SampleListing }
 import ./collection { SampleId }
 import ./main
 import ./reporting { Receipt, Verdict, Want }
@@ -42,6 +42,8 @@ pub fn ask(line: Str) -> Text {
   sign_in("developer")
   send("developer", line)
 }
+
+pub fn listed_groups() -> List<GroupLine> { body_of<Listing<GroupLine>>(ask("GROUPS")).items }
 
 pub fn samples_of(group: GroupId) -> SampleListing {
   body_of<SampleListing>(ask("SAMPLES {group}"))

@@ -5,13 +5,14 @@ import server/saved_state
 import server/saved_state_disk
 import server/scenarios { wait }
 import ./archive { Policy }
-import ./browsing { GroupLine, Listing }
-import ./client { ask, body_of, Caller, fetch, samples_of, with_program }
+import ./client { Caller, fetch, listed_groups, samples_of, with_program }
 import ./counts { Crash }
+import ./crash_paths { abort_path }
 import ./main
-import ./signature { Signature }
+import ./signature { GroupId, Signature }
 import ./state { database }
 import ./summary { Summary }
+import ./upload { Piece }
 
 with scenarios
 
@@ -45,8 +46,6 @@ fn with_old_reports(callers: [Caller], scene: fn()) {
   }, scene)
 }
 
-fn listed_groups() -> List<GroupLine> { body_of<Listing<GroupLine>>(ask("GROUPS")).items }
-
 test "a counted crash that starts its upload again gives its sample to the group that it's in" {
   caller = Caller { number: 1, stack: ["abort", "draw", "main"] }
   group = old_signature(caller).group()
@@ -60,5 +59,30 @@ test "a counted crash that starts its upload again gives its sample to the group
     sample = line.representative else panic("the group should have the sample")
     expect fetch(group, sample, "heap") == caller.bytes_of("heap")
     expect caller.verdict().group == group
+  })
+}
+
+test "two bugs that were counted in one group stay there, and new crashes of them don't join it" {
+  stack = abort_path + ["parse_config", "load", "main"]
+  first = Caller { number: 1, version: "2.0", stack, threads_size: 0, heap_size: 2 << 20 }
+  second = Caller { ..first, number: 2, stack: abort_path + ["draw_glyph", "paint", "main"] }
+  group = GroupId("eb9400088613fda205f31139f40a2575")  // The id that a real old server gave them.
+  with_old_reports([first, second], () => {
+    piece = Piece { section: "heap", offset: 0, size: 1 << 20 }
+    last = Piece { ..piece, offset: 1 << 20 }
+    expect first.send_piece(piece).starts_with("OK")
+
+    resumed = first.verdict()
+    expect resumed.group == group and not resumed.is_new and resumed.next == last
+    expect first.send_piece(last) == `OK {"is_done":true}`
+    [finished] = samples_of(group).finished else panic("there should be one sample")
+    expect fetch(group, finished.sample, "heap") == first.bytes_of("heap")
+
+    declined = second.verdict()
+    expect declined.group == group and not declined.is_new and declined.want == :nothing
+    expect listed_groups().map(line => (line.group, line.tally.value.crashes)) == [(group, 2)]
+
+    fresh = Caller { ..second, number: 3 }.verdict()
+    expect fresh.group != group and fresh.want == :everything
   })
 }

@@ -3,7 +3,8 @@ import server/scenarios {
   close, count_files_containing, kill, move_clock, power_loss, start, wait, write_bytes,
 }
 import ./browsing { SampleListing }
-import ./client { ask, Caller, fetch, heap, samples_of, send, threads, with_server }
+import ./client { ask, Caller, fetch, heap, listed_groups, samples_of, send, threads, with_server }
+import ./crash_paths { abort_path, assert_path, mac_path, throw_path }
 
 with scenarios
 
@@ -20,6 +21,58 @@ test "a build's first crash is asked for everything, the next few for a section,
     expect Caller { number: 5, version: "2.0" }.verdict().want == :everything
     expect Caller { number: 6, platform: "mac" }.verdict().want == :everything
     expect ask("GROUPS").contains(`"crashes":6`)
+  })
+}
+
+fn verdict_for(number: Int, stack: [Text]) -> Verdict {
+  Caller { number, version: "2.0", stack, threads_size: 0, heap_size: 2 << 20 }.verdict()
+}
+
+fn expect_listed(group: GroupId, functions: [Text], crashes: Int) {
+  line = listed_groups().first_where(each => each.group == group) else panic("it isn't listed")
+  expect line.functions == functions and line.tally.value.crashes == crashes
+}
+
+test "each bug has its own group and its own dump, however the program died" {
+  with_server(() => {
+    parsing: List<Text> = ["parse_config", "load", "main"]
+    drawing: List<Text> = ["draw_glyph", "paint", "main"]
+    (first, second) = (verdict_for(1, abort_path + parsing), verdict_for(2, abort_path + drawing))
+    expect first.group != second.group and first.want == :everything and second.want == :everything
+    expect_listed(first.group, parsing, 1)
+    expect_listed(second.group, drawing, 1)
+
+    for index, path in [assert_path, throw_path, mac_path] {
+      verdict = verdict_for(3 + index, path + parsing)
+      expect verdict.group == first.group and verdict.want == :nothing
+    }
+
+    expect_listed(first.group, parsing, 4)
+
+    scattered: List<Text> = [
+      "libc.so.6!__GI_abort.cold+0xd3",
+      "libstdc++.so.6!std::terminate()+0x17",
+      "draw_glyph",
+      "__GI_raise(int)",
+      "paint",
+      "main",
+    ]
+    expect verdict_for(6, scattered).group == second.group
+    expect_listed(second.group, drawing, 2)
+
+    alike: List<Text> = [
+      "abort_transfer", "Job::abort()", "raise_window(int)", "__GI_memcpy", "main",
+    ]
+    expect_listed(verdict_for(7, alike).group, alike, 1)
+
+    for index, overload in ["draw(int)", "draw(float)"] {
+      expect_listed(verdict_for(8 + index, [overload, "main"]).group, [overload, "main"], 1)
+    }
+
+    nameless = verdict_for(10, assert_path).group
+    expect verdict_for(11, []).group == nameless
+    expect_listed(nameless, [], 2)
+    expect listed_groups().size == 6
   })
 }
 
