@@ -1,3 +1,6 @@
+import sim
+import ./crash_paths { assert_path, mac_path, throw_path }
+
 fn functions_of(stack: [Text]) -> List<Text> { Signature.of_stack(stack).functions }
 
 fn group_of(stack: [Text]) -> GroupId { Signature.of_stack(stack).group() }
@@ -34,4 +37,81 @@ test "crashes with no usable frame share a group" {
 test "any stack has a small signature" (stack: List<Text>) {
   functions = functions_of(stack)
   expect functions.size <= 5 and functions.all(name => 1 <= name.size <= 256)
+}
+
+// ## Random stacks
+// The handlers here come from the paths and from README.md, and not from the code's own list.
+
+const other_handlers: List<Text> = [
+  "_sigtramp",
+  "RaiseException",
+  "KiUserExceptionDispatcher",
+  "_CxxThrowException",
+]
+
+const handler_frames: List<Text> = assert_path + throw_path + mac_path + other_handlers
+
+fn any_handler() -> Text { sim.one_of(handler_frames).cut('(').0.trim_prefix("__GI_") }
+
+// Adds any module, compiler's suffix and offset.
+fn any_frame_of(name: Str) -> Text {
+  module_name =
+    sim.one_of(["", "libstdc++.so.6!", "/opt/app (x86)/app!", "abort!", "raise(1).dll!"])
+  suffix = sim.one_of(["", ".cold", ".part.0", ".isra.0.cold"])
+  offset = sim.one_of(["", "+0xd3", " + 0x1F "])
+  "{module_name}{name}{suffix}{offset}"
+}
+
+fn any_handler_frame() -> Text {
+  prefix = sim.one_of(["", "__GI_"])
+  long_list = "({"int, ".repeat(60)}int)"
+  parameters = sim.one_of([
+    "",
+    "()",
+    " (sig=6)",
+    ".cold(int)",
+    "(void (*)())",
+    "() [clone .cold]",
+    "(Flag<!true>)",
+    long_list,
+  ])
+  any_frame_of("{prefix}{any_handler()}{parameters}")
+}
+
+// Most of these are close to a handler's name.
+fn any_ordinary_function() -> Text {
+  pattern = sim.one_of([
+    "draw(int)",
+    "draw(float)",
+    "__GI_memcpy",
+    "(anonymous namespace)::#()",
+    "#_transfer",
+    "#.now",
+    "my_#",
+    "Job::#()",
+    "call(#)",
+    "__GI___GI_#",
+    "x__GI_#",
+  ])
+  pattern.replace("#", any_handler())
+}
+
+test "a stack's functions are its ordinary ones as they're spelled, whatever handlers are among them" {
+  simulate(() => {
+    for _ in 0..20 {
+      var stack = List<Text>(), ordinary = List<Text>()
+      for _ in 0..Sim.below(40) {
+        if Sim.below(5) > 0 {
+          stack.push(any_handler_frame())
+        } else {
+          name = any_ordinary_function()
+          stack.push(any_frame_of(name))
+          ordinary.push_unique(name)
+        }
+      }
+
+      expect functions_of(stack) == ordinary.first_items(5)
+      expect group_of(stack) == group_of(ordinary)
+    }
+  })
 }
