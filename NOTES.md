@@ -1,17 +1,5 @@
 # Notes
 
-## Open questions
-- **Who may report a crash?** The spec doesn't say, and a secret that ships to every customer isn't
-  one. So anyone who can reach the port may report and upload, and only developers need a token. A
-  hostile caller could inflate counts, fill the space with junk, or push out spare samples by
-  promising dumps. If that matters, reports need a sign-in, or a proxy that checks callers.
-- **What is a "complete sample"?** Here it's a finished upload of every section of one dump. A dump
-  that's only promised doesn't count, since it may never arrive.
-- **Is the allowance for a group, or for each of its versions and platforms?** Here it's for the
-  whole group, as the spec words it.
-- **May a developer delete a group's only complete sample?** Here they may, since that isn't making
-  room, and otherwise fixed bugs would fill the space for good.
-
 ## Rules that must always hold
 1. Every crash is counted once, whether or not its dump is wanted, and however often it's reported.
 2. A group's finished and promised samples never exceed its allowance.
@@ -24,17 +12,28 @@
 7. Only developers see counts and dumps.
 8. No crash that's already counted is moved or counted again, and every sample belongs to a group
    that developers can list.
+9. Known handlers, wherever they stand in a stack and however many there are, never change which
+   group a new crash joins.
+
+## Access
+- Anyone who can reach the port may report and upload, and only developers need a token. So a
+  hostile caller could inflate counts, fill the space with junk, or push out spare samples.
+- A developer may delete a group's only complete sample, since that isn't making room.
 
 ## Grouping
 - Crashes are similar if they have the same five innermost functions, in the same order, whatever
   their build. A function counts once, and only the first 256 bytes of its name matter.
 - Module prefixes (`app.exe!`), offsets (`+0x1f`) and compilers' suffixes (`.cold`, `.isra.0`) are
-  ignored. So are bare addresses, and crash handlers such as `abort`. Crashes with no other frame
-  share one group.
+  ignored. So are bare addresses, and the handlers that README.md lists. Crashes with no other
+  frame share one group.
+- Spaces around a handler's name make no difference, as in `abort ()`. Parentheses in a module's
+  name aren't the frame's first `(`, so `app (x86)!abort` is a handler and `raise(1).dll!draw` isn't.
 - Versions and platforms are compared exactly as they're spelled.
 - A crash's id is remembered for good. A different summary with that id is refused, and not counted.
 
 ## Asking
+- A complete sample is a finished upload of every section of one dump. A promised one doesn't count.
+- The allowance is for the whole group, and not for each of its versions and platforms.
 - Everything is asked for until the group has a whole dump of that build, finished or promised.
 - After that, a section of up to 1 MiB is wanted until there are three different copies with its
   name, and a larger one only if there's none. An empty section is never asked for.

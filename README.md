@@ -60,6 +60,20 @@ The reply says whether the server wants `everything`, some `sections` or `nothin
 
 `GROUPS` and `BUILDS` give 100 `items` at a time, and a cursor in `next` if there are more. src/rejection.stet explains each `ERR` word, and says which ones close the connection. NOTES.md has the rules for grouping, asking and making room.
 
+## Crash handlers
+Crashes are grouped by their five innermost functions, leaving out the handlers that run after the fault, wherever they stand in the stack. These are the known handlers:
+
+| For | Names |
+|-|-|
+| Aborts and signals | `abort`, `raise`, `pthread_kill`, `__pthread_kill`, `__pthread_kill_implementation`, `__pthread_kill_internal`, `_sigtramp` |
+| Assertions | `__assert_fail`, `__assert_fail_base` |
+| Uncaught exceptions | `__cxa_throw`, `std::terminate`, `std::__terminate`, `__cxxabiv1::__terminate`, `__cxxabiv1::failed_throw`, `__gnu_cxx::__verbose_terminate_handler`, `abort_message`, `demangling_terminate_handler`, `_objc_terminate` |
+| Windows | `RaiseException`, `KiUserExceptionDispatcher`, `_CxxThrowException` |
+
+In deciding whether a frame is one, its module, offset and compiler's suffix make no difference, and nor do a leading `__GI_` and everything from its first `(` on. What's left must be a handler's whole name. So `libc.so.6!__GI_abort.cold+0xd3` and `std::terminate()` are handlers, and `abort_transfer` and `Job::abort()` aren't.
+
+**Any other handler is taken for an ordinary function.** Those keep their `__GI_` and their parameters, so `draw(int)` and `draw(float)` are different.
+
 ## What's proved
 These take the store's library at its word.
 - **Counted once.** Counting a new crash adds one to its group and to its build, and a repeat changes no count. No change to the store forgets a crash, or moves a count without one. That every report reaches the count, even if its dump is declined, is only tested.
@@ -71,7 +85,7 @@ These take the store's library at its word.
 
 Four more rules are checked at every change, and nothing is saved if one is broken: every sample belongs to a group that developers can list, an upload goes to the group that its crash is counted in, a group has as many promised places as uploads, and the space in use is what the samples take.
 
-The rest is only tested. That includes grouping, the hash checks, resuming, the limit on space, the order in which samples go, sign-in, and that counts and dumps survive kills, power failures and a full disk. test/run.stet tries the built server with 5,000 callers, and a kill partway through a 256 MiB upload.
+The rest is only tested. That includes grouping and leaving out handlers, the hash checks, resuming, the limit on space, the order in which samples go, sign-in, and that counts and dumps survive kills, power failures and a full disk. test/run.stet tries the built server with 5,000 callers, and a kill partway through a 256 MiB upload.
 
 ## The code
 | In src/ | |

@@ -7,16 +7,26 @@ import sha256
 const max_functions = 5
 const max_name_size = 256
 
-// These run after the fault, so they say nothing about where it was.
+// These run after the fault, so they say nothing about where it was. README.md lists them too.
 const crash_handlers: List<Text> = [
   "abort",
   "raise",
   "pthread_kill",
   "__pthread_kill",
+  "__pthread_kill_implementation",
+  "__pthread_kill_internal",
   "__assert_fail",
+  "__assert_fail_base",
   "__cxa_throw",
   "_sigtramp",
   "std::terminate",
+  "std::__terminate",
+  "__cxxabiv1::__terminate",
+  "__cxxabiv1::failed_throw",
+  "__gnu_cxx::__verbose_terminate_handler",
+  "abort_message",
+  "demangling_terminate_handler",
+  "_objc_terminate",
   "RaiseException",
   "KiUserExceptionDispatcher",
   "_CxxThrowException",
@@ -34,7 +44,7 @@ pub fn Signature.of_stack(stack: [Text]) -> Signature {
   for frame in stack {
     if functions.size == max_functions { break }
     name = function_name(frame).first_bytes(max_name_size)
-    if name.is_empty() or is_address(name) or crash_handlers.has(name) { continue }
+    if name.is_empty() or is_address(name) or is_handler(frame) { continue }
 
     // A function counts once, so that the depth of a recursion doesn't matter.
     functions.push_unique(name)
@@ -45,6 +55,22 @@ pub fn Signature.of_stack(stack: [Text]) -> Signature {
 
 pub fn Signature.group(self) -> GroupId {
   GroupId(codec.hex(sha256.sha256(json.encode(@functions))[..16]))
+}
+
+// Recognizes a frame such as "libc.so.6!__GI_raise(int)+0x1f".
+fn is_handler(frame: Str) -> Bool {
+  (head, _) = after_module(frame).cut('(')
+  name = without_clone_suffix(without_offset(head.trim()))
+  crash_handlers.has(name.trim_prefix("__GI_"))
+}
+
+// A module may have parentheses, as in "app (x86)!abort", but a '!' between them doesn't end one.
+// `without_module` can't make that distinction, since saved groups are named by what it returns.
+fn after_module(frame: Str) -> Str {
+  (head, rest) = frame.cut('!')
+  tail = rest else return frame
+  is_enclosed = head.count("(") > head.count(")") and tail.count(")") > tail.count("(")
+  if is_enclosed { frame } else { tail }
 }
 
 // Takes "draw" from a frame such as "app.exe!draw.isra.0+0x1f".

@@ -20,6 +20,12 @@ test "crash handlers, bare addresses and recursion don't split a group" {
   expect functions_of(stack) == ["walk", "visit", "main"]
 }
 
+test "a handler is told from its module and its parameters, whatever those have in them" {
+  frame = each("Helper (Re!abort", "db-operator!abort", "raise(Flag<!true>)", "abort+0x1f (libc)")
+  expect functions_of([frame]).is_empty()
+  expect functions_of(["raise(1).dll!draw", "check(!abort())"]).size == 2
+}
+
 test "only the five innermost functions matter" {
   expect group_of(["a", "b", "c", "d", "e", "f"]) == group_of(["a", "b", "c", "d", "e", "g"])
   expect group_of(["a", "b", "c", "d", "e"]) != group_of(["a", "b", "c", "d", "g"])
