@@ -63,6 +63,7 @@ fn Bench.offer(
   version: summary.Label,
   dump_mib: Size,
 ) -> (CrashId, Upload)? {
+  counts_before = copy @counts
   crash = @count_crash(group, version)
   sha256 = @crash_count.hex(64)
   dump = [
@@ -70,7 +71,14 @@ fn Bench.offer(
     Section { name: "heap", size: dump_mib * mib - 9, sha256 },
   ]
   policy = copy @policy
-  (crash.id, try @change((archive, tx) => archive.offer(edit tx, policy, crash, dump)))
+  upload = @change((archive, tx) => archive.offer(edit tx, policy, crash, dump)) else {
+    // With no store to commit to, the rules read every counted crash again at each change. The
+    // archive has nothing of a declined one, so the bench forgets it, to keep long histories cheap.
+    @counts = counts_before
+    return none
+  }
+
+  (crash.id, upload)
 }
 
 // Offers a dump and finishes its upload. Returns the names of the sections that were taken.
