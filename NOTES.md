@@ -54,6 +54,8 @@
   section. Any other complete one stays until a day after it was asked for. Within each of those,
   the one that finished first goes first.
 - For space, the groups with the most to spare give first, and at most 1,000 of them are tried.
+- If making room for a dump would take more than a connection's 64 MiB of memory, nothing is removed
+  and the dump is declined. Its crash is still counted.
 - Each sample counts for at least 1 MiB of the space, from when it's promised. A removed sample's
   file is deleted a moment later.
 - A group keeps the allowance that it had at its first promise, until `ALLOW` changes it. That

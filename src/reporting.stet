@@ -2,15 +2,17 @@
 import codec
 import json { Json }
 import sha256
+import tasks
 import server/rules
+import server/saved_state { Tx }
 import ./archive { Policy }
-import ./counts { Crash }
+import ./counts { Counts, Crash }
 import ./dump_files { DumpFiles }
 import ./protocol { PieceHeader }
 import ./rejection { Rejection }
 import ./signature { GroupId }
-import ./state { database }
-import ./summary { SectionName, Summary }
+import ./state { database, State }
+import ./summary { Section, SectionName, Summary }
 import ./upload { Piece, Progress, Upload }
 
 pub type Want = everything | sections | nothing
@@ -26,21 +28,35 @@ pub data Verdict is Json {
 // Counts a crash and decides about its dump. A repeat isn't counted, and is told where to resume.
 pub fn report(policy: Policy, summary: Summary) -> Verdict {
   (crash, dump) = (Crash(summary), summary.dump())
-  database.change(rules.no_caller(), (state, tx) => {
-    is_new = state.counts.add(crash, tx.now)
-
-    // A repeat stays where it was counted, even if its stack would be grouped differently today.
-    group = state.counts.group_of(crash.id) else panic("the crash has been counted")
-    accepted = state.archive.offer(edit tx, policy, Crash { ..crash, group }, dump)
-    Verdict.new(group, is_new, accepted)
-  })
+  tasks.isolated(() => {
+    database.change(
+      rules.no_caller(),
+      (state, tx) => decide(edit state, edit tx, policy, crash, dump),
+    )
+  }) catch tasks.StopReport(stop) {
+    // Making room in many large groups can take too much memory. That mustn't cost the count.
+    Log.line("declined a dump, since deciding about it was stopped: {stop}")
+    database.change(rules.no_caller(), (state, tx) => count(edit state.counts, crash, tx.now))
+  }
 }
 
-fn Verdict.new(group: GroupId, is_new: Bool, accepted: Upload?) -> Verdict {
-  upload = accepted else return Verdict { group, is_new, want: :nothing }
+// Counts a crash, and declines its dump.
+fn count(edit counts: Counts, crash: Crash, now: Moment) -> Verdict fails Rejection {
+  is_new = counts.add(crash, now)
+
+  // A repeat stays where it was counted, even if its stack would be grouped differently today.
+  group = counts.group_of(crash.id) else panic("the crash has been counted")
+  Verdict { group, is_new, want: :nothing }
+}
+
+// Counts a crash, and asks for what's wanted of its dump.
+fn decide(edit state: State, edit tx: Tx, policy: Policy, crash: Crash, dump: [Section]) -> Verdict
+    fails Rejection {
+  declined = count(edit state.counts, crash, tx.now)
+  counted = Crash { ..crash, group: declined.group }
+  upload = state.archive.offer(edit tx, policy, counted, dump) else return declined
   Verdict {
-    group,
-    is_new,
+    ..declined,
     want: if upload.is_whole { :everything } else { :sections },
     sections: upload.remaining.map(section => section.name),
     next: upload.next_piece(),

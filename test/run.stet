@@ -1,5 +1,6 @@
 // Tries the built server on a bad release: thousands of callers with the same huge dump, a kill
 // partway through its upload, and the largest summary. Set HEAP_MIB to try a larger dump.
+// Then it tries a report for which making room takes more memory than a connection may have.
 import codec
 import exec
 import json
@@ -19,9 +20,9 @@ fn check(holds: Bool, what: Str) {
   if not holds { panic("expected that {what}") }
 }
 
-fn start_server(port: net.Port) -> exec.Child {
+fn start_server(port: net.Port, options: List<Text> = []) -> exec.Child {
   program = Env.get("PROGRAM") else panic("PROGRAM isn't set")
-  command = exec.any_program(program, ["--listen", "127.0.0.1:{port}"])
+  command = exec.any_program(program, options + ["--listen", "127.0.0.1:{port}"])
   tokens = exec.EnvVar { name: "TOKENS", value: "ann:{token}" }
   :started(server) = exec.start(command, exec.Start {
     output: :pipe,
@@ -46,10 +47,16 @@ fn request(edit connection: Connection, line: Str, body: [u8] = []) -> json.Doc 
   json.parse(reply.strip_prefix("OK ") else panic("unexpected reply: {reply}"))
 }
 
-fn report(port: net.Port, number: Int, stack: [Text], sections: List<Section>) -> json.Doc {
+fn report(
+  port: net.Port,
+  number: Int,
+  stack: [Text],
+  sections: List<Section>,
+  version: Str = "2.0",
+) -> json.Doc {
   summary = json.object()
     .put("crash", number.hex(32))
-    .put("version", "2.0")
+    .put("version", version)
     .put("platform", "linux")
     .put("stack", stack)
     .put("sections", sections)
@@ -88,15 +95,49 @@ fn check_what_a_developer_gets(edit connection: Connection, heap_mib: Int) {
   }
 }
 
-// The most sections with the longest names, and a stack that nearly fills the line.
+// The most sections, with the longest names.
+fn largest_table() -> List<Section> {
+  List.filled_by(256, i => Section { name: i.hex(64), size: 1, sha256: 0.hex(64) })
+}
+
 fn check_largest_summary(port: net.Port) {
-  sections = List.filled_by(256, i => Section { name: i.hex(64), size: 1, sha256: 0.hex(64) })
-  verdict = report(port, caller_count, List.filled(53_000, "f"), sections)
+  verdict = report(port, caller_count, List.filled(53_000, "f"), largest_table())
   check(verdict.at("want").text() == "everything", "the largest summary is accepted")
 }
 
-fn main() {
-  port = settings.port("PORT") else panic("PORT isn't set")
+// Takes a group's eight places, with seven large records and one partial sample that it can spare.
+fn fill_group(port: net.Port, group: Int) {
+  (first, stack) = (group * 8, ["f{group}"])
+  hash = codec.hex(sha256.sha256("x"))
+  _ = report(port, first, stack, [
+    Section { name: "threads", size: 1, sha256: hash },
+    Section { name: "heap", size: 1 << 40, sha256: hash },
+  ])
+
+  line = "PIECE {first.hex(32)} threads 0 1 {hash}"
+  _ = with_connection(port, connection => request(edit connection, line, "x"))
+  for build in 1..8 {
+    _ = report(port, first + build, stack, largest_table(), "1.{build}")
+  }
+}
+
+fn try_making_too_much_room(port: net.Port) {
+  group_count = 200
+  server = start_server(port, ["--data", "crowded", "--space-mib", "{group_count * 8}"])
+  _ = tasks.map_index(group_count, max_tasks: 8, group => fill_group(port, group))
+
+  // This dump needs every group's spare sample.
+  dump: List<Section> = [Section { name: "heap", size: group_count * mib, sha256: 0.hex(64) }]
+  for is_new in [true, false] {
+    verdict = report(port, group_count * 8, ["new"], dump)
+    check(verdict.at("is_new").bool() == is_new, "the crash is counted once")
+    check(verdict.at("want").text() == "nothing", "its dump is declined")
+  }
+
+  check(exec.stop(server, :term, 10s) is :exited(0), "the server stops cleanly")
+}
+
+fn try_bad_release(port: net.Port) {
   heap_mib = Env.get("HEAP_MIB")?.to_int() else 256
   stack: List<Text> = ["draw", "main"]
   sections: List<Section> = [
@@ -123,4 +164,10 @@ fn main() {
   check_largest_summary(port)
   with_connection(port, connection => check_what_a_developer_gets(edit connection, heap_mib))
   check(exec.stop(server, :term, 10s) is :exited(0), "the server stops cleanly")
+}
+
+fn main() {
+  port = settings.port("PORT") else panic("PORT isn't set")
+  try_bad_release(port)
+  try_making_too_much_room(port)
 }
