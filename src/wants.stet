@@ -7,6 +7,13 @@ import ./summary { Section }
 const max_small_size = 1 << 20
 const small_copies = 3
 
+// NOTES.md's rule for one section. It has its own numbers, so that a slip in the code's would show.
+spec fn is_worth_having(samples: [Sample], section: Section) -> Bool {
+  copies = samples.count(sample => sample.sections.any(held => held.name == section.name))
+  (every sample in samples { not sample.sections.has(section) })
+    and (copies == 0 or (section.size <= 1_048_576 and copies < 3))
+}
+
 // Returns the sections that the build's samples still lack. Until there's a whole dump, that's all
 // of them, since sections of different crashes don't add up to one that a debugger can open.
 pub fn lacking(samples: [Sample], dump: [Section]) -> List<Section> {
@@ -20,6 +27,12 @@ pub fn lacking(samples: [Sample], dump: [Section]) -> List<Section> {
     }
   }
 
+  // **Nothing is missed.** It asks for just the sections that are worth having, in the dump's
+  // order.
+  claim if samples.any(sample => sample.is_whole) {
+    result == dump.filter(section => is_worth_having(samples, section))
+  }
+
   if not has_whole_dump(samples) { return dump }
   dump.filter(section => lacks(samples, section))
 }
@@ -30,6 +43,9 @@ pub fn lacking_small(samples: [Sample], dump: [Section]) -> List<Section> {
     dump.has(section) and every sample in samples { not sample.sections.has(section) }
   }
 
+  claim result
+    == dump.filter(section => section.size <= 1_048_576 and is_worth_having(samples, section))
+
   dump.filter(section => is_small(section) and lacks(samples, section))
 }
 
@@ -38,6 +54,8 @@ pub fn has_whole_dump(samples: [Sample]) -> Bool { samples.any(sample => sample.
 fn is_small(section: Section) -> Bool { section.size <= max_small_size }
 
 fn lacks(samples: [Sample], section: Section) -> Bool {
+  claim result == is_worth_having(samples, section)
+
   if samples.any(sample => sample.sections.has(section)) { return false }
   copies = samples.count(sample => sample.sections.any(held => held.name == section.name))
   copies < if is_small(section) { small_copies } else { 1 }
