@@ -179,6 +179,8 @@ pub fn Archive.record(
   sample: SampleId,
   progress: Progress,
 ) fails Rejection {
+  claim before Archive.finish(_, finished) { progress is :finished and finished == crash }
+
   // While the piece was being written, the upload may have ended, and another may have begun.
   if @upload_of(crash, tx.now).sample != sample { fail Rejection.unwanted }
 

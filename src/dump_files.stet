@@ -28,6 +28,7 @@ pub fn with_lock<T, E>(crash: CrashId, work: fn() -> T fails E) -> T? fails E {
 
 // Returns once the bytes would survive a power failure.
 pub fn DumpFiles.write(self, sample: SampleId, position: Size, bytes: [u8]) {
+  claim before io.File.write_at(_, at, written) { at == position and written == bytes }
   claim if succeeds { io.File.write_at returned _ }
   claim if succeeds {
     after io.File.write_at returned _ { io.File.sync returned _ }

@@ -9,11 +9,18 @@ import server/jobs { Queue }
 import server/listener
 import server/saved_state
 import server/saved_state_disk
-import ./archive { Policy }
-import ./collection { Allowance }
+import ./archive { Archive, Policy }
+import ./collection { Allowance, Collection }
 import ./dump_files { DumpFiles, Removals }
+import ./reporting
 import ./state { database }
 import ./talk
+
+// **Checked sections.** A sample is finished only by recording a piece that has been checked.
+claim never uses Collection.finish except [Archive.finish]
+claim never uses Archive.finish except [Archive.record]
+claim never uses Archive.record except [reporting.save_piece]
+claim never uses reporting.save_piece except [reporting.receive_piece]
 
 type Patience = Duration where it >= 1s
 type Mebibytes = Int where 1 <= it <= 1 << 30

@@ -5,11 +5,12 @@ import sha256
 import tasks
 import server/rules
 import server/saved_state { Tx }
-import ./archive { Policy }
+import ./archive { Archive, Policy }
 import ./counts { Counts, Crash }
 import ./dump_files { DumpFiles }
 import ./protocol { PieceHeader }
 import ./rejection { Rejection }
+import ./running_hash
 import ./signature { GroupId }
 import ./state { database, State }
 import ./summary { Section, SectionName, Summary }
@@ -74,7 +75,8 @@ pub fn receive_piece(
 ) -> Receipt {
   // **Checked pieces.** Only the caller's bytes are written, and success means they're on disk.
   claim before DumpFiles.write(_, _, _, written) { written == bytes }
-  claim if succeeds { DumpFiles.write returned _ }
+  claim before DumpFiles.write { running_hash.hex_hash_of(bytes) == header.sha256 }
+  claim if succeeds { DumpFiles.write returned _ and Archive.record returned _ }
 
   if codec.hex(sha256.sha256(bytes)) != header.sha256 { fail Rejection.damaged }
   progress = dump_files.with_lock(header.crash, () => save_piece(policy, files, header, bytes))
@@ -87,6 +89,17 @@ pub fn receive_piece(
 }
 
 fn save_piece(policy: Policy, files: DumpFiles, header: PieceHeader, bytes: [u8]) -> Progress {
+  // What's recorded is what hashing these bytes gave, once they're in the upload's file, in place.
+  claim before Archive.record(_, _, _, crash, sample, recorded) {
+    crash == header.crash
+      and any Upload.after_piece(upload, hashed) returned checked {
+        hashed == bytes
+          and checked == recorded
+          and upload.sample == sample
+          and DumpFiles.write(sample: sample, position: upload.position, bytes: bytes) returned _
+      }
+  }
+
   // This reads in a change, so that it comes after an earlier piece's, even one whose caller
   // stopped waiting for it. Otherwise we could write over a piece that's about to be recorded.
   upload = database.change(rules.no_caller(), (state, tx) => {

@@ -1,9 +1,9 @@
 // How far a promised sample has got. Its sections arrive in order, in pieces of a fixed size.
-import codec
 import json { Json }
 import sha256
 import server/store
 import ./collection { Sample, SampleId }
+import ./running_hash { is_hash_of }
 import ./signature { GroupId }
 import ./summary { Section, SectionName }
 
@@ -13,6 +13,7 @@ pub const piece_size = 1 << 20
 pub type PieceSize = Int where 1 <= it <= piece_size
 pub data Piece is Json { section: SectionName, offset: Size, size: PieceSize }
 
+// The saved layout has this default. Code calls `running_hash.start`, whose claim a proof can use.
 const empty_hash = sha256.Sha256.new().save_state()
 
 pub type Upload {
@@ -33,16 +34,24 @@ pub type Upload {
 pub Upload is store.Row
 
 pub fn Upload.new(group: GroupId, sample: Sample, deadline: Moment) -> Upload {
+  claim result.remaining == sample.sections and result.offset == 0 and result.position == 0
+  claim is_hash_of(result.hash_state, [])
+
   Upload {
     group,
     sample: sample.id,
     is_whole: sample.is_whole,
     deadline,
     remaining: sample.sections,
+    hash_state: running_hash.start(),
   }
 }
 
-pub fn Upload.due_at(self, deadline: Moment) -> Upload { Upload { ..self, deadline } }
+pub fn Upload.due_at(self, deadline: Moment) -> Upload {
+  claim result.deadline == deadline and Upload { ..result, deadline: @deadline } == self
+
+  Upload { ..self, deadline }
+}
 
 pub fn Upload.is_overdue(self, now: Moment) -> Bool { now >= @deadline }
 
@@ -58,6 +67,26 @@ pub type Progress =
   | finished
   | mismatched  // A section has arrived, and it isn't the one that the summary described.
 
+// How the upload has to stand once these bytes of its current section have arrived.
+spec fn Upload.is_right_progress(self, arrived: [u8], progress: Progress) -> Bool {
+  section = @remaining[0]
+  if arrived.size < section.size {
+    progress is :unfinished(next)
+      and next.remaining == @remaining
+      and next.offset == arrived.size
+      and is_hash_of(next.hash_state, arrived)
+  } else if running_hash.hex_hash_of(arrived) != section.sha256 {
+    progress is :mismatched
+  } else if @remaining.size == 1 {
+    progress is :finished
+  } else {
+    progress is :unfinished(next)
+      and next.remaining == @remaining[1..]
+      and next.offset == 0
+      and is_hash_of(next.hash_state, [])
+  }
+}
+
 // Returns how the upload stands once it has the bytes of its next piece.
 pub fn Upload.after_piece(self, bytes: [u8]) -> Progress {
   require bytes.size == @next_piece().size
@@ -69,20 +98,27 @@ pub fn Upload.after_piece(self, bytes: [u8]) -> Progress {
 
   claim if result is :finished { @bytes_left() == bytes.size }
 
-  var hash = sha256.Sha256.restore_state(@hash_state) else panic("the state is from save_state")
-  hash.add(bytes)
-  (section, offset, position) = (@remaining[0], @offset + bytes.size, @position + bytes.size)
-  if offset < section.size {
-    return :unfinished(Upload { ..self, offset, position, hash_state: hash.save_state() })
+  // **Checked sections.** A section ends at its last byte, and is accepted just if all of its bytes
+  // have the hash that the summary gave. `earlier` is what had arrived of it before this piece.
+  claim every earlier: List<u8> {
+    if is_hash_of(@hash_state, earlier) and earlier.size == @offset {
+      @is_right_progress(earlier + bytes, result)
+    }
   }
 
-  if codec.hex(hash.digest()) != section.sha256 { return :mismatched }
+  hash_state = running_hash.with_more(@hash_state, bytes)
+  (section, offset, position) = (@remaining[0], @offset + bytes.size, @position + bytes.size)
+  if offset < section.size {
+    return :unfinished(Upload { ..self, offset, position, hash_state })
+  }
+
+  if running_hash.hex_digest(hash_state) != section.sha256 { return :mismatched }
   if @remaining.size == 1 { return :finished }
   :unfinished(Upload {
     ..self,
     remaining: @remaining[1..],
     offset: 0,
     position,
-    hash_state: empty_hash,
+    hash_state: running_hash.start(),
   })
 }

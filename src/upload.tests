@@ -1,3 +1,5 @@
+import codec
+
 const heap_size = 2 * piece_size + 5
 
 fn section_of(name: SectionName, bytes: [u8]) -> Section {
