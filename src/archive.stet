@@ -61,6 +61,9 @@ pub fn Archive.offer(
   crash: Crash,
   dump: [Section],
 ) -> Upload? {
+  // **The only complete sample.** Unlike the rule in `State.rules`, this has no exception.
+  claim @has_complete_samples_of(old self)
+
   if @uploads.get(crash.id) is some(begun) {
     // Asking doesn't move the deadline, so that only progress keeps a place.
     if not begun.is_overdue(tx.now) { return begun }
@@ -88,7 +91,7 @@ pub fn Archive.offer(
     }
 
     plan = @plan_room(policy, crash.group, sample, may_remove) else continue
-    for group, changed in plan.changed { @save(group, changed) }
+    @save_all(plan.changed)
     for spare in plan.removed { dump_files.remove_later(edit tx, spare) }
 
     upload = Upload(crash.group, sample, tx.now + policy.patience)
@@ -104,6 +107,13 @@ data Plan { changed: Map<GroupId, Collection>, removed: List<Sample> }
 
 spec fn Archive.has_complete_sample(self, group: GroupId) -> Bool {
   @collections.row(group) is some(collection) and collection.has_complete_sample()
+}
+
+// Whether every group that had a complete sample still has one.
+pub spec fn Archive.has_complete_samples_of(self, before: Archive) -> Bool {
+  every group: GroupId {
+    if before.has_complete_sample(group) { @has_complete_sample(group) }
+  }
 }
 
 spec fn Archive.keeps_complete_samples_in(self, changed: Map<GroupId, Collection>) -> Bool {
@@ -159,6 +169,14 @@ fn Archive.save(edit self, group: GroupId, take collection: Collection) {
   @collections.put(group, collection)
 }
 
+fn Archive.save_all(edit self, changed: Map<GroupId, Collection>) {
+  claim every group: GroupId {
+    @collections.row(group) == (changed.get(group) else old @collections.row(group))
+  }
+
+  for group, collection in changed { @save(group, collection) }
+}
+
 pub fn Archive.finished_sample(self, group: GroupId, id: SampleId) -> Sample fails Rejection {
   collection = @collections.get(group) else fail Rejection.missing
   collection.finished.first_where(sample => sample.id == id) else fail Rejection.missing
@@ -179,6 +197,7 @@ pub fn Archive.record(
   sample: SampleId,
   progress: Progress,
 ) fails Rejection {
+  claim @has_complete_samples_of(old self)
   claim before Archive.finish(_, finished) { progress is :finished and finished == crash }
 
   // While the piece was being written, the upload may have ended, and another may have begun.
@@ -200,6 +219,8 @@ fn Archive.finish(edit self, crash: CrashId) {
 
 // Ends a crash's upload, and frees its place.
 pub fn Archive.abandon(edit self, edit tx: Tx, crash: CrashId) {
+  claim @has_complete_samples_of(old self)
+
   upload = @end_upload(crash)
   var collection = @collection_of(upload)
   dump_files.remove_later(edit tx, collection.abandon(upload.sample))
@@ -217,12 +238,22 @@ fn Archive.collection_of(self, upload: Upload) -> Collection {
 }
 
 pub fn Archive.delete(edit self, edit tx: Tx, group: GroupId, id: SampleId) fails Rejection {
+  // A deletion takes no sample but the one that it names.
+  claim @collections.differs_only_at(old @collections, group)
+  claim if old @collections.row(group) is some(was) {
+    @collections.row(group) is some(now)
+      and now.promised == was.promised
+      and every other in was.finished { other.id == id or now.finished.has(other) }
+  }
+
   var collection = @collections.get(group) else fail Rejection.missing
   dump_files.remove_later(edit tx, collection.delete(id) else fail Rejection.missing)
   @save(group, collection)
 }
 
 pub fn Archive.set_allowance(edit self, group: GroupId, allowance: Allowance) fails Rejection {
+  claim @has_complete_samples_of(old self)
+
   var collection = @collections.get(group) else Collection(allowance)
   if not collection.set_allowance(allowance) { fail Rejection.taken }
   @save(group, collection)

@@ -51,6 +51,9 @@ pub type Collection {
     if (old self).has_complete_sample() { @has_complete_sample() }
   }
 
+  // `State.rules` takes a rise in this for a deletion, so nothing else may move it.
+  claim every method except [delete] { @deletions == old @deletions }
+
 pub Collection is store.Row
 
 pub fn Collection.new(allowance: Allowance) -> Collection { Collection { allowance } }

@@ -10,6 +10,7 @@ import server/listener
 import server/saved_state
 import server/saved_state_disk
 import ./archive { Archive, Policy }
+import ./browsing
 import ./collection { Allowance, Collection }
 import ./dump_files { DumpFiles, Removals }
 import ./reporting
@@ -21,6 +22,10 @@ claim never uses Collection.finish except [Archive.finish]
 claim never uses Archive.finish except [Archive.record]
 claim never uses Archive.record except [reporting.save_piece]
 claim never uses reporting.save_piece except [reporting.receive_piece]
+
+// **The only complete sample.** Nothing but a developer's DELETE deletes a sample.
+claim never uses Collection.delete except [Archive.delete]
+claim never uses Archive.delete except [browsing.delete_sample]
 
 type Patience = Duration where it >= 1s
 type Mebibytes = Int where 1 <= it <= 1 << 30
