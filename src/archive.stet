@@ -64,6 +64,10 @@ pub fn Archive.offer(
   // **The only complete sample.** Unlike the rule in `State.rules`, this has no exception.
   claim @has_complete_samples_of(old self)
 
+  // **The space.** A promise leaves the samples within it, and a declined dump adds nothing.
+  claim @used <= max(old @used, policy.space)
+  claim if result is none { @used <= old @used }
+
   if @uploads.get(crash.id) is some(begun) {
     // Asking doesn't move the deadline, so that only progress keeps a place.
     if not begun.is_overdue(tx.now) { return begun }
@@ -122,6 +126,15 @@ spec fn Archive.keeps_complete_samples_in(self, changed: Map<GroupId, Collection
   }
 }
 
+spec fn Archive.charge_of(self, group: GroupId) -> Int {
+  @collections.row(group)?.exact_charge() else 0
+}
+
+// How much more space the samples would take with these collections.
+spec fn Archive.growth(self, changed: Map<GroupId, Collection>) -> Int {
+  changed.entry_list().sum(entry => entry.value.exact_charge() - @charge_of(entry.key))
+}
+
 // Finds a place and space for a sample. It changes nothing, so that no sample is removed for one
 // that turns out not to fit.
 fn Archive.plan_room(
@@ -132,6 +145,7 @@ fn Archive.plan_room(
   may_remove: Bool,
 ) -> Plan? {
   claim if result is some(plan) { @keeps_complete_samples_in(plan.changed) }
+  claim if result is some(plan) { @used + @growth(plan.changed) <= policy.space }
 
   if sample.size() > min(policy.max_dump, policy.space) { return none }
 
@@ -145,11 +159,14 @@ fn Archive.plan_room(
   if excess > 0 and may_remove {
     for row in @collections.all_by(it => it.spare_charge).reversed().limit(max_donors) {
       invariant @keeps_complete_samples_in(changed)
+      invariant excess == @used + @growth(changed) - policy.space
 
       id = row.key()
       var donor = changed.get(id) else @collection_for(policy, id)
       while excess > 0 and donor.remove_spare(now) is some(spare) {
         invariant if @has_complete_sample(id) { donor.has_complete_sample() }
+        invariant excess == @used + @growth(changed) - policy.space
+        invariant donor.exact_charge() == (changed.get(id)?.exact_charge() else @charge_of(id))
 
         excess -= spare.charge()
         removed.push(spare)
@@ -165,6 +182,8 @@ fn Archive.plan_room(
 
 // Every change to a collection is saved here, which keeps `used` up to date.
 fn Archive.save(edit self, group: GroupId, take collection: Collection) {
+  claim @used == old @used + (old collection).exact_charge() - (old self).charge_of(group)
+
   @used += collection.charge() - (@collections.get(group)?.charge() else 0)
   @collections.put(group, collection)
 }
@@ -173,6 +192,8 @@ fn Archive.save_all(edit self, changed: Map<GroupId, Collection>) {
   claim every group: GroupId {
     @collections.row(group) == (changed.get(group) else old @collections.row(group))
   }
+
+  claim @used == old @used + (old self).growth(changed)
 
   for group, collection in changed { @save(group, collection) }
 }
@@ -198,6 +219,7 @@ pub fn Archive.record(
   progress: Progress,
 ) fails Rejection {
   claim @has_complete_samples_of(old self)
+  claim @used <= old @used
   claim before Archive.finish(_, finished) { progress is :finished and finished == crash }
 
   // While the piece was being written, the upload may have ended, and another may have begun.
@@ -220,6 +242,7 @@ fn Archive.finish(edit self, crash: CrashId) {
 // Ends a crash's upload, and frees its place.
 pub fn Archive.abandon(edit self, edit tx: Tx, crash: CrashId) {
   claim @has_complete_samples_of(old self)
+  claim @used < old @used
 
   upload = @end_upload(crash)
   var collection = @collection_of(upload)
@@ -238,6 +261,8 @@ fn Archive.collection_of(self, upload: Upload) -> Collection {
 }
 
 pub fn Archive.delete(edit self, edit tx: Tx, group: GroupId, id: SampleId) fails Rejection {
+  claim @used <= old @used
+
   // A deletion takes no sample but the one that it names.
   claim @collections.differs_only_at(old @collections, group)
   claim if old @collections.row(group) is some(was) {
@@ -253,6 +278,7 @@ pub fn Archive.delete(edit self, edit tx: Tx, group: GroupId, id: SampleId) fail
 
 pub fn Archive.set_allowance(edit self, group: GroupId, allowance: Allowance) fails Rejection {
   claim @has_complete_samples_of(old self)
+  claim @used == old @used
 
   var collection = @collections.get(group) else Collection(allowance)
   if not collection.set_allowance(allowance) { fail Rejection.taken }
@@ -285,6 +311,12 @@ pub inline fn Archive.uploads_follow_crashes(self, before: Archive, counts: Coun
 
 pub inline fn Archive.space_adds_up(self, before: Archive) -> Bool {
   @collections.total_change(before.collections, collection => collection.charge())
+    == @used - before.used
+}
+
+// The same for proofs, which can't follow a sum of charges that might overflow.
+pub spec fn Archive.space_adds_up_exactly(self, before: Archive) -> Bool {
+  @collections.sum_change(before.collections, collection => collection.exact_charge())
     == @used - before.used
 }
 

@@ -23,7 +23,16 @@ pub data Sample {
 pub fn Sample.size(self) -> Int { @sections.sum(section => Int(section.size)) }
 
 // What it counts for against the space. The minimum keeps the number of files and uploads bounded.
-pub fn Sample.charge(self) -> Int { max(@size(), 1 << 20) }
+pub fn Sample.charge(self) -> Int {
+  claim result == @exact_charge()
+
+  max(@size(), 1 << 20)
+}
+
+// The same for proofs, whose sums can't overflow.
+pub spec fn Sample.exact_charge(self) -> Int {
+  max(@sections.sum(section => section.size), 1_048_576)
+}
 
 // Whether this sample is of the same build, and has every kind of section that the other has.
 fn Sample.covers(self, other: Sample) -> Bool {
@@ -62,7 +71,13 @@ pub fn Collection.samples(self) -> List<Sample> { @finished + @promised }
 
 pub fn Collection.free_places(self) -> Int { @allowance - @finished.size - @promised.size }
 
+pub spec fn Collection.exact_charge(self) -> Int {
+  @finished.sum(sample => sample.exact_charge()) + @promised.sum(sample => sample.exact_charge())
+}
+
 pub fn Collection.charge(self) -> Int {
+  claim result == @exact_charge()
+
   @finished.sum(sample => sample.charge()) + @promised.sum(sample => sample.charge())
 }
 
@@ -84,6 +99,8 @@ pub fn Collection.promise(edit self, take sample: Sample) -> Bool {
   claim result == (old @finished.size + old @promised.size < old @allowance)
   claim @promised == if result { old @promised + [old sample] } else { old @promised }
   claim @finished == old @finished
+  claim @exact_charge()
+    == (old self).exact_charge() + if result { (old sample).exact_charge() } else { 0 }
 
   if @free_places() == 0 { return false }
   @promised.push(sample)
@@ -92,7 +109,7 @@ pub fn Collection.promise(edit self, take sample: Sample) -> Bool {
 
 // Records that a promised sample has been uploaded.
 pub fn Collection.finish(edit self, id: SampleId) {
-  claim @free_places() == old @free_places()
+  claim @free_places() == old @free_places() and @exact_charge() == (old self).exact_charge()
   claim @finished.last()?.id == id and @finished[..@finished.size - 1] == old @finished
 
   sample = @abandon(id)
@@ -105,6 +122,7 @@ pub fn Collection.abandon(edit self, id: SampleId) -> Sample {
   claim @free_places() == old @free_places() + 1 and result.id == id
   claim @finished == old @finished
   claim every other in old @promised { other.id == id or @promised.has(other) }
+  claim @exact_charge() == (old self).exact_charge() - result.exact_charge()
 
   index = @promised.find_where(sample => sample.id == id) else panic("an upload has a promise")
   @promised.remove(index)
@@ -123,6 +141,8 @@ pub fn Collection.remove_spare(edit self, now: Moment) -> Sample? {
     @finished == old @finished
   }
 
+  claim @exact_charge() == (old self).exact_charge() - (result?.exact_charge() else 0)
+
   @finished.remove(try @find_spare(now))
 }
 
@@ -140,6 +160,7 @@ fn Collection.find_spare(self, now: Moment) -> Size? {
 // Returns none if there's no such finished sample.
 pub fn Collection.delete(edit self, id: SampleId) -> Sample? {
   claim every other in old @finished { other.id == id or @finished.has(other) }
+  claim @exact_charge() == (old self).exact_charge() - (result?.exact_charge() else 0)
 
   index = try @finished.find_where(sample => sample.id == id)
   @deletions += 1

@@ -52,5 +52,10 @@ pub State is saved_state.Stored {
       "the space in use is what the samples take",
       after.archive.space_adds_up(before.archive),
     )
+
+    // Only tests skip these proofs, when they break a rule on purpose.
+    if not tx.skips_proof {
+      proved require after.archive.space_adds_up_exactly(before.archive)
+    }
   }
 }
