@@ -67,12 +67,36 @@ pub fn Archive.offer(
   // **The space.** A promise leaves the samples within it, and a declined dump adds nothing.
   claim @used <= max(old @used, policy.space)
   claim if result is none { @used <= old @used }
+  claim @space_adds_up_exactly(old self)
+
+  // No other crash's upload is touched, and a place is promised for just this one's.
+  claim @uploads.differs_only_at(old @uploads, crash.id) and @uploads.row(crash.id) == result
+  claim every group: GroupId {
+    @promises_in(group) - @places_held(crash.id, group)
+      == (old self).promises_in(group) - (old self).places_held(crash.id, group)
+  }
 
   if @uploads.get(crash.id) is some(begun) {
     // Asking doesn't move the deadline, so that only progress keeps a place.
     if not begun.is_overdue(tx.now) { return begun }
     @abandon(edit tx, crash.id)
   }
+
+  plan = try @choose(edit tx, policy, crash, dump)
+  @save_all(plan.changed)
+  for spare in plan.removed { dump_files.remove_later(edit tx, spare) }
+
+  upload = Upload(crash.group, plan.sample, tx.now + policy.patience)
+  @uploads.insert(crash.id, upload)
+  upload
+}
+
+// A sample, the collections as they'll be once it's promised, and the samples that go to make room.
+data Plan { sample: Sample, changed: Map<GroupId, Collection>, removed: List<Sample> }
+
+// Plans the best sample of a dump that there's room for.
+fn Archive.choose(self, edit tx: Tx, policy: Policy, crash: Crash, dump: [Section]) -> Plan? {
+  claim if result is some(plan) { @is_sound(plan, policy, crash.group) }
 
   collection = @collection_for(policy, crash.group)
   if collection.finished.any(sample => sample.crash == crash.id) { return none }
@@ -94,20 +118,17 @@ pub fn Archive.offer(
       asked_at: tx.now,
     }
 
-    plan = @plan_room(policy, crash.group, sample, may_remove) else continue
-    @save_all(plan.changed)
-    for spare in plan.removed { dump_files.remove_later(edit tx, spare) }
-
-    upload = Upload(crash.group, sample, tx.now + policy.patience)
-    @uploads.insert(crash.id, upload)
-    return upload
+    if @plan_room(policy, crash.group, sample, may_remove) is some(plan) { return plan }
   }
 
   none
 }
 
-// The collections as they'll be once a sample is promised, and the samples that go to make room.
-data Plan { changed: Map<GroupId, Collection>, removed: List<Sample> }
+spec fn Archive.is_sound(self, plan: Plan, policy: Policy, group: GroupId) -> Bool {
+  @keeps_complete_samples_in(plan.changed)
+    and @adds_one_promise(plan.changed, group)
+    and @used + @growth(plan.changed) <= policy.space
+}
 
 spec fn Archive.has_complete_sample(self, group: GroupId) -> Bool {
   @collections.row(group) is some(collection) and collection.has_complete_sample()
@@ -135,6 +156,21 @@ spec fn Archive.growth(self, changed: Map<GroupId, Collection>) -> Int {
   changed.entry_list().sum(entry => entry.value.exact_charge() - @charge_of(entry.key))
 }
 
+spec fn Archive.promises_in(self, group: GroupId) -> Int {
+  @collections.row(group)?.promised.size else 0
+}
+
+spec fn Archive.places_held(self, crash: CrashId, group: GroupId) -> Int {
+  if @uploads.row(crash)?.group == group { 1 } else { 0 }
+}
+
+// Whether these collections have one more promise in `group`, and the same number in the others.
+spec fn Archive.adds_one_promise(self, changed: Map<GroupId, Collection>, group: GroupId) -> Bool {
+  changed.has(group) and every id, collection in changed {
+    collection.promised.size == @promises_in(id) + if id == group { 1 } else { 0 }
+  }
+}
+
 // Finds a place and space for a sample. It changes nothing, so that no sample is removed for one
 // that turns out not to fit.
 fn Archive.plan_room(
@@ -144,8 +180,7 @@ fn Archive.plan_room(
   sample: Sample,
   may_remove: Bool,
 ) -> Plan? {
-  claim if result is some(plan) { @keeps_complete_samples_in(plan.changed) }
-  claim if result is some(plan) { @used + @growth(plan.changed) <= policy.space }
+  claim if result is some(plan) { plan.sample == sample and @is_sound(plan, policy, group) }
 
   if sample.size() > min(policy.max_dump, policy.space) { return none }
 
@@ -159,12 +194,15 @@ fn Archive.plan_room(
   if excess > 0 and may_remove {
     for row in @collections.all_by(it => it.spare_charge).reversed().limit(max_donors) {
       invariant @keeps_complete_samples_in(changed)
+      invariant @adds_one_promise(changed, group)
       invariant excess == @used + @growth(changed) - policy.space
 
       id = row.key()
       var donor = changed.get(id) else @collection_for(policy, id)
       while excess > 0 and donor.remove_spare(now) is some(spare) {
         invariant if @has_complete_sample(id) { donor.has_complete_sample() }
+        invariant @adds_one_promise(changed, group)
+        invariant donor.promised.size == @promises_in(id) + if id == group { 1 } else { 0 }
         invariant excess == @used + @growth(changed) - policy.space
         invariant donor.exact_charge() == (changed.get(id)?.exact_charge() else @charge_of(id))
 
@@ -177,7 +215,7 @@ fn Archive.plan_room(
     }
   }
 
-  if excess > 0 { none } else { Plan { changed, removed } }
+  if excess > 0 { none } else { Plan { sample, changed, removed } }
 }
 
 // Every change to a collection is saved here, which keeps `used` up to date.
@@ -194,6 +232,7 @@ fn Archive.save_all(edit self, changed: Map<GroupId, Collection>) {
   }
 
   claim @used == old @used + (old self).growth(changed)
+  claim @space_adds_up_exactly(old self)
 
   for group, collection in changed { @save(group, collection) }
 }
@@ -223,10 +262,12 @@ pub fn Archive.record(
   claim before Archive.finish(_, finished) { progress is :finished and finished == crash }
 
   // While the piece was being written, the upload may have ended, and another may have begun.
-  if @upload_of(crash, tx.now).sample != sample { fail Rejection.unwanted }
+  upload = @upload_of(crash, tx.now)
+  if upload.sample != sample { fail Rejection.unwanted }
 
   match progress {
-    :unfinished(advanced) => @uploads.put(crash, advanced.due_at(tx.now + policy.patience))
+    :unfinished(reached) =>
+      @uploads.put(crash, upload.advanced_to(reached, tx.now + policy.patience))
     :finished => @finish(crash)
     :mismatched => @abandon(edit tx, crash)
   }

@@ -43,10 +43,11 @@ pub State is saved_state.Stored {
       after.archive.uploads_follow_crashes(before.archive, after.counts),
     )
 
-    tx.guard_rule(
+    promises_match_uploads = tx.keeps_rule(
       "a place is promised for just as long as its upload lasts",
       after.archive.promises_match_uploads(before.archive),
     )
+    proved require promises_match_uploads
 
     tx.guard_rule(
       "the space in use is what the samples take",

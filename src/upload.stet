@@ -47,10 +47,17 @@ pub fn Upload.new(group: GroupId, sample: Sample, deadline: Moment) -> Upload {
   }
 }
 
-pub fn Upload.due_at(self, deadline: Moment) -> Upload {
-  claim result.deadline == deadline and Upload { ..result, deadline: @deadline } == self
+// Takes how far a piece has got. The upload keeps its own group and sample, whatever it's given.
+pub fn Upload.advanced_to(self, reached: Upload, deadline: Moment) -> Upload {
+  claim result.group == @group and result.sample == @sample and result.deadline == deadline
+  claim Upload {
+    ..result,
+    group: reached.group,
+    sample: reached.sample,
+    deadline: reached.deadline,
+  } == reached
 
-  Upload { ..self, deadline }
+  Upload { ..reached, group: @group, sample: @sample, deadline }
 }
 
 pub fn Upload.is_overdue(self, now: Moment) -> Bool { now >= @deadline }
