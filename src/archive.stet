@@ -69,6 +69,16 @@ pub fn Archive.offer(
   claim if result is none { @used <= old @used }
   claim @space_adds_up_exactly(old self)
 
+  // The upload is for the crash's group, and no other group gets a collection.
+  claim if result is some(upload) {
+    upload.group == crash.group or old @uploads.row(crash.id) == upload
+  }
+
+  claim every group: GroupId {
+    group == crash.group
+      or (@collections.row(group) is none) == (old @collections.row(group) is none)
+  }
+
   // No other crash's upload is touched, and a place is promised for just this one's.
   claim @uploads.differs_only_at(old @uploads, crash.id) and @uploads.row(crash.id) == result
   claim every group: GroupId {
@@ -127,6 +137,7 @@ fn Archive.choose(self, edit tx: Tx, policy: Policy, crash: Crash, dump: [Sectio
 spec fn Archive.is_sound(self, plan: Plan, policy: Policy, group: GroupId) -> Bool {
   @keeps_complete_samples_in(plan.changed)
     and @adds_one_promise(plan.changed, group)
+    and @has_other_groups(plan.changed, group)
     and @used + @growth(plan.changed) <= policy.space
 }
 
@@ -171,6 +182,11 @@ spec fn Archive.adds_one_promise(self, changed: Map<GroupId, Collection>, group:
   }
 }
 
+// Whether all of these groups but one have a collection already.
+spec fn Archive.has_other_groups(self, changed: Map<GroupId, Collection>, group: GroupId) -> Bool {
+  every id, _ in changed { id == group or @collections.row(id) is not none }
+}
+
 // Finds a place and space for a sample. It changes nothing, so that no sample is removed for one
 // that turns out not to fit.
 fn Archive.plan_room(
@@ -194,15 +210,16 @@ fn Archive.plan_room(
   if excess > 0 and may_remove {
     for row in @collections.all_by(it => it.spare_charge).reversed().limit(max_donors) {
       invariant @keeps_complete_samples_in(changed)
-      invariant @adds_one_promise(changed, group)
+      invariant @adds_one_promise(changed, group) and @has_other_groups(changed, group)
       invariant excess == @used + @growth(changed) - policy.space
 
       id = row.key()
       var donor = changed.get(id) else @collection_for(policy, id)
       while excess > 0 and donor.remove_spare(now) is some(spare) {
         invariant if @has_complete_sample(id) { donor.has_complete_sample() }
-        invariant @adds_one_promise(changed, group)
+        invariant @adds_one_promise(changed, group) and @has_other_groups(changed, group)
         invariant donor.promised.size == @promises_in(id) + if id == group { 1 } else { 0 }
+        invariant id == group or @collections.row(id) is not none or donor.finished.size == 0
         invariant excess == @used + @growth(changed) - policy.space
         invariant donor.exact_charge() == (changed.get(id)?.exact_charge() else @charge_of(id))
 
@@ -327,6 +344,16 @@ pub fn Archive.set_allowance(edit self, group: GroupId, allowance: Allowance) fa
 }
 
 // ## Rules for a change, which `State.rules` applies
+
+// Whether each collection's group is listed, and each upload is for its crash's group.
+pub spec fn Archive.agrees_with(self, counts: Counts) -> Bool {
+  (every group: GroupId {
+    if @collections.row(group) is not none { counts.is_listed(group) }
+  })
+    and every crash: CrashId {
+      if @uploads.row(crash) is some(upload) { counts.counted_in(crash) == upload.group }
+    }
+}
 
 pub inline fn Archive.promises_match_uploads(self, before: Archive) -> Bool {
   @uploads.totals_match(

@@ -54,6 +54,17 @@ pub fn Counts.check_has_group(self, group: GroupId) fails Rejection {
 // Returns none if the crash hasn't been counted.
 pub fn Counts.group_of(self, crash: CrashId) -> GroupId? { @receipts.get(crash)?.group }
 
+pub spec fn Counts.counted_in(self, crash: CrashId) -> GroupId? { @receipts.row(crash)?.group }
+
+pub spec fn Counts.is_listed(self, group: GroupId) -> Bool { @groups.row(group) is not none }
+
+// Whether each crash is counted in a group that developers can list.
+pub spec fn Counts.is_valid(self) -> Bool {
+  every crash: CrashId {
+    if @counted_in(crash) is some(group) { @is_listed(group) }
+  }
+}
+
 spec fn Counts.in_group(self, group: GroupId) -> Int { @groups.row(group)?.tally.crashes else 0 }
 
 spec fn Counts.in_build(self, group: GroupId, build: Build) -> Int {

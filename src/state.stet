@@ -8,6 +8,11 @@ pub type State { pub counts: Counts = Counts(), pub archive: Archive = Archive()
 
 pub State is store.Tables
 
+// What holds of all the rows together. No change can break it, and two rules' proofs rest on it.
+spec fn State.is_valid(self) -> Bool { @counts.is_valid() and @archive.agrees_with(@counts) }
+
+pub proof fn new_state_is_valid() { claim State {}.is_valid() }
+
 pub const database = saved_state.Database<State>.new()
 
 pub State is saved_state.Stored {
@@ -33,15 +38,11 @@ pub State is saved_state.Stored {
     )
     proved require keeps_complete_samples
 
-    tx.guard_rule(
-      "every sample belongs to a group that developers can list",
-      after.archive.groups_are_listed(before.archive, after.counts),
-    )
+    groups_are_listed = after.archive.groups_are_listed(before.archive, after.counts)
+    tx.guard_rule("every sample belongs to a group that developers can list", groups_are_listed)
 
-    tx.guard_rule(
-      "a crash's sample goes to the group that it's counted in",
-      after.archive.uploads_follow_crashes(before.archive, after.counts),
-    )
+    uploads_follow_crashes = after.archive.uploads_follow_crashes(before.archive, after.counts)
+    tx.guard_rule("a crash's sample goes to the group that it's counted in", uploads_follow_crashes)
 
     promises_match_uploads = tx.keeps_rule(
       "a place is promised for just as long as its upload lasts",
@@ -57,6 +58,8 @@ pub State is saved_state.Stored {
     // Only tests skip these proofs, when they break a rule on purpose.
     if not tx.skips_proof {
       proved require after.archive.space_adds_up_exactly(before.archive)
+      proved require if before.is_valid() { after.is_valid() }
+      proved require if before.is_valid() { groups_are_listed and uploads_follow_crashes }
     }
   }
 }
