@@ -79,6 +79,15 @@ pub fn Archive.offer(
       or (@collections.row(group) is none) == (old @collections.row(group) is none)
   }
 
+  // Any new sample is this crash's, and is in its group.
+  claim every group: GroupId {
+    every sample: Sample {
+      if @holds(group, sample) and not (old self).holds(group, sample) {
+        group == crash.group and sample.crash == crash.id
+      }
+    }
+  }
+
   // No other crash's upload is touched, and a place is promised for just this one's.
   claim @uploads.differs_only_at(old @uploads, crash.id) and @uploads.row(crash.id) == result
   claim every group: GroupId {
@@ -106,7 +115,9 @@ data Plan { sample: Sample, changed: Map<GroupId, Collection>, removed: List<Sam
 
 // Plans the best sample of a dump that there's room for.
 fn Archive.choose(self, edit tx: Tx, policy: Policy, crash: Crash, dump: [Section]) -> Plan? {
-  claim if result is some(plan) { @is_sound(plan, policy, crash.group) }
+  claim if result is some(plan) {
+    plan.sample.crash == crash.id and @is_sound(plan, policy, crash.group)
+  }
 
   collection = @collection_for(policy, crash.group)
   if collection.finished.any(sample => sample.crash == crash.id) { return none }
@@ -138,7 +149,12 @@ spec fn Archive.is_sound(self, plan: Plan, policy: Policy, group: GroupId) -> Bo
   @keeps_complete_samples_in(plan.changed)
     and @adds_one_promise(plan.changed, group)
     and @has_other_groups(plan.changed, group)
+    and @adds_only(plan.changed, group, plan.sample)
     and @used + @growth(plan.changed) <= policy.space
+}
+
+pub spec fn Archive.holds(self, group: GroupId, sample: Sample) -> Bool {
+  @collections.row(group) is some(collection) and collection.holds(sample)
 }
 
 spec fn Archive.has_complete_sample(self, group: GroupId) -> Bool {
@@ -187,6 +203,20 @@ spec fn Archive.has_other_groups(self, changed: Map<GroupId, Collection>, group:
   every id, _ in changed { id == group or @collections.row(id) is not none }
 }
 
+// Whether this is the only sample that's new in these collections, and it's in `group`.
+spec fn Archive.adds_only(
+  self,
+  changed: Map<GroupId, Collection>,
+  group: GroupId,
+  added: Sample,
+) -> Bool {
+  every id, collection in changed {
+    every sample: Sample {
+      if collection.holds(sample) { @holds(id, sample) or (id == group and sample == added) }
+    }
+  }
+}
+
 // Finds a place and space for a sample. It changes nothing, so that no sample is removed for one
 // that turns out not to fit.
 fn Archive.plan_room(
@@ -211,6 +241,7 @@ fn Archive.plan_room(
     for row in @collections.all_by(it => it.spare_charge).reversed().limit(max_donors) {
       invariant @keeps_complete_samples_in(changed)
       invariant @adds_one_promise(changed, group) and @has_other_groups(changed, group)
+      invariant @adds_only(changed, group, sample)
       invariant excess == @used + @growth(changed) - policy.space
 
       id = row.key()
@@ -220,6 +251,11 @@ fn Archive.plan_room(
         invariant @adds_one_promise(changed, group) and @has_other_groups(changed, group)
         invariant donor.promised.size == @promises_in(id) + if id == group { 1 } else { 0 }
         invariant id == group or @collections.row(id) is not none or donor.finished.size == 0
+        invariant @adds_only(changed, group, sample)
+        invariant every held: Sample {
+          if donor.holds(held) { @holds(id, held) or (id == group and held == sample) }
+        }
+
         invariant excess == @used + @growth(changed) - policy.space
         invariant donor.exact_charge() == (changed.get(id)?.exact_charge() else @charge_of(id))
 
@@ -345,13 +381,18 @@ pub fn Archive.set_allowance(edit self, group: GroupId, allowance: Allowance) fa
 
 // ## Rules for a change, which `State.rules` applies
 
-// Whether each collection's group is listed, and each upload is for its crash's group.
+// Whether each collection's group is listed, and each upload and sample is in its crash's group.
 pub spec fn Archive.agrees_with(self, counts: Counts) -> Bool {
   (every group: GroupId {
     if @collections.row(group) is not none { counts.is_listed(group) }
   })
     and every crash: CrashId {
       if @uploads.row(crash) is some(upload) { counts.counted_in(crash) == upload.group }
+    }
+    and every group: GroupId {
+      every sample: Sample {
+        if @holds(group, sample) { counts.counted_in(sample.crash) == group }
+      }
     }
 }
 

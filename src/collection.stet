@@ -63,11 +63,22 @@ pub type Collection {
   // `State.rules` takes a rise in this for a deletion, so nothing else may move it.
   claim every method except [delete] { @deletions == old @deletions }
 
+  // A sample gets in only by being promised.
+  claim every method except [promise] {
+    every sample: Sample {
+      if @holds(sample) { (old self).holds(sample) }
+    }
+  }
+
 pub Collection is store.Row
 
 pub fn Collection.new(allowance: Allowance) -> Collection { Collection { allowance } }
 
 pub fn Collection.samples(self) -> List<Sample> { @finished + @promised }
+
+pub spec fn Collection.holds(self, sample: Sample) -> Bool {
+  @finished.has(sample) or @promised.has(sample)
+}
 
 pub fn Collection.free_places(self) -> Int { @allowance - @finished.size - @promised.size }
 

@@ -77,6 +77,8 @@ pub fn remove_later(edit tx: Tx, sample: Sample) {
 }
 
 pub fn DumpFiles.remove(self, removal: Removal) fails error.Error {
+  claim before io.remove(path, _) { path == @path_of(removal.sample) }
+
   // Without the lock, a piece that's being saved could create the file again.
   with_lock(removal.crash, () => {
     io.remove(@path_of(removal.sample)) catch e { fail e.error() }

@@ -5,17 +5,17 @@ import net
 import system
 import tasks
 import server/config
-import server/jobs { Queue }
 import server/listener
 import server/saved_state
 import server/saved_state_disk
 import ./archive { Archive, Policy }
 import ./browsing
 import ./collection { Allowance, Collection }
-import ./dump_files { DumpFiles, Removals }
+import ./dump_files { DumpFiles }
 import ./reporting
 import ./state { database }
 import ./talk
+import ./tidying
 
 // **Checked sections.** A sample is finished only by recording a piece that has been checked.
 claim never uses Collection.finish except [Archive.finish]
@@ -26,6 +26,20 @@ claim never uses reporting.save_piece except [reporting.receive_piece]
 // **The only complete sample.** Nothing but a developer's DELETE deletes a sample.
 claim never uses Collection.delete except [Archive.delete]
 claim never uses Archive.delete except [browsing.delete_sample]
+
+// **Files.** Only the function that first looks for a sample in the records removes its file.
+claim never uses DumpFiles.remove except [tidying.remove_file]
+claim never uses DumpFiles.write except [reporting.save_piece]
+
+claim never uses files except [
+  files.read,
+  DumpFiles.open,
+  DumpFiles.write,
+  DumpFiles.remove,
+  saved_state_disk.open_in,
+  saved_state.Store,
+  saved_state.Database.attend,
+]
 
 type Patience = Duration where it >= 1s
 type Mebibytes = Int where 1 <= it <= 1 << 30
@@ -39,21 +53,6 @@ data Options is cli.Cli {
   max_dump_mib: Mebibytes = 16_384,  // the largest dump to ask for
 }
 
-// Ends the uploads that were abandoned, and removes the files of samples that are gone.
-fn tidy_up(files: DumpFiles) {
-  _ = tasks.all(
-    () => jobs.when_due(
-      database,
-      state => state.archive.uploads.times(it => it.deadlines),
-      (state, tx, crash) => {
-        state.archive.abandon(edit tx, crash)
-        tx.allow_when_full()
-      },
-    ),
-    () => Removals {}.run_calls(database, :one_peer, job => files.remove(job.value)),
-  )
-}
-
 fn run_listener(address: net.Address, setup: talk.Setup) {
   has_listened = listener.serve(
     address.host,
@@ -62,7 +61,7 @@ fn run_listener(address: net.Address, setup: talk.Setup) {
     port => Console.line("listening on {address.line_with_port(port)}"),
     connection => talk.handle_connection(edit connection, setup),
     talk.send_goodbye,
-    background: () => tidy_up(setup.files),
+    background: () => tidying.tidy_up(setup.files),
   )
   if not has_listened { tasks.quit(1) }
 }

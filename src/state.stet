@@ -8,8 +8,8 @@ pub type State { pub counts: Counts = Counts(), pub archive: Archive = Archive()
 
 pub State is store.Tables
 
-// What holds of all the rows together. No change can break it, and two rules' proofs rest on it.
-spec fn State.is_valid(self) -> Bool { @counts.is_valid() and @archive.agrees_with(@counts) }
+// What holds of all the rows together. No change can break it, and other proofs rest on it.
+pub spec fn State.is_valid(self) -> Bool { @counts.is_valid() and @archive.agrees_with(@counts) }
 
 pub proof fn new_state_is_valid() { claim State {}.is_valid() }
 
