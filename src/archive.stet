@@ -69,6 +69,14 @@ pub fn Archive.offer(
   claim if result is none { @used <= old @used }
   claim @space_adds_up_exactly(old self)
 
+  // **Asking.** A new upload is for what's lacking, and it's never declined while there's room.
+  claim if old @uploads.row(crash.id) is none {
+    (if result is some(upload) { (old self).is_wanted(policy, crash, dump, upload.remaining) })
+      and if (old self).is_welcome(policy, crash, dump) {
+        result?.remaining == wants.lacking((old self).samples_like(policy, crash), dump)
+      }
+  }
+
   // The upload is for the crash's group, and no other group gets a collection.
   claim if result is some(upload) {
     upload.group == crash.group or old @uploads.row(crash.id) == upload
@@ -119,6 +127,17 @@ fn Archive.choose(self, edit tx: Tx, policy: Policy, crash: Crash, dump: [Sectio
     plan.sample.crash == crash.id and @is_sound(plan, policy, crash.group)
   }
 
+  claim if result is some(plan) {
+    @is_wanted(policy, crash, dump, plan.sample.sections)
+      and plan.sample.build == crash.build
+      and plan.sample.is_whole == (plan.sample.sections == dump)
+  }
+
+  claim if @is_welcome(policy, crash, dump) {
+    result is some(plan)
+      and plan.sample.sections == wants.lacking(@samples_like(policy, crash), dump)
+  }
+
   collection = @collection_for(policy, crash.group)
   if collection.finished.any(sample => sample.crash == crash.id) { return none }
 
@@ -143,6 +162,42 @@ fn Archive.choose(self, edit tx: Tx, policy: Policy, crash: Crash, dump: [Sectio
   }
 
   none
+}
+
+spec fn Archive.row_for(self, policy: Policy, group: GroupId) -> Collection {
+  @collections.row(group) else Collection(policy.allowance)
+}
+
+// The samples, finished or promised, that a crash's group has of its build.
+spec fn Archive.samples_like(self, policy: Policy, crash: Crash) -> List<Sample> {
+  @row_for(policy, crash.group).samples().filter(sample => sample.build == crash.build)
+}
+
+// Whether these sections are all that's lacking of a dump, or else the small ones.
+spec fn Archive.is_wanted(
+  self,
+  policy: Policy,
+  crash: Crash,
+  dump: [Section],
+  sections: [Section],
+) -> Bool {
+  samples = @samples_like(policy, crash)
+  sections == wants.lacking(samples, dump) or sections == wants.lacking_small(samples, dump)
+}
+
+// Whether a crash has given no sample, and what's lacking of its dump has a free place and fits.
+spec fn Archive.is_welcome(self, policy: Policy, crash: Crash, dump: [Section]) -> Bool {
+  collection = @row_for(policy, crash.group)
+  sections = wants.lacking(@samples_like(policy, crash), dump)
+  sections.size > 0
+    and (every sample in collection.finished { sample.crash != crash.id })
+    and collection.free_places() > 0
+    and @has_space_for(policy, sections)
+}
+
+spec fn Archive.has_space_for(self, policy: Policy, sections: [Section]) -> Bool {
+  size = sections.sum(section => section.size)
+  size <= min(policy.max_dump, policy.space) and @used + max(size, 1_048_576) <= policy.space
 }
 
 spec fn Archive.is_sound(self, plan: Plan, policy: Policy, group: GroupId) -> Bool {
@@ -227,6 +282,9 @@ fn Archive.plan_room(
   may_remove: Bool,
 ) -> Plan? {
   claim if result is some(plan) { plan.sample == sample and @is_sound(plan, policy, group) }
+  claim if @row_for(policy, group).free_places() > 0 and @has_space_for(policy, sample.sections) {
+    result is not none
+  }
 
   if sample.size() > min(policy.max_dump, policy.space) { return none }
 

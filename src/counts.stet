@@ -71,6 +71,22 @@ spec fn Counts.in_build(self, group: GroupId, build: Build) -> Int {
   @builds.row((group, build))?.crashes else 0
 }
 
+// Whether another crash has been counted with this one's id.
+pub spec fn Counts.conflicts_with(self, crash: Crash) -> Bool {
+  @receipts.row(crash.id) is some(earlier) and earlier.fingerprint != crash.fingerprint
+}
+
+// Whether these counts have the crash, and it added one to them just if `before` didn't have it.
+pub spec fn Counts.counted_once(self, before: Counts, crash: Crash) -> Bool {
+  if before.counted_in(crash.id) is none {
+    @counted_in(crash.id) == crash.group
+      and @in_group(crash.group) == before.in_group(crash.group) + 1
+      and @in_build(crash.group, crash.build) == before.in_build(crash.group, crash.build) + 1
+  } else {
+    identical(self, before)
+  }
+}
+
 // Counts a crash unless it has been counted already, and returns whether it was new.
 pub fn Counts.add(edit self, crash: Crash, now: Moment) -> Bool fails Rejection {
   // **Counted once.** A new id adds one to its group's count and its build's, and a known one

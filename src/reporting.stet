@@ -28,6 +28,13 @@ pub data Verdict is Json {
 
 // Counts a crash and decides about its dump. A repeat isn't counted, and is told where to resume.
 pub fn report(policy: Policy, summary: Summary) -> Verdict {
+  // **Every report is counted.** A verdict comes only from a change that counted this crash.
+  claim if succeeds {
+    (any decide(_, _, _, counted) returned verdict {
+      counted == Crash(summary) and verdict == result
+    }) or any count(_, counted) returned verdict { counted == Crash(summary) and verdict == result }
+  }
+
   (crash, dump) = (Crash(summary), summary.dump())
   tasks.isolated(() => {
     database.change(
@@ -43,6 +50,10 @@ pub fn report(policy: Policy, summary: Summary) -> Verdict {
 
 // Counts a crash, and declines its dump.
 fn count(edit counts: Counts, crash: Crash, now: Moment) -> Verdict fails Rejection {
+  claim succeeds == not (old counts).conflicts_with(crash)
+  claim if succeeds { counts.counted_once(old counts, crash) }
+  claim if succeeds { result.group == counts.counted_in(crash.id) }
+
   is_new = counts.add(crash, now)
 
   // A repeat stays where it was counted, even if its stack would be grouped differently today.
@@ -53,6 +64,10 @@ fn count(edit counts: Counts, crash: Crash, now: Moment) -> Verdict fails Reject
 // Counts a crash, and asks for what's wanted of its dump.
 fn decide(edit state: State, edit tx: Tx, policy: Policy, crash: Crash, dump: [Section]) -> Verdict
     fails Rejection {
+  // **Counted, even if declined.** Neither of these depends on the dump, the policy or the archive.
+  claim succeeds == not (old state.counts).conflicts_with(crash)
+  claim if succeeds { state.counts.counted_once(old state.counts, crash) }
+
   declined = count(edit state.counts, crash, tx.now)
   counted = Crash { ..crash, group: declined.group }
   upload = state.archive.offer(edit tx, policy, counted, dump) else return declined
