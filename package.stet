@@ -6,5 +6,8 @@ limits src/main.stet
   may read $BACKUP_SENT
   may edit $--data, data
 
+  // No request can read a dump but by way of DumpFiles.
+  only src/main, src/dump_files may use files
+
   // Every change is covered by the rules' proofs, and one that succeeds is saved.
   nobody may use saved_state.Tx.skip_proof, saved_state.Tx.rollback, saved_state.Tx.dry_run

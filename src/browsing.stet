@@ -21,6 +21,13 @@ const page_size = 100
 pub type Developer { pub readonly name: Text }
 
 pub fn sign_in(socket: net.Conn, token: Str, tokens: config.Tokens) -> Developer fails Rejection {
+  // **Signing in.** It succeeds just if the library finds this token among the developers'.
+  claim before auth_throttle.verify_token_text(_, tried, known) {
+    tried == token and identical(known, tokens)
+  }
+
+  claim succeeds == auth_throttle.verify_token_text returned :valid(_)
+
   match auth_throttle.verify_token_text(socket, token, tokens) {
     :valid(name) => Developer { name }
     :invalid => fail Rejection.denied

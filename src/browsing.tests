@@ -1,5 +1,5 @@
-import server/scenarios { count_files_containing, wait, write_bytes, write_file }
-import ./client { ask, body_of, Caller, fetch, samples_of, send, with_server }
+import server/scenarios { close, count_files_containing, wait, write_bytes, write_file }
+import ./client { ask, body_of, Caller, fetch, samples_of, send, token, with_server }
 
 with scenarios
 
@@ -54,6 +54,45 @@ test "without a developer's token, a caller sees nothing and is disconnected" {
       reply = write_bytes(line, "{line}\nGROUPS\n", 1s)
       expect reply.bytes() == "ERR denied\n" and reply.is_closed()
     }
+  })
+}
+
+test "only a whole token signs in, and a wrong one ends a developer's connection too" {
+  with_server(() => {
+    for wrong in [
+      "",
+      "ann",
+      "ann:{token}",
+      token[..31],
+      token[1..],
+      "{token}0",
+      token.upper_ascii(),
+      "{token} {token}",
+    ] {
+      client.sign_in("ann")
+      for connection in ["stranger", "ann"] {
+        reply = write_bytes(connection, "AUTH {wrong}\nGROUPS\n", 1s)
+        expect reply.bytes() == "ERR denied\n" and reply.is_closed()
+        close(connection)
+      }
+    }
+  })
+}
+
+test "signing in is for one connection, and uploading a dump gives no right to see it" {
+  with_server(() => {
+    caller = Caller { number: 1 }
+    _ = caller.upload()
+    sample = samples_of(caller.group()).finished[0].sample
+    fetch_line = "FETCH {caller.group()} {sample} heap 0"
+
+    client.sign_in("ann")
+    expect send("stranger", fetch_line) == "ERR denied"
+    reply = write_bytes("uploader", "{caller.report_line()}\n{fetch_line}\n", 1s)
+    expect reply.bytes().ends_with("}\nERR denied\n") and reply.is_closed()
+
+    expect send("ann", "GROUPS").contains(`"crashes":1`)
+    expect send("ann", "GROUPS") == "ERR denied"  // That was a new connection.
   })
 }
 

@@ -11,7 +11,7 @@ import ./signature { GroupId, Signature }
 import ./summary { Section }
 import ./upload { Piece }
 
-const token = "0123456789abcdef0123456789abcdef"
+pub const token = "0123456789abcdef0123456789abcdef"
 
 pub fn with_server(settings: [Str] = [], scene: fn()) { with_program(main.main, settings, scene) }
 

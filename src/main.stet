@@ -27,6 +27,24 @@ claim never uses reporting.save_piece except [reporting.receive_piece]
 claim never uses Collection.delete except [Archive.delete]
 claim never uses Archive.delete except [browsing.delete_sample]
 
+// **Only developers.** Their requests are answered only on a connection that has signed in.
+claim before talk.respond_to_developer inside talk.handle_connection { browsing.sign_in returned _ }
+
+// Nothing else opens a dump to read it, or makes a developer's change.
+claim never uses DumpFiles.download except [talk.respond_to_developer]
+claim never uses browsing.delete_sample except [talk.respond_to_developer]
+claim never uses Archive.set_allowance except [talk.respond_to_developer]
+
+// Without signing in, a caller reaches the stored data only by a report or a piece.
+claim never uses saved_state.Database.state except [talk.respond_to_developer, tidying.tidy_up]
+
+claim never uses saved_state.Database.change except [
+  talk.respond_to_developer,
+  reporting.report,
+  reporting.save_piece,
+  tidying.tidy_up,
+]
+
 // **Files.** Only the function that first looks for a sample in the records removes its file.
 claim never uses DumpFiles.remove except [tidying.remove_file]
 claim never uses DumpFiles.write except [reporting.save_piece]
