@@ -1,5 +1,14 @@
 # Notes
 
+## Open question
+- **May a caller without a token learn this much?** Rule 7 hides counts and dumps, but asking only
+  for what's lacking tells a caller something of the samples. A report's reply shows whether its
+  group has a whole dump of that build, whether it has enough copies of a section, and whether
+  there's room. By reporting a section's name, size and hash, a caller can confirm a guess at all of
+  its bytes, which matters if a section is short and secret. A reply also shows whether a crash's
+  id is known. All of that is taken to be allowed. Hiding it would take tokens for reporters, or
+  asking for sections that aren't needed.
+
 ## Rules that must always hold
 1. Every crash is counted once, whether or not its dump is wanted, and however often it's reported.
 2. A group's finished and promised samples never exceed its allowance.

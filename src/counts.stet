@@ -71,6 +71,11 @@ spec fn Counts.in_build(self, group: GroupId, build: Build) -> Int {
   @builds.row((group, build))?.crashes else 0
 }
 
+// Whether two sets of counts have the same record of this crash, or both have none.
+pub spec fn Counts.agrees_on(self, other: Counts, crash: CrashId) -> Bool {
+  @receipts.row(crash) == other.receipts.row(crash)
+}
+
 // Whether another crash has been counted with this one's id.
 pub spec fn Counts.conflicts_with(self, crash: Crash) -> Bool {
   @receipts.row(crash.id) is some(earlier) and earlier.fingerprint != crash.fingerprint

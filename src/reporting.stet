@@ -68,9 +68,37 @@ fn decide(edit state: State, edit tx: Tx, policy: Policy, crash: Crash, dump: [S
   claim succeeds == not (old state.counts).conflicts_with(crash)
   claim if succeeds { state.counts.counted_once(old state.counts, crash) }
 
+  // **Counts are hidden.** A verdict has just what `count` said, and what the archive asks for.
+  // The archive isn't given the counts, or anything of them but the crash's group.
+  claim if succeeds {
+    any count(_, counted, now) returned declined {
+      counted == crash
+        and now == old tx.now
+        and any Archive.offer(_, _, offer_policy, offered, sections) returned upload {
+          offer_policy == policy
+            and offered == Crash { ..crash, group: declined.group }
+            and sections == dump
+            and result == asking_for(upload, declined)
+        }
+    }
+  }
+
+  claim if fails { fails :conflict }
+
   declined = count(edit state.counts, crash, tx.now)
   counted = Crash { ..crash, group: declined.group }
-  upload = state.archive.offer(edit tx, policy, counted, dump) else return declined
+  asking_for(state.archive.offer(edit tx, policy, counted, dump), declined)
+}
+
+fn asking_for(wanted: Upload?, declined: Verdict) -> Verdict {
+  claim result.group == declined.group and result.is_new == declined.is_new
+  claim if wanted is some(upload) {
+    result.sections == upload.remaining.map(section => section.name)
+  } else {
+    result == declined
+  }
+
+  upload = wanted else return declined
   Verdict {
     ..declined,
     want: if upload.is_whole { :everything } else { :sections },
@@ -130,4 +158,28 @@ fn save_piece(policy: Policy, files: DumpFiles, header: PieceHeader, bytes: [u8]
   })
 
   progress
+}
+
+// ## What a verdict gives away
+
+type Outcome = replied(Verdict) | refused(Rejection)
+
+fn outcome_of_count(edit counts: Counts, crash: Crash, now: Moment) -> Outcome {
+  :replied(count(edit counts, crash, now) catch failure { return :refused(failure) })
+}
+
+// **Counts are hidden.** Counting a crash gives the same verdict or refusal, whatever other crashes
+// have been counted. `decide` claims that the rest of a verdict doesn't come from the counts.
+pub fn count_hides_others(
+  edit counts: Counts,
+  edit other: Counts,
+  crash: Crash,
+  now: Moment,
+) -> ProofOnly<Bool> fails nothing {
+  claim result
+
+  spec agreed = counts.agrees_on(other, crash.id)
+  (first, second) =
+    (outcome_of_count(edit counts, crash, now), outcome_of_count(edit other, crash, now))
+  proof_only(if agreed { first == second })
 }
