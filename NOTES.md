@@ -23,6 +23,8 @@
    that developers can list.
 9. Known handlers, wherever they stand in a stack and however many there are, never change which
    group a new crash joins.
+10. A sample's file is never removed while the sample is finished or promised.
+11. No promise takes the samples over the limit on space.
 
 ## Access
 - Anyone who can reach the port may report and upload, and only developers need a token. So a
