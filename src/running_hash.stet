@@ -21,14 +21,7 @@ pub fn with_more(state: [u8; 106], more: [u8]) -> [u8; 106] {
   }
 
   var hash = restore(state)
-  spec was = hash
   hash.add(more)
-  prove every earlier: List<u8> {
-    if was.has_input(earlier) { hash.has_input(earlier + more) }
-  } by {
-    hash.add_appends_input(was, earlier, more)
-  }
-
   save(hash)
 }
 
@@ -37,14 +30,7 @@ pub fn hex_digest(state: [u8; 106]) -> Text {
     if is_hash_of(state, bytes) { result == hex_hash_of(bytes) }
   }
 
-  hash = restore(state)
-  prove every bytes: List<u8> {
-    if hash.has_input(bytes) { hash.digest_spec() == sha256.sha256_of(bytes) }
-  } by {
-    hash.digest_matches_spec(bytes)
-  }
-
-  codec.hex(hash.digest())
+  codec.hex(restore(state).digest())
 }
 
 fn save(hash: Sha256) -> [u8; 106] {
@@ -60,14 +46,5 @@ fn restore(state: [u8; 106]) -> Sha256 {
     if is_hash_of(state, bytes) { result.has_input(bytes) }
   }
 
-  hash = Sha256.restore_state(state) else panic("the state is from save_state")
-  prove every bytes: List<u8> {
-    every was: Sha256 {
-      if was.has_input(bytes) and was.is_saved_in(state) { hash.has_input(bytes) }
-    }
-  } by {
-    hash.restore_inverts_save(was, state, bytes)
-  }
-
-  hash
+  Sha256.restore_state(state) else panic("the state is from save_state")
 }
