@@ -86,7 +86,7 @@ These take the libraries at their word: the store, files, SHA-256 and the check 
 - **The only complete sample.** No report, piece, abandoned upload or `ALLOW` takes a group's last complete sample. Only a developer's `DELETE` can, and that takes no sample but the one that it names.
 - **Abandoning** an upload frees its place, and takes no other sample's. Noticing that one was abandoned is only tested.
 - **The space.** No change takes the samples over `--space-mib`, or further over it if it has been lowered. This is about the sizes in the records. That a removed sample's file goes too is only tested.
-- **Asking.** Everything is lacking until the group has a whole dump of that build. After that, just the sections that NOTES.md calls wanted are, so none that's here already. A crash with no upload is asked for all that's lacking, or for the small sections of it, or for nothing. It's always asked for all of it if it has given no sample, its group has a free place, and it fits in the free space and `--max-dump-mib`. Falling back to the small sections, removing spare samples to make room, and starting again after an upload ran out, are only tested.
+- **Asking.** Everything is lacking until the group has a whole dump of that build. After that, just the sections that NOTES.md calls wanted are, so none that's here already. A crash with no upload is asked for all that's lacking, or for just the small sections that are wanted, or for nothing. It's always asked for all that's lacking if it has given no sample, its group has a free place, and it fits in the free space and `--max-dump-mib`. Falling back to the small sections, removing spare samples to make room, and starting again after an upload ran out, are only tested.
 - **The records agree.** Every change keeps four rules: a group has as many promised places as uploads, the space in use is what the samples take, every sample's group is one that developers can list, and each upload and sample is in the group that its crash is counted in. The last two are proved for a store that has kept them since it was empty. An older server's data might not have, so a change's groups and uploads are also checked at run time, and nothing is saved if one breaks them.
 
 **Dumps**
@@ -95,7 +95,7 @@ These take the libraries at their word: the store, files, SHA-256 and the check 
 - **Files.** One job alone removes a dump's file, and it checks each time that the sample is no longer in its crash's group. It's proved that it always checks first, and, for a store as above, that no other group can have that sample. This relies on the store never giving out a sample's id twice.
 
 **Only developers see counts and dumps**
-- **Signing in** succeeds just if the token is a developer's, and a developer's request is answered only on a connection that has signed in. Other callers reach the store only by `REPORT` and `PIECE`, and nothing opens a dump for them to read.
+- **Signing in** succeeds just if the token is a developer's, and a developer's request is answered only on a connection that has signed in. Other callers reach the store only by `REPORT` and `PIECE`, and can't start a download.
 - **Verdicts.** Whether a report's change refuses it, and what it answers, don't depend on the counts of other crashes. A verdict does tell something of the samples, as NOTES.md says. The rest is only tested, by comparing all that one caller is sent by servers with different counts and dumps. That covers the replies to pieces, and every kind of refusal that `REPORT` and `PIECE` have but `bad` and `busy`. Nothing checks what a reply's timing gives away.
 
 The rest is only tested. That includes parsing, grouping and leaving out handlers, resuming, the order in which samples go, the lists that developers get, and that counts and dumps survive kills, power failures and a full disk. test/run.stet tries the built server with 5,000 callers, a kill partway through a 256 MiB upload, and a report that runs out of memory.
