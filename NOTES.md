@@ -56,6 +56,7 @@
 - Only an accepted piece renews an upload's time. Reporting again doesn't, and the time runs on
   while the server is down. An upload that ran out starts from nothing if it's asked for again.
 - A section that arrives with another hash than its summary gave ends the whole upload.
+- An upload whose file is gone or cut short ends at its next piece, which gets `ERR unwanted`.
 - A connection is closed after a minute of silence, or if one request takes ten minutes to arrive.
 
 ## Making room

@@ -58,6 +58,8 @@ The reply says whether the server wants `everything`, some `sections` or `nothin
 | `DELETE group sample` | Removes a finished sample, even the last, as when its bug is fixed |
 | `ALLOW group number` | Sets the group's allowance. With 0, its crashes are only counted |
 
+`FETCH` checks the whole section against its hash, even from an offset, so resuming far into a large one takes a while to start. If the file has been damaged, the connection closes before the last of the N bytes, and the log says so. `DELETE` that sample, and another will be asked for.
+
 `GROUPS` and `BUILDS` give 100 `items` at a time, and a cursor in `next` if there are more. src/rejection.stet explains each `ERR` word, and says which ones close the connection. NOTES.md has the rules for grouping, asking and making room.
 
 ## Crash handlers

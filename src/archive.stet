@@ -359,6 +359,14 @@ pub fn Archive.upload_of(self, crash: CrashId, now: Moment) -> Upload fails Reje
   upload
 }
 
+// While a piece was being written, its upload may have ended, and another may have begun.
+pub fn Archive.upload_for_sample(self, crash: CrashId, sample: SampleId, now: Moment) -> Upload
+    fails Rejection {
+  upload = @upload_of(crash, now)
+  if upload.sample != sample { fail Rejection.unwanted }
+  upload
+}
+
 // Records what a piece has done for a sample's upload.
 pub fn Archive.record(
   edit self,
@@ -372,10 +380,7 @@ pub fn Archive.record(
   claim @used <= old @used
   claim before Archive.finish(_, finished) { progress is :finished and finished == crash }
 
-  // While the piece was being written, the upload may have ended, and another may have begun.
-  upload = @upload_of(crash, tx.now)
-  if upload.sample != sample { fail Rejection.unwanted }
-
+  upload = @upload_for_sample(crash, sample, tx.now)
   match progress {
     :unfinished(reached) =>
       @uploads.put(crash, upload.advanced_to(reached, tx.now + policy.patience))

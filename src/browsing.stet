@@ -119,9 +119,9 @@ pub fn start_download(_developer: Developer, files: DumpFiles, fetch: Fetch) -> 
     state.archive.finished_sample(fetch.group, fetch.sample)
   })
 
-  (start, size) = sample.span_of(fetch.section) else fail Rejection.missing
-  if fetch.offset > size { fail Rejection.bad }
-  files.download(sample.id, start + fetch.offset, size - fetch.offset)
+  (start, section) = sample.locate(fetch.section) else fail Rejection.missing
+  if fetch.offset > section.size { fail Rejection.bad }
+  files.download(sample.id, start, section, fetch.offset)
 }
 
 // This is the only way for a group to lose its last complete sample, as when its bug is fixed.

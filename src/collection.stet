@@ -40,10 +40,10 @@ fn Sample.covers(self, other: Sample) -> Bool {
     and other.sections.all(theirs => @sections.any(ours => ours.name == theirs.name))
 }
 
-// Returns where a section starts in the sample's file, and its size.
-pub fn Sample.span_of(self, name: Str) -> (Int, Int)? {
+// Returns where a section starts in the sample's file, and its entry in the table.
+pub fn Sample.locate(self, name: Str) -> (Int, Section)? {
   index = try @sections.find_where(section => section.name == name)
-  (@sections[..index].sum(section => Int(section.size)), @sections[index].size)
+  (@sections[..index].sum(section => Int(section.size)), @sections[index])
 }
 
 pub type Collection {

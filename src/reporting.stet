@@ -152,7 +152,16 @@ fn save_piece(policy: Policy, files: DumpFiles, header: PieceHeader, bytes: [u8]
   if header.piece != upload.next_piece() { fail Rejection.order }
 
   progress = upload.after_piece(bytes)
-  files.write(upload.sample, upload.position, bytes)
+  files.write(upload.sample, upload.position, bytes) catch dump_files.PiecesLost(_) {
+    database.change(rules.no_caller(), (state, tx) => {
+      _ = state.archive.upload_for_sample(header.crash, upload.sample, tx.now)
+      state.archive.abandon(edit tx, header.crash)
+      tx.log_after_commit("ended the upload of sample {upload.sample}, whose file had lost pieces")
+    })
+
+    fail Rejection.unwanted
+  }
+
   database.change(rules.no_caller(), (state, tx) => {
     state.archive.record(edit tx, policy, header.crash, upload.sample, progress)
   })
