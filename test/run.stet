@@ -1,6 +1,7 @@
 // Tries the built server on a bad release: thousands of callers with the same huge dump, a kill
 // partway through its upload, and the largest summary. Set HEAP_MIB to try a larger dump.
-// Then it tries a report for which making room takes more memory than a connection may have.
+// Then it tries a report for which making room takes more memory than a connection may have, and a
+// server whose memory is full of uploads.
 import codec
 import exec
 import json
@@ -20,14 +21,18 @@ fn check(holds: Bool, what: Str) {
   if not holds { panic("expected that {what}") }
 }
 
-fn start_server(port: net.Port, options: List<Text> = []) -> exec.Child {
+fn start_server(
+  port: net.Port,
+  options: List<Text> = [],
+  variables: List<exec.EnvVar> = [],
+) -> exec.Child {
   program = Env.get("PROGRAM") else panic("PROGRAM isn't set")
   command = exec.any_program(program, options + ["--listen", "127.0.0.1:{port}"])
   tokens = exec.EnvVar { name: "TOKENS", value: "ann:{token}" }
   :started(server) = exec.start(command, exec.Start {
     output: :pipe,
     error: :inherit,
-    settings: [tokens],
+    settings: variables + [tokens],
   }) else panic("the server didn't start")
 
   check(Exec.stream(server, :output)?.next() is not none, "the server starts")
@@ -137,6 +142,22 @@ fn try_making_too_much_room(port: net.Port) {
   check(exec.stop(server, :term, 10s) is :exited(0), "the server stops cleanly")
 }
 
+fn try_full_memory(port: net.Port) {
+  memory = exec.EnvVar { name: "STET_MEMORY", value: "96M" }
+  server = start_server(port, ["--data", "full"], [memory])
+
+  // The records of all these uploads wouldn't fit.
+  sections = largest_table()
+  wanted = tasks.map_index(1_800, max_tasks: 2, number => {
+    verdict = report(port, number, ["f{number}"], sections)
+    check(verdict.at("is_new").bool() == true, "every crash is counted")
+    copy verdict.at("want").text()
+  })
+
+  check(wanted.has("everything") and wanted.has("nothing"), "dumps are taken until memory is full")
+  check(exec.stop(server, :term, 10s) is :exited(0), "the server stops cleanly")
+}
+
 fn try_bad_release(port: net.Port) {
   heap_mib = Env.get("HEAP_MIB")?.to_int() else 256
   stack: List<Text> = ["draw", "main"]
@@ -170,4 +191,5 @@ fn main() {
   port = settings.port("PORT") else panic("PORT isn't set")
   try_bad_release(port)
   try_making_too_much_room(port)
+  try_full_memory(port)
 }
