@@ -35,6 +35,12 @@ pub fn report(policy: Policy, summary: Summary) -> Verdict {
     }) or any count(_, counted) returned verdict { counted == Crash(summary) and verdict == result }
   }
 
+  // **A dump never costs the count.** A report fails only if another crash has its id, or if its
+  // crash couldn't be counted even without its dump.
+  claim if fails {
+    (fails Rejection.conflict) or count_without_dump(Crash(summary)) failed _
+  }
+
   (crash, dump) = (Crash(summary), summary.dump())
   tasks.isolated(() => {
     database.change(
@@ -44,8 +50,12 @@ pub fn report(policy: Policy, summary: Summary) -> Verdict {
   }) catch tasks.StopReport(stop) {
     // Making room in many large groups can take too much memory. That mustn't cost the count.
     Log.line("declined a dump, since deciding about it was stopped: {stop}")
-    database.change(rules.no_caller(), (state, tx) => count(edit state.counts, crash, tx.now))
+    count_without_dump(crash)
   }
+}
+
+fn count_without_dump(crash: Crash) -> Verdict {
+  database.change(rules.no_caller(), (state, tx) => count(edit state.counts, crash, tx.now))
 }
 
 // Counts a crash, and declines its dump.
