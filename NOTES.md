@@ -50,6 +50,7 @@
   name, and a larger one only if there's none. An empty section is never asked for.
 - If that doesn't fit, just the small sections that are lacking are asked for, if those fit.
 - A crash gives one sample at most. One that was declined is considered afresh if it's reported again.
+- If a promise can't be saved, as when memory is full, the dump is declined and its crash is counted.
 - The representative is the complete sample that finished last.
 
 ## Uploads

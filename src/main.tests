@@ -80,6 +80,16 @@ test "whatever fails, a crash is counted once, confirmed pieces are kept, and th
   })
 }
 
+test "whatever fails, a caller that's sent away has no place kept for it" {
+  with_server(() => {
+    caller = Caller { number: 1 }
+    reply = simulate(() => caller.report())
+    if reply.starts_with("OK") {
+      expect samples_of(caller.group()).promised == if reply.contains("nothing") { 0 } else { 1 }
+    }
+  })
+}
+
 test "a piece that's sent again after its sync failed survives a power failure" {
   with_server(() => {
     caller = Caller { number: 1 }

@@ -1,5 +1,6 @@
 // What a crashed computer can ask for. Each reply is sent only once what it says is on disk.
 import codec
+import error
 import json { Json }
 import sha256
 import tasks
@@ -35,11 +36,8 @@ pub fn report(policy: Policy, summary: Summary) -> Verdict {
     }) or any count(_, counted) returned verdict { counted == Crash(summary) and verdict == result }
   }
 
-  // **A dump never costs the count.** A report fails only if another crash has its id, or if its
-  // crash couldn't be counted even without its dump.
-  claim if fails {
-    (fails Rejection.conflict) or count_without_dump(Crash(summary)) failed _
-  }
+  // **A dump never costs the count.** A report fails only if it does without its dump too.
+  claim if fails { count_without_dump(Crash(summary)) failed _ }
 
   (crash, dump) = (Crash(summary), summary.dump())
   tasks.isolated(() => {
@@ -47,15 +45,26 @@ pub fn report(policy: Policy, summary: Summary) -> Verdict {
       rules.no_caller(),
       (state, tx) => decide(edit state, edit tx, policy, crash, dump),
     )
-  }) catch tasks.StopReport(stop) {
-    // Making room in many large groups can take too much memory. That mustn't cost the count.
-    Log.line("declined a dump, since deciding about it was stopped: {stop}")
+  }) catch e {
+    // The store may have room for a count but not for an upload, or the work may be stopped.
+    match e {
+      Rejection(_) => {}  // A conflict is refused again below.
+      error.Error(failure) => Log.line("can't save a decision about a dump: {failure}")
+      tasks.StopReport(stop) => Log.line("deciding about a dump was stopped: {stop}")
+    }
+
     count_without_dump(crash)
   }
 }
 
 fn count_without_dump(crash: Crash) -> Verdict {
-  database.change(rules.no_caller(), (state, tx) => count(edit state.counts, crash, tx.now))
+  database.change(rules.no_caller(), (state, tx) => {
+    declined = count(edit state.counts, crash, tx.now)
+
+    // A crash with an upload was counted earlier, and its caller mustn't be sent away.
+    if state.archive.uploads.has(crash.id) { fail Rejection.busy }
+    declined
+  })
 }
 
 // Counts a crash, and declines its dump.
