@@ -182,6 +182,39 @@ test "the rules refuse an upload to any group but its crash's" {
   expect bench.allows(bench.archive, after) == (group == "b")
 }
 
+// ## The cost of declining
+// Work is measured by the memory that it asks for, which is the same on any machine.
+
+// Fills the space with groups that each have a whole dump of version 1, and a second sample.
+fn full_bench(group_count: Size, second_version: summary.Label) -> Bench {
+  var bench = Bench(group_count * 4, max_dump_mib: group_count * 4)
+  for group in 0..group_count {
+    for version in ["1", second_version] { _ = bench.add("{group}", version, 2) }
+  }
+
+  bench.policy.space = bench.archive.used
+  bench
+}
+
+fn Bench.cost_of_declining(edit self, group: Str, dump_mib: Size) -> Int {
+  crash = @count_crash(group, "bad")
+  dump = [Section { name: "heap", size: dump_mib * mib, sha256: @crash_count.hex(64) }]
+  @now += 1ms
+  var tx = saved_state.fake_tx("", @now), is_declined = false
+  cost = sim.bytes_allocated(() => {
+    is_declined = @archive.offer(edit tx, @policy, crash, dump) is none
+  })
+
+  expect is_declined
+  cost
+}
+
+test "a bad release doesn't have a full archive searched for each of its crashes" {
+  var bench = full_bench(40, second_version: "2")
+  first = bench.cost_of_declining("new", 10)
+  expect bench.cost_of_declining("new", 10) < first / 10
+}
+
 // ## Random histories
 // These check the spec's rules from the outside, with none of the code's own sums or tests.
 
