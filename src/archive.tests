@@ -215,6 +215,23 @@ test "a bad release doesn't have a full archive searched for each of its crashes
   expect bench.cost_of_declining("new", 10) < first / 10
 }
 
+test "declining many dumps costs about the same, however many groups fill the archive" {
+  // The second samples are partial and too small, or complete and too young.
+  second_version = each("1", "2")
+  (size_step, is_one_bug) = (each(-1, 0, 1), each(true, false))
+  costs = [4, 40].map(group_count => {
+    var bench = full_bench(group_count, second_version), cost = 0
+    for number in 0..100 {
+      dump_mib = group_count + 1 + (number * size_step).floor_mod(2 * group_count)
+      cost += bench.cost_of_declining(if is_one_bug { "new" } else { "new {number}" }, dump_mib)
+    }
+
+    cost
+  })
+
+  expect costs[1] < 2 * costs[0]
+}
+
 // ## Random histories
 // These check the spec's rules from the outside, with none of the code's own sums or tests.
 

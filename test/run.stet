@@ -139,6 +139,11 @@ fn try_making_too_much_room(port: net.Port) {
     check(verdict.at("want").text() == "nothing", "its dump is declined")
   }
 
+  // If each of these had the archive searched, they would take a minute.
+  started = Clock.monotonic()
+  _ = tasks.map_index(200, number => report(port, group_count * 8 + 1 + number, ["new"], dump))
+  check(Clock.monotonic() - started < 15s, "callers who arrive at once are soon declined")
+
   check(exec.stop(server, :term, 10s) is :exited(0), "the server stops cleanly")
 }
 
