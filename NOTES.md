@@ -66,9 +66,11 @@
 - Partial samples go first. Next is a complete one, if another of its build has all of its kinds of
   section. Any other complete one stays until a day after it was asked for. Within each of those,
   the one that finished first goes first.
-- For space, the groups with the most to spare give first, and at most 1,000 of them are tried.
-- If making room for a dump would take more than a connection's 64 MiB of memory, nothing is removed
-  and the dump is declined. Its crash is still counted.
+- For space, the groups with the most to spare give first. The search stops after 1,000 groups, or
+  once it has taken 8,000 samples, or once the groups that gave had 100,000 sections between them.
+- For ten seconds after a search fails, there's no search for more than that one could have freed.
+- If making room for a dump runs out of memory, nothing is removed and the dump is declined. Its
+  crash is still counted.
 - Each sample counts for at least 1 MiB of the space, from when it's promised. A removed sample's
   file is deleted a moment later.
 - A group keeps the allowance that it had at its first promise, until `ALLOW` changes it. That

@@ -5,6 +5,7 @@ import ./collection { Allowance, Collection, Sample, SampleId }
 import ./counts { Counts, Crash }
 import ./dump_files
 import ./rejection { Rejection }
+import ./shortage { Shortage }
 import ./signature { GroupId }
 import ./summary { CrashId, Section }
 import ./upload { Progress, Upload }
@@ -12,6 +13,10 @@ import ./wants
 
 // Other changes wait while room is looked for, so only this many groups are asked to give some.
 const max_donors = 1_000
+
+// A search also stops once its plan is this large, so that it fits in a connection's memory.
+const max_removals = 8_000
+const max_changed_sections = 100_000
 
 // The operator's choices.
 pub data Policy {
@@ -41,6 +46,7 @@ pub type Archive {
     store.Table(),
   pub readonly uploads: store.Table<CrashId, Upload, store.InMemory, UploadIndexes> = store.Table(),
   pub readonly used: Int = 0,  // The sum of the collections' charges.
+  shortage: Shortage? = none,
 }
 
 pub Archive is store.Tables
@@ -109,7 +115,14 @@ pub fn Archive.offer(
     @abandon(edit tx, crash.id)
   }
 
-  plan = try @choose(edit tx, policy, crash, dump)
+  var shortage = @shortage
+  chosen = @choose(edit tx, policy, crash, dump, edit shortage)
+  if shortage != @shortage { @shortage = shortage }
+
+  // The space adds up so far, and `save_all` keeps it so. The proof is slow without this step.
+  prove @space_adds_up_exactly(old self)
+
+  plan = try chosen
   @save_all(plan.changed)
   for spare in plan.removed { dump_files.remove_later(edit tx, spare) }
 
@@ -122,7 +135,14 @@ pub fn Archive.offer(
 data Plan { sample: Sample, changed: Map<GroupId, Collection>, removed: List<Sample> }
 
 // Plans the best sample of a dump that there's room for.
-fn Archive.choose(self, edit tx: Tx, policy: Policy, crash: Crash, dump: [Section]) -> Plan? {
+fn Archive.choose(
+  self,
+  edit tx: Tx,
+  policy: Policy,
+  crash: Crash,
+  dump: [Section],
+  edit shortage: Shortage?,
+) -> Plan? {
   claim if result is some(plan) {
     plan.sample.crash == crash.id and @is_sound(plan, policy, crash.group)
   }
@@ -158,7 +178,9 @@ fn Archive.choose(self, edit tx: Tx, policy: Policy, crash: Crash, dump: [Sectio
       asked_at: tx.now,
     }
 
-    if @plan_room(policy, crash.group, sample, may_remove) is some(plan) { return plan }
+    if @plan_room(policy, crash.group, sample, may_remove, edit shortage) is some(plan) {
+      return plan
+    }
   }
 
   none
@@ -272,14 +294,15 @@ spec fn Archive.adds_only(
   }
 }
 
-// Finds a place and space for a sample. It changes nothing, so that no sample is removed for one
-// that turns out not to fit.
+// Finds a place and space for a sample. It changes no collection, so that no sample is removed for
+// one that turns out not to fit.
 fn Archive.plan_room(
   self,
   policy: Policy,
   group: GroupId,
   sample: Sample,
   may_remove: Bool,
+  edit shortage: Shortage?,
 ) -> Plan? {
   claim if result is some(plan) { plan.sample == sample and @is_sound(plan, policy, group) }
   claim if @row_for(policy, group).free_places() > 0 and @has_space_for(policy, sample.sections) {
@@ -294,8 +317,12 @@ fn Archive.plan_room(
   if not own.promise(sample) { return none }
 
   var changed = Map.of_pairs([(group, own)])
-  var excess = @used + sample.charge() - removed.sum(spare => spare.charge()) - policy.space
+  needed = @used + sample.charge() - policy.space
+  var excess = needed - removed.sum(spare => spare.charge())
   if excess > 0 and may_remove {
+    if shortage is some(known) and known.rules_out(needed, now) { return none }
+
+    var changed_sections = 0
     for row in @collections.all_by(it => it.spare_charge).reversed().limit(max_donors) {
       invariant @keeps_complete_samples_in(changed)
       invariant @adds_one_promise(changed, group) and @has_other_groups(changed, group)
@@ -304,6 +331,7 @@ fn Archive.plan_room(
 
       id = row.key()
       var donor = changed.get(id) else @collection_for(policy, id)
+      (section_count, removed_before) = (donor.section_count(), removed.size)
       while excess > 0 and donor.remove_spare(now) is some(spare) {
         invariant if @has_complete_sample(id) { donor.has_complete_sample() }
         invariant @adds_one_promise(changed, group) and @has_other_groups(changed, group)
@@ -322,7 +350,14 @@ fn Archive.plan_room(
         changed[id] = donor
       }
 
-      if excess <= 0 { break }
+      if removed.size > removed_before { changed_sections += section_count }
+      if excess <= 0 or removed.size >= max_removals or changed_sections >= max_changed_sections {
+        break
+      }
+    }
+
+    if excess > 0 {
+      shortage = Shortage { found_at: now, spare: needed - excess }
     }
   }
 

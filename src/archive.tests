@@ -232,6 +232,31 @@ test "declining many dumps costs about the same, however many groups fill the ar
   expect costs[1] < 2 * costs[0]
 }
 
+test "after a failed search, a dump that needs no more than it found still gets room" {
+  var bench = full_bench(4, second_version: "1")
+  _ = bench.cost_of_declining("new", 5)
+  expect bench.add("other", "1", 4) == "threads heap"
+}
+
+test "a failed search doesn't stop a dump that fits once a sample is deleted" {
+  var bench = full_bench(4, second_version: "2")
+  _ = bench.cost_of_declining("new", 2)
+  sample = bench.all_samples()[0].id
+  bench.change((archive, tx) => archive.delete(edit tx, GroupId("0"), sample))
+  expect bench.add("new", "1", 2) == "threads heap"
+}
+
+test "a failed search is forgotten after ten seconds, or if the clock is set back" {
+  var bench = Bench(3)
+  _ = bench.add("a", "1", 2)
+  (crash, _) = bench.offer("a", "1", 2) else panic("its small section fits")
+  _ = bench.cost_of_declining("new", 1)
+
+  bench.change((archive, _) => archive.finish(crash))
+  bench.now += each(10s, -1h)
+  expect bench.add("new", "1", 1) == "threads heap"
+}
+
 // ## Random histories
 // These check the spec's rules from the outside, with none of the code's own sums or tests.
 

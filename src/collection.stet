@@ -82,6 +82,10 @@ pub spec fn Collection.holds(self, sample: Sample) -> Bool {
 
 pub fn Collection.free_places(self) -> Int { @allowance - @finished.size - @promised.size }
 
+pub fn Collection.section_count(self) -> Int {
+  @finished.sum(sample => sample.sections.size) + @promised.sum(sample => sample.sections.size)
+}
+
 pub spec fn Collection.exact_charge(self) -> Int {
   @finished.sum(sample => sample.exact_charge()) + @promised.sum(sample => sample.exact_charge())
 }

@@ -1,7 +1,7 @@
 // Tries the built server on a bad release: thousands of callers with the same huge dump, a kill
 // partway through its upload, and the largest summary. Set HEAP_MIB to try a larger dump.
-// Then it tries a report for which making room takes more memory than a connection may have, and a
-// server whose memory is full of uploads.
+// Then it tries reports for which making room would take too much memory, and a server whose
+// memory is full of uploads.
 import codec
 import exec
 import json
@@ -126,25 +126,34 @@ fn fill_group(port: net.Port, group: Int) {
   }
 }
 
+fn check_counted_and_declined(port: net.Port, number: Int, dump: List<Section>) {
+  for is_new in [true, false] {
+    verdict = report(port, number, ["new"], dump)
+    check(verdict.at("is_new").bool() == is_new, "the crash is counted once")
+    check(verdict.at("want").text() == "nothing", "its dump is declined")
+  }
+}
+
 fn try_making_too_much_room(port: net.Port) {
   group_count = 200
-  server = start_server(port, ["--data", "crowded", "--space-mib", "{group_count * 8}"])
+  options: List<Text> = ["--data", "crowded", "--space-mib", "{group_count * 8}"]
+  server = start_server(port, options)
   _ = tasks.map_index(group_count, max_tasks: 8, group => fill_group(port, group))
 
   // This dump needs every group's spare sample.
   dump: List<Section> = [Section { name: "heap", size: group_count * mib, sha256: 0.hex(64) }]
-  for is_new in [true, false] {
-    verdict = report(port, group_count * 8, ["new"], dump)
-    check(verdict.at("is_new").bool() == is_new, "the crash is counted once")
-    check(verdict.at("want").text() == "nothing", "its dump is declined")
-  }
+  check_counted_and_declined(port, group_count * 8, dump)
 
   // If each of these had the archive searched, they would take a minute.
   started = Clock.monotonic()
   _ = tasks.map_index(200, number => report(port, group_count * 8 + 1 + number, ["new"], dump))
   check(Clock.monotonic() - started < 15s, "callers who arrive at once are soon declined")
-
   check(exec.stop(server, :term, 10s) is :exited(0), "the server stops cleanly")
+
+  // A search finds room for a smaller dump, but this server runs out of memory in making it.
+  small_server = start_server(port, options, [exec.EnvVar { name: "STET_MEMORY", value: "112M" }])
+  check_counted_and_declined(port, 10_000, [Section { ..dump[0], size: 50 * mib }])
+  check(exec.stop(small_server, :term, 10s) is :exited(0), "the server stops cleanly")
 }
 
 fn try_full_memory(port: net.Port) {
