@@ -33,6 +33,7 @@ pub data PiecesLost {}
 
 // Returns once the bytes would survive a power failure.
 pub fn DumpFiles.write(self, sample: SampleId, position: Size, bytes: [u8]) {
+  claim before io.open_to_write(path, _, _) { path == @path_of(sample) }
   claim before io.File.write_at(_, at, written) { at == position and written == bytes }
   claim if succeeds { io.File.write_at returned _ }
   claim if succeeds {

@@ -39,13 +39,12 @@ pub fn report(policy: Policy, summary: Summary) -> Verdict {
   // **A dump never costs the count.** A report fails only if it does without its dump too.
   claim if fails { count_without_dump(Crash(summary)) failed _ }
 
-  (crash, dump) = (Crash(summary), summary.dump())
-  tasks.isolated(() => {
-    database.change(
-      rules.no_caller(),
-      (state, tx) => decide(edit state, edit tx, policy, crash, dump),
-    )
-  }) catch e {
+  // **Asking.** It's the caller's dump that's considered, and it's passed over only if that fails.
+  claim before decide(_, _, applied, _, offered) { applied == policy and offered == summary.dump() }
+  claim before count_without_dump { count_with_dump failed _ }
+
+  crash = Crash(summary)
+  count_with_dump(policy, crash, summary.dump()) catch e {
     // The store may have room for a count but not for an upload, or the work may be stopped.
     match e {
       Rejection(_) => {}  // A conflict is refused again below.
@@ -55,6 +54,15 @@ pub fn report(policy: Policy, summary: Summary) -> Verdict {
 
     count_without_dump(crash)
   }
+}
+
+fn count_with_dump(policy: Policy, crash: Crash, dump: [Section]) -> Verdict {
+  tasks.isolated(() => {
+    database.change(
+      rules.no_caller(),
+      (state, tx) => decide(edit state, edit tx, policy, crash, dump),
+    )
+  })
 }
 
 fn count_without_dump(crash: Crash) -> Verdict {
