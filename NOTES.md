@@ -1,13 +1,28 @@
 # Notes
 
-## Open question
+## Open questions
+- **Should a stranger's junk be able to replace a group's only real dump?** Anyone can upload a whole
+  dump of two bytes, with the real one's build and section names. It becomes the representative,
+  and the real one is spare at once. Reports of seven made-up versions then remove it, with no more
+  uploads. Rule 4 is kept, but only by the junk. It's taken to be part of pushing out spare samples.
+  Stopping it would take tokens for reporters, or never removing a group's first complete sample.
+- **Should these frames be named better?** `draw(int) [clone .cold]`, `draw.lto_priv.0` and
+  `draw + 120` keep their endings, which splits a bug's count. `check(!a)` and `verify(!a)` are both
+  named `a)`, which can merge two bugs. They're left, since the owner asked that every frame but a
+  handler keep its name. New names would start new groups for those bugs.
+- **Should a resumed upload skip a section that has arrived since?** An upload's sections are fixed
+  when it's promised. If a later whole dump has one of them too, the first caller is still asked
+  for it, against the letter of rule 5. Skipping it would mean shrinking a promise.
+- **Should the server drop a finished sample whose file is damaged or gone?** It stays listed until
+  a developer deletes it, so no replacement is asked for, and it may be the one that making room
+  keeps. Dropping it unasked could lose good dumps while a disk is only unplugged.
 - **May a caller without a token learn this much?** Rule 7 hides counts and dumps, but asking only
   for what's lacking tells a caller something of the samples. A report's reply shows whether its
   group has a whole dump of that build, whether it has enough copies of a section, and whether
   there's room. By reporting a section's name, size and hash, a caller can confirm a guess at all of
   its bytes, which matters if a section is short and secret. A reply also shows whether a crash's
-  id is known. All of that is taken to be allowed. Hiding it would take tokens for reporters, or
-  asking for sections that aren't needed.
+  id is known, and its timing may hint at whether a group is. All of that is taken to be allowed.
+  Hiding it would take tokens for reporters, or asking for sections that aren't needed.
 
 ## Rules that must always hold
 1. Every crash is counted once, whether or not its dump is wanted, and however often it's reported.
@@ -49,7 +64,8 @@
 - After that, a section of up to 1 MiB is wanted until there are three different copies with its
   name, and a larger one only if there's none. An empty section is never asked for.
 - If that doesn't fit, just the small sections that are lacking are asked for, if those fit.
-- A crash gives one sample at most. One that was declined is considered afresh if it's reported again.
+- A crash has one sample at most. One that was declined, or whose sample has been removed, is
+  considered afresh if it's reported again.
 - If a promise can't be saved, as when memory is full, the dump is declined and its crash is counted.
 - The representative is the complete sample that finished last.
 

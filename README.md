@@ -58,7 +58,7 @@ The reply says whether the server wants `everything`, some `sections` or `nothin
 | `DELETE group sample` | Removes a finished sample, even the last, as when its bug is fixed |
 | `ALLOW group number` | Sets the group's allowance. With 0, its crashes are only counted |
 
-`FETCH` checks the whole section against its hash, even from an offset, so resuming far into a large one takes a while to start. If the file has been damaged, the connection closes before the last of the N bytes, and the log says so. `DELETE` that sample, and another will be asked for.
+`FETCH` checks the whole section against its hash, even from an offset, so resuming far into a large one takes a while to start. If the file has been damaged, the connection closes before the last of the N bytes, and the log says so. `DELETE` that sample, so that another can be asked for.
 
 `GROUPS` and `BUILDS` give 100 `items` at a time, and a cursor in `next` if there are more. src/rejection.stet explains each `ERR` word, and says which ones close the connection. NOTES.md has the rules for grouping, asking and making room.
 
@@ -81,26 +81,26 @@ These take the libraries at their word: the store, files, SHA-256 and the check 
 
 **Counts**
 - **Counted once.** Counting a new crash adds one to its group and to its build, and a repeat changes no count. No change to the store forgets a crash, or moves a count without one.
-- **Counted, even if declined.** A report's verdict comes only from a change that counted its crash. That change refuses it just if another crash has its id, whatever its dump is and however little room there is. That a crash is still counted when making room runs out of memory is only tested.
+- **Counted, even if declined.** A report's verdict comes only from a change that counted its crash. That change refuses it just if another crash has its id, whatever its dump is and however little room there is. If the change can't be saved, counting the crash by itself is tried before the report fails. That it works when memory runs out is only tested.
 
 **Samples**
 - **The allowance.** A group's finished and promised samples never exceed it.
 - **The only complete sample.** No report, piece, abandoned upload or `ALLOW` takes a group's last complete sample. Only a developer's `DELETE` can, and that takes no sample but the one that it names.
 - **Abandoning** an upload frees its place, and takes no other sample's. Noticing that one was abandoned is only tested.
 - **The space.** No change takes the samples over `--space-mib`, or further over it if it has been lowered. This is about the sizes in the records. That a removed sample's file goes too is only tested.
-- **Asking.** Everything is lacking until the group has a whole dump of that build. After that, just the sections that NOTES.md calls wanted are, so none that's here already. A crash with no upload is asked for all that's lacking, or for just the small sections that are wanted, or for nothing. It's always asked for all that's lacking if it has given no sample, its group has a free place, and it fits in the free space and `--max-dump-mib`. Falling back to the small sections, removing spare samples to make room, and starting again after an upload ran out, are only tested.
+- **Asking.** Everything is lacking until the group has a whole dump of that build. After that, just the sections that NOTES.md calls wanted are, so none that's here already. That's decided when an upload begins, and not again when it resumes. A crash with no upload is asked for all that's lacking, or for just the small sections that are wanted, or for nothing. It's always asked for all that's lacking if it has no sample, its group has a free place, it fits in the free space and `--max-dump-mib`, and the promise can be saved. Falling back to the small sections, removing spare samples to make room, and starting again after an upload ran out, are only tested.
 - **The records agree.** Every change keeps four rules: a group has as many promised places as uploads, the space in use is what the samples take, every sample's group is one that developers can list, and each upload and sample is in the group that its crash is counted in. The last two are proved for a store that has kept them since it was empty. An older server's data might not have, so a change's groups and uploads are also checked at run time, and nothing is saved if one breaks them.
 
 **Dumps**
 - **Pieces.** A piece is accepted only if it has the hash that it came with, and only once its bytes have been written at the upload's position in its file, and synced.
-- **Sections.** A section is accepted just if the bytes of all its pieces have the hash that its summary gave, and a sample is finished only by accepting its last section. This is proved a piece at a time, from the upload's saved progress. That two pieces which arrive at once don't get mixed, and that `FETCH` reads the right bytes back, is only tested.
+- **Sections.** A section is accepted just if the bytes of all its pieces have the hash that its summary gave, and a sample is finished only by accepting its last section. This is proved a piece at a time, from the upload's saved progress. That two pieces which arrive at once don't get mixed, that `FETCH` reads the right bytes back, and that a damaged file is noticed, is only tested.
 - **Files.** One job alone removes a dump's file, and it checks each time that the sample is no longer in its crash's group. It's proved that it always checks first, and, for a store as above, that no other group can have that sample. This relies on the store never giving out a sample's id twice.
 
 **Only developers see counts and dumps**
 - **Signing in** succeeds just if the token is a developer's, and a developer's request is answered only on a connection that has signed in. Other callers reach the store only by `REPORT` and `PIECE`, and can't start a download.
 - **Verdicts.** Whether a report's change refuses it, and what it answers, don't depend on the counts of other crashes. A verdict does tell something of the samples, as NOTES.md says. The rest is only tested, by comparing all that one caller is sent by servers with different counts and dumps. That covers the replies to pieces, and every kind of refusal that `REPORT` and `PIECE` have but `bad` and `busy`. Nothing checks what a reply's timing gives away.
 
-The rest is only tested. That includes parsing, grouping and leaving out handlers, resuming, the order in which samples go, the lists that developers get, and that counts and dumps survive kills, power failures and a full disk. test/run.stet tries the built server with 5,000 callers, a kill partway through a 256 MiB upload, and a report that runs out of memory.
+The rest is only tested. That includes parsing, grouping and leaving out handlers, resuming, the order in which samples go, the lists that developers get, and that counts and dumps survive kills, power failures and a full disk. test/run.stet tries the built server with 5,000 callers, a kill partway through a 256 MiB upload, a full archive, and too little memory.
 
 ## The code
 | In src/ | |
@@ -108,7 +108,7 @@ The rest is only tested. That includes parsing, grouping and leaving out handler
 | main, talk, protocol, rejection | Options and claims on the whole program, each connection's loop, parsing and errors |
 | reporting, browsing | The requests of crashed computers, and of developers |
 | summary, signature, counts | What a caller says, which group it's in, and the counts |
-| wants, collection, archive | What's lacking, one group's samples, and room across all groups |
+| wants, collection, archive, shortage | What's lacking, one group's samples, room across all groups, and the last failed search for it |
 | upload, running_hash | An upload's progress, and its section's hash so far |
 | dump_files, tidying | The samples' files, and the jobs that remove them and end abandoned uploads |
 | state | The stored data, and the rules for every change |
