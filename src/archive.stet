@@ -115,12 +115,12 @@ pub fn Archive.offer(
     @abandon(edit tx, crash.id)
   }
 
+  // The space adds up so far, and `save_all` keeps it so. The proof is slow without this step.
+  prove @space_adds_up_exactly(old self)
+
   var shortage = @shortage
   chosen = @choose(edit tx, policy, crash, dump, edit shortage)
   if shortage != @shortage { @shortage = shortage }
-
-  // The space adds up so far, and `save_all` keeps it so. The proof is slow without this step.
-  prove @space_adds_up_exactly(old self)
 
   plan = try chosen
   @save_all(plan.changed)
