@@ -10,27 +10,15 @@
   `draw + 120` keep their endings, which splits a bug's count. `check(!a)` and `verify(!a)` are both
   named `a)`, which can merge two bugs. They're left, since the owner asked that every frame but a
   handler keep its name. New names would start new groups for those bugs.
-- **Should a resumed upload skip a section that has arrived since?** An upload's sections are fixed
-  when it's promised. If a later whole dump has one of them too, the first caller is still asked
-  for it, against the letter of rule 5. Skipping it would mean shrinking a promise.
-- **Should the server drop a finished sample whose file is damaged or gone?** It stays listed until
-  a developer deletes it, so no replacement is asked for, and it may be the one that making room
-  keeps. Dropping it unasked could lose good dumps while a disk is only unplugged.
-- **May a caller without a token learn this much?** Rule 7 hides counts and dumps, but asking only
-  for what's lacking tells a caller something of the samples. A report's reply shows whether its
-  group has a whole dump of that build, whether it has enough copies of a section, and whether
-  there's room. By reporting a section's name, size and hash, a caller can confirm a guess at all of
-  its bytes, which matters if a section is short and secret. A reply also shows whether a crash's
-  id is known, and its timing may hint at whether a group is. All of that is taken to be allowed.
-  Hiding it would take tokens for reporters, or asking for sections that aren't needed.
 
 ## Rules that must always hold
 1. Every crash is counted once, whether or not its dump is wanted, and however often it's reported.
 2. A group's finished and promised samples never exceed its allowance.
 3. An abandoned upload frees its place.
 4. Making room never removes a group's only complete sample.
-5. Once a group has a whole dump of a version and platform, nobody is asked to upload a section
-   that it already has for them.
+5. Once a group has a whole dump of a version and platform, no new upload is promised for a section
+   that it already has for them. An upload's sections are fixed when it's promised, even if one
+   arrives from someone else meanwhile.
 6. A dump that a developer gets is the one that was described, byte for byte, and a piece that was
    confirmed never has to be sent again while its upload lasts.
 7. Only developers see counts and dumps.
@@ -44,6 +32,12 @@
 ## Access
 - Anyone who can reach the port may report and upload, and only developers need a token. So a
   hostile caller could inflate counts, fill the space with junk, or push out spare samples.
+- Rule 7 has a limit: asking only for what's lacking tells a caller without a token something of the
+  samples. A report's reply shows whether its group has a whole dump of that build, whether it has
+  enough copies of a section, and whether there's room. By reporting a section's name, size and
+  hash, a caller can confirm a guess at all of its bytes, which matters if a section is short and
+  secret. A reply also shows whether a crash's id is known, and its timing may hint at whether a
+  group is.
 - A developer may delete a group's only complete sample, since that isn't making room.
 
 ## Grouping
@@ -74,6 +68,8 @@
   while the server is down. An upload that ran out starts from nothing if it's asked for again.
 - A section that arrives with another hash than its summary gave ends the whole upload.
 - An upload whose file is gone or cut short ends at its next piece, which gets `ERR unwanted`.
+- A finished sample whose file is damaged or gone stays listed until a developer deletes it. Until
+  then no replacement is asked for, and it may be the one that making room keeps.
 - A connection is closed after a minute of silence, or if one request takes ten minutes to arrive.
 
 ## Making room
