@@ -67,8 +67,8 @@ pub fn Archive.offer(
   crash: Crash,
   dump: [Section],
 ) -> Upload? {
-  // **The only complete sample.** Unlike the rule in `State.rules`, this has no exception.
-  claim @has_complete_samples_of(old self)
+  // **The first complete sample.** Unlike the rule in `State.rules`, this has no exception.
+  claim @has_first_samples_of(old self)
 
   // **The space.** A promise leaves the samples within it, and a declined dump adds nothing.
   claim @used <= max(old @used, policy.space)
@@ -223,7 +223,7 @@ spec fn Archive.has_space_for(self, policy: Policy, sections: [Section]) -> Bool
 }
 
 spec fn Archive.is_sound(self, plan: Plan, policy: Policy, group: GroupId) -> Bool {
-  @keeps_complete_samples_in(plan.changed)
+  @keeps_first_samples_in(plan.changed)
     and @adds_one_promise(plan.changed, group)
     and @has_other_groups(plan.changed, group)
     and @adds_only(plan.changed, group, plan.sample)
@@ -234,20 +234,20 @@ pub spec fn Archive.holds(self, group: GroupId, sample: Sample) -> Bool {
   @collections.row(group) is some(collection) and collection.holds(sample)
 }
 
-spec fn Archive.has_complete_sample(self, group: GroupId) -> Bool {
-  @collections.row(group) is some(collection) and collection.has_complete_sample()
+spec fn Archive.first_in(self, group: GroupId) -> Sample? {
+  @collections.row(group)?.first_complete()
 }
 
-// Whether every group that had a complete sample still has one.
-pub spec fn Archive.has_complete_samples_of(self, before: Archive) -> Bool {
+// Whether every group that had a first complete sample still has the same one.
+pub spec fn Archive.has_first_samples_of(self, before: Archive) -> Bool {
   every group: GroupId {
-    if before.has_complete_sample(group) { @has_complete_sample(group) }
+    if before.first_in(group) is some(first) { @first_in(group) == first }
   }
 }
 
-spec fn Archive.keeps_complete_samples_in(self, changed: Map<GroupId, Collection>) -> Bool {
+spec fn Archive.keeps_first_samples_in(self, changed: Map<GroupId, Collection>) -> Bool {
   every group, collection in changed {
-    if @has_complete_sample(group) { collection.has_complete_sample() }
+    if @first_in(group) is some(first) { collection.first_complete() == first }
   }
 }
 
@@ -324,7 +324,7 @@ fn Archive.plan_room(
 
     var changed_sections = 0
     for row in @collections.all_by(it => it.spare_charge).reversed().limit(max_donors) {
-      invariant @keeps_complete_samples_in(changed)
+      invariant @keeps_first_samples_in(changed)
       invariant @adds_one_promise(changed, group) and @has_other_groups(changed, group)
       invariant @adds_only(changed, group, sample)
       invariant excess == @used + @growth(changed) - policy.space
@@ -333,7 +333,7 @@ fn Archive.plan_room(
       var donor = changed.get(id) else @collection_for(policy, id)
       (section_count, removed_before) = (donor.section_count(), removed.size)
       while excess > 0 and donor.remove_spare(now) is some(spare) {
-        invariant if @has_complete_sample(id) { donor.has_complete_sample() }
+        invariant if @first_in(id) is some(first) { donor.first_complete() == first }
         invariant @adds_one_promise(changed, group) and @has_other_groups(changed, group)
         invariant donor.promised.size == @promises_in(id) + if id == group { 1 } else { 0 }
         invariant id == group or @collections.row(id) is not none or donor.finished.size == 0
@@ -411,7 +411,7 @@ pub fn Archive.record(
   sample: SampleId,
   progress: Progress,
 ) fails Rejection {
-  claim @has_complete_samples_of(old self)
+  claim @has_first_samples_of(old self)
   claim @used <= old @used
   claim before Archive.finish(_, finished) { progress is :finished and finished == crash }
 
@@ -433,7 +433,7 @@ fn Archive.finish(edit self, crash: CrashId) {
 
 // Ends a crash's upload, and frees its place.
 pub fn Archive.abandon(edit self, edit tx: Tx, crash: CrashId) {
-  claim @has_complete_samples_of(old self)
+  claim @has_first_samples_of(old self)
   claim @used < old @used
 
   upload = @end_upload(crash)
@@ -469,7 +469,7 @@ pub fn Archive.delete(edit self, edit tx: Tx, group: GroupId, id: SampleId) fail
 }
 
 pub fn Archive.set_allowance(edit self, group: GroupId, allowance: Allowance) fails Rejection {
-  claim @has_complete_samples_of(old self)
+  claim @has_first_samples_of(old self)
   claim @used == old @used
 
   var collection = @collections.get(group) else Collection(allowance)
@@ -527,12 +527,10 @@ pub spec fn Archive.space_adds_up_exactly(self, before: Archive) -> Bool {
     == @used - before.used
 }
 
-pub inline fn Archive.keeps_complete_samples_of(self, before: Archive) -> Bool {
+pub inline fn Archive.keeps_first_samples_of(self, before: Archive) -> Bool {
   @collections.all_changes(before.collections, (_, was, now) => {
     earlier = was else return true
-    later = now else return not earlier.has_complete_sample()
-    later.has_complete_sample()
-      or not earlier.has_complete_sample()
-      or later.deletions > earlier.deletions
+    later = now else return earlier.first_complete() is none
+    later.keeps_first_of(earlier) or later.deletions > earlier.deletions
   })
 }

@@ -161,6 +161,19 @@ test "the rules refuse a lost complete sample, a promise with no upload, and mis
   expect not bench.allows(bench.archive, after)
 }
 
+test "the rules refuse to lose a first complete sample, even if another stays" {
+  var bench = Bench(10)
+  for version in ["1", "2"] { _ = bench.add("a", version, 2) }
+
+  kept = each(0, 1)
+  sample = bench.all_samples()[kept]
+  var after = copy bench.archive, collection = Collection(8)
+  expect collection.promise(sample)
+  collection.finish(sample.id)
+  after.save(GroupId("a"), collection)
+  expect bench.allows(bench.archive, after) == (kept == 0)
+}
+
 test "the rules refuse a sample in a group that isn't listed" {
   var bench = Bench(10)
   _ = bench.add("a", "1", 2)

@@ -124,7 +124,7 @@ pub fn start_download(_developer: Developer, files: DumpFiles, fetch: Fetch) -> 
   files.download(sample.id, start, section, fetch.offset)
 }
 
-// This is the only way for a group to lose its last complete sample, as when its bug is fixed.
+// This is the only way for a group to lose its first complete sample, as when its bug is fixed.
 pub fn delete_sample(developer: Developer, group: GroupId, sample: SampleId) {
   database.change(rules.no_caller(), (state, tx) => {
     state.archive.delete(edit tx, group, sample)

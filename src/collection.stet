@@ -55,10 +55,8 @@ pub type Collection {
   // **Allowance.** Finished and promised samples never exceed it.
   claim @finished.size + @promised.size <= @allowance
 
-  // **The only complete sample.** It's lost only if a developer deletes it.
-  claim every method except [delete] {
-    if (old self).has_complete_sample() { @has_complete_sample() }
-  }
+  // **The first complete sample.** It's lost only if a developer deletes it.
+  claim every method except [delete] { @keeps_first_of(old self) }
 
   // `State.rules` takes a rise in this for a deletion, so nothing else may move it.
   claim every method except [delete] { @deletions == old @deletions }
@@ -102,7 +100,16 @@ pub fn Collection.spare_charge(self) -> Int {
   @finished.sum(sample => if kept == sample.id { 0 } else { sample.charge() })
 }
 
-pub fn Collection.has_complete_sample(self) -> Bool { @finished.any(sample => sample.is_whole) }
+// The complete sample that finished earliest. Making room never removes it, since any later one may
+// be a stranger's junk.
+pub fn Collection.first_complete(self) -> read Sample? {
+  @finished.first_where(sample => sample.is_whole)
+}
+
+// Whether the sample that was the first complete one still is, if there was one.
+pub fn Collection.keeps_first_of(self, before: Collection) -> Bool {
+  before.first_complete() is none or @first_complete() == before.first_complete()
+}
 
 // The dump for a developer to open first, which is the newest complete one.
 pub fn Collection.representative(self) -> SampleId? {
@@ -146,8 +153,8 @@ pub fn Collection.abandon(edit self, id: SampleId) -> Sample {
 // Makes room, by removing the finished sample that will be missed least. Returns none if all of
 // them have to stay.
 pub fn Collection.remove_spare(edit self, now: Moment) -> Sample? {
-  // **Making room.** It never removes the only complete sample, or takes back a promise.
-  claim if (old self).has_complete_sample() { @has_complete_sample() }
+  // **Making room.** It never removes the first complete sample, or takes back a promise.
+  claim @keeps_first_of(old self)
   claim @promised == old @promised and @allowance == old @allowance
 
   claim if result is some(removed) {

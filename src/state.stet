@@ -32,11 +32,11 @@ pub State is saved_state.Stored {
     )
     proved require counts_add_up
 
-    keeps_complete_samples = tx.keeps_rule(
-      "only a developer removes a group's last complete sample",
-      after.archive.keeps_complete_samples_of(before.archive),
+    keeps_first_samples = tx.keeps_rule(
+      "only a developer removes a group's first complete sample",
+      after.archive.keeps_first_samples_of(before.archive),
     )
-    proved require keeps_complete_samples
+    proved require keeps_first_samples
 
     groups_are_listed = after.archive.groups_are_listed(before.archive, after.counts)
     tx.guard_rule("every sample belongs to a group that developers can list", groups_are_listed)
