@@ -1,11 +1,6 @@
 # Notes
 
 ## Open questions
-- **Should a stranger's junk be able to replace a group's only real dump?** Anyone can upload a whole
-  dump of two bytes, with the real one's build and section names. It becomes the representative,
-  and the real one is spare at once. Reports of seven made-up versions then remove it, with no more
-  uploads. Rule 4 is kept, but only by the junk. It's taken to be part of pushing out spare samples.
-  Stopping it would take tokens for reporters, or never removing a group's first complete sample.
 - **Should these frames be named better?** `draw(int) [clone .cold]`, `draw.lto_priv.0` and
   `draw + 120` keep their endings, which splits a bug's count. `check(!a)` and `verify(!a)` are both
   named `a)`, which can merge two bugs. They're left, since the owner asked that every frame but a
@@ -15,7 +10,9 @@
 1. Every crash is counted once, whether or not its dump is wanted, and however often it's reported.
 2. A group's finished and promised samples never exceed its allowance.
 3. An abandoned upload frees its place.
-4. Making room never removes a group's only complete sample.
+4. Making room never removes a group's first complete sample, and so never its only one. The first
+   is the one that finished earliest, of the complete samples that the group now has. Nothing that a
+   caller without a token sends can remove it. Only a developer's `DELETE` of that sample can.
 5. Once a group has a whole dump of a version and platform, no new upload is promised for a section
    that it already has for them. An upload's sections are fixed when it's promised, even if one
    arrives from someone else meanwhile.
@@ -38,7 +35,8 @@
   hash, a caller can confirm a guess at all of its bytes, which matters if a section is short and
   secret. A reply also shows whether a crash's id is known, and its timing may hint at whether a
   group is.
-- A developer may delete a group's only complete sample, since that isn't making room.
+- A developer may delete a group's first complete sample, even if it's the only one, since that
+  isn't making room. The next earliest is then the first.
 
 ## Grouping
 - Crashes are similar if they have the same five innermost functions, in the same order, whatever
@@ -75,6 +73,8 @@
 ## Making room
 - Only a build's first whole dump removes other samples, and only if it then fits. They go when
   it's promised, and don't come back if it's abandoned. A promise is never taken back to make room.
+- Any finished sample but the group's first complete one may go, for a place or for space. If they
+  aren't enough, the dump is treated like any that doesn't fit.
 - Partial samples go first. Next is a complete one, if another of its build has all of its kinds of
   section. Any other complete one stays until a day after it was asked for. Within each of those,
   the one that finished first goes first.

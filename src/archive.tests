@@ -113,7 +113,7 @@ test "a dump that doesn't fit still gives its small sections" {
   expect bench.add("a", "1", 5) == "threads heap"
 }
 
-test "space comes from the group with most to spare, and never from an only complete sample" {
+test "space comes from the group with most to spare, and never from a first complete sample" {
   var bench = Bench(20)
   for (group, version, size) in [("a", "1", 2), ("a", "2", 2), ("b", "1", 8), ("b", "2", 8)] {
     expect bench.add(group, version, size) == "threads heap"
@@ -122,11 +122,22 @@ test "space comes from the group with most to spare, and never from an only comp
   expect bench.add("c", "1", 2) == ""  // Nothing is a day old yet.
   bench.now += 24h
   expect bench.add("c", "1", 2) == "threads heap"
-  expect bench.contents() == ["a 1", "a 2", "b 2", "c 1"]
+  expect bench.contents() == ["a 1", "a 2", "b 1", "c 1"]
 
   expect bench.add("d", "1", 8) == "threads heap"
   expect bench.add("e", "1", 2) == ""
-  expect bench.contents() == ["a 2", "b 2", "c 1", "d 1"]
+  expect bench.contents() == ["a 1", "b 1", "c 1", "d 1"]
+}
+
+test "what a group has to spare leaves out its first complete sample, and not its newest" {
+  var bench = Bench(19)
+  for (group, version, size) in [("a", "1", 9), ("a", "2", 2), ("b", "1", 2), ("b", "2", 6)] {
+    expect bench.add(group, version, size) == "threads heap"
+  }
+
+  bench.now += 24h
+  expect bench.add("c", "1", 2) == "threads heap"
+  expect bench.contents() == ["a 1", "a 2", "b 1", "c 1"]
 }
 
 test "nothing is removed for a dump that wouldn't fit anyway" {
@@ -143,7 +154,7 @@ test "a group can give up both a place and more space for its own new build" {
   for version in ["1", "2", "3"] { _ = bench.add("a", version, 3) }
   bench.now += 24h
   expect bench.add("a", "4", 6) == "threads heap"
-  expect bench.contents() == ["a 3", "a 4"]
+  expect bench.contents() == ["a 1", "a 4"]
 }
 
 test "the rules refuse a lost complete sample, a promise with no upload, and miscounted space" {
@@ -277,9 +288,10 @@ fn Bench.all_samples(self) -> List<Sample> {
   @archive.collections.all().values().flat_map(each => each.finished + each.promised)
 }
 
-fn Bench.groups_with_complete_sample(self) -> Set<GroupId> {
-  Set.of(@archive.collections.all().to_list().filter_map(((group, collection)) => {
-    if collection.finished.any(sample => sample.sections.size == 2) { group } else { none }
+// Each group's earliest sample with both sections, of those that are finished.
+fn Bench.first_dumps(self) -> Set<SampleId> {
+  Set.of(@archive.collections.all().values().filter_map(collection => {
+    collection.finished.first_where(sample => sample.sections.size == 2)?.id
   }))
 }
 
@@ -313,7 +325,7 @@ test "in any history, the allowance and the space hold, and samples go only for 
 
       expect bench.all_samples().sum(sample => sample.sections.sum(each => Int(each.size)))
         <= space_mib * mib
-      expect bench.groups_with_complete_sample().has_all(before.groups_with_complete_sample())
+      expect bench.first_dumps().has_all(before.first_dumps())
 
       if not Set.of(bench.contents()).has_all(Set.of(before.contents())) {
         expect bench.archive.uploads.get(bench.crash_count.hex(32))?.remaining.size == 2

@@ -96,7 +96,7 @@ pub fn Collection.charge(self) -> Int {
 
 // About how much making room could free here, once the samples are old enough.
 pub fn Collection.spare_charge(self) -> Int {
-  kept = @representative()
+  kept = @first_complete()?.id
   @finished.sum(sample => if kept == sample.id { 0 } else { sample.charge() })
 }
 
@@ -172,9 +172,11 @@ fn Collection.find_spare(self, now: Moment) -> Size? {
   if @finished.find_where(sample => not sample.is_whole) is some(partial) { return partial }
   if @finished.size < 2 { return none }
 
-  // There are several, and they're all complete.
-  @finished.find_where(sample => @finished.count(other => other.covers(sample)) > 1)
-    else @finished.find_where(sample => now >= sample.asked_at + min_stay)
+  // There are several and they're all complete, so all but the first may go.
+  later = @finished[1..]
+  at = try (later.find_where(sample => @finished.count(other => other.covers(sample)) > 1)
+    else later.find_where(sample => now >= sample.asked_at + min_stay))
+  at + 1
 }
 
 // ## What developers can do

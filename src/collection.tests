@@ -39,7 +39,7 @@ fn Collection.remove_all_spares(edit self, age: Duration) -> Text {
   removed
 }
 
-test "partial samples go first, then a build's older dumps, and after a day its last one" {
+test "partial samples go first, then a build's older dumps, and after a day all but the first" {
   var collection = with_finished([
     sample("a", "1.0"),
     sample("b", "2.0"),
@@ -48,9 +48,16 @@ test "partial samples go first, then a build's older dumps, and after a day its 
     sample("e", "3.0", is_whole: false),
   ])
   expect collection.remove_all_spares(24h - 1ms) == "eb"
-  expect collection.remove_all_spares(24h) == "ac"
+  expect collection.remove_all_spares(24h) == "cd"
   expect collection.remove_all_spares(100_000h) == ""
-  expect collection.representative() == SampleId("d")
+  expect collection.representative() == SampleId("a")
+}
+
+test "the sample that's kept is the first complete one to finish, whenever it was promised" {
+  var collection = with_finished([sample("p", is_whole: false)])
+  for id in ["a", "b", "c"] { expect collection.promise(sample(id)) }
+  for id in ["b", "c", "a"] { collection.finish(SampleId(id)) }
+  expect collection.remove_all_spares(each(0s, 100_000h)) == "pca"
 }
 
 test "a promised dump doesn't stand in for the only complete one" {
@@ -61,6 +68,8 @@ test "a promised dump doesn't stand in for the only complete one" {
 
 test "a newer dump with fewer kinds of section goes before the older one of its build" {
   heap = Section { name: "heap", size: 1, sha256: 0.hex(64) }
-  var collection = with_finished([Sample { ..sample("a"), sections: [heap] }, sample("b")])
+  earlier: List<Sample> = if each(true, false) { [sample("first", "0.9")] } else { [] }
+  var collection =
+    with_finished(earlier + [Sample { ..sample("a"), sections: [heap] }, sample("b")])
   expect collection.remove_all_spares(0s) == "b"
 }

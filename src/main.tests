@@ -107,11 +107,11 @@ test "a piece that's sent again after its sync failed survives a power failure" 
   })
 }
 
-test "whatever fails while room is made, a complete sample stays, and no file is left behind" {
+test "whatever fails while room is made, the first sample stays, and no file is left behind" {
   with_server(settings: ["--allowance", "2", "--patience", "10s"], () => {
-    (removed, kept) = (Caller { number: 1 }, Caller { number: 2, version: "2.0" })
+    (kept, removed) = (Caller { number: 1 }, Caller { number: 2, version: "2.0" })
     quitter = Caller { number: 3, version: "3.0" }
-    for caller in [removed, kept] { _ = caller.upload() }
+    for caller in [kept, removed] { _ = caller.upload() }
     move_clock(24h)
 
     simulate(() => {
@@ -124,7 +124,7 @@ test "whatever fails while room is made, a complete sample stays, and no file is
     wait(2m)
     expect samples_of(kept.group()).promised == 0
     expect_complete_sample_of(kept)
-    expect count_files_containing("<threads of 1>") + count_files_containing("<threads of 3>") == 0
+    expect count_files_containing("<threads of 2>") + count_files_containing("<threads of 3>") == 0
   })
 }
 

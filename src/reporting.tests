@@ -223,16 +223,16 @@ test "a new build takes a partial sample's place at once, and an old build's aft
     move_clock(24h)
     expect Caller { number: 6, version: "3.0" }.upload() == :everything
 
-    expect samples_of(caller.group()).finished.map(line => line.version) == ["2.0", "3.0"]
+    expect samples_of(caller.group()).finished.map(line => line.version) == ["1.0", "3.0"]
     wait(5s)
-    expect count_files_containing("<threads of 1>") + count_files_containing("<threads of 2>") == 0
+    expect count_files_containing("<threads of 2>") + count_files_containing("<threads of 4>") == 0
   })
 }
 
-test "new builds that arrive at once and then give up leave the group a complete sample" {
+test "new builds that arrive at once and then give up leave the group its first complete sample" {
   with_server(settings: ["--allowance", "2", "--patience", "10s"], () => {
     kept = Caller { number: 11, version: "old" }
-    for caller in [Caller { number: 10, version: "older" }, kept] { _ = caller.upload() }
+    for caller in [kept, Caller { number: 10, version: "newer" }] { _ = caller.upload() }
     move_clock(24h)
 
     wanted = simulate(only: [], () => {
