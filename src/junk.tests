@@ -1,6 +1,6 @@
 // Scenes in which strangers send junk, which the server can't tell from a dump.
 import server/scenarios { kill, start, wait }
-import ./client { ask, Caller, fetch, samples_of, with_server }
+import ./client { ask, Caller, fetch, listed_groups, samples_of, with_server }
 import ./collection { SampleId }
 
 with scenarios
@@ -75,5 +75,26 @@ test "once a developer deletes the first complete sample, the next earliest is k
     expect [0, 1, 2].map(number => junk_of_version(number).verdict().want)
       == [:everything, :everything, :nothing]
     expect finished_samples() == [samples[1]]
+  })
+}
+
+fn representative() -> SampleId? { listed_groups()[0].representative }
+
+test "junk of the same build doesn't become the representative" {
+  with_server(() => {
+    (dump, _) = (add_complete(real), add_complete(junk))
+    expect representative() == dump
+  })
+}
+
+test "the representative is the largest dump of the newest build, and the later of two alike" {
+  with_server(() => {
+    (dump, _) = (add_complete(real), add_complete(threads_only(2, 900)))
+    expect representative() == dump
+
+    for number in [3, 4] {
+      newest = add_complete(threads_only(number, 900, "2.1"))
+      expect representative() == newest
+    }
   })
 }
