@@ -22,6 +22,8 @@ pub data Sample {
 
 pub fn Sample.size(self) -> Int { @sections.sum(section => Int(section.size)) }
 
+spec fn Sample.exact_size(self) -> Int { @sections.sum(section => section.size) }
+
 // What it counts for against the space. The minimum keeps the number of files and uploads bounded.
 pub fn Sample.charge(self) -> Int {
   claim result == @exact_charge()
@@ -113,7 +115,25 @@ pub fn Collection.keeps_first_of(self, before: Collection) -> Bool {
 
 // The dump for a developer to open first, which is the newest complete one.
 pub fn Collection.representative(self) -> SampleId? {
+  // **The representative.** There's one just if there's a complete sample, and it's the best.
+  claim if @finished.last_where(sample => sample.is_whole) is some(newest) {
+    any at in 0..@finished.size { result == @finished[at].id and @is_best_of(newest.build, at) }
+  } else {
+    result is none
+  }
+
   @finished.last_where(sample => sample.is_whole)?.id
+}
+
+// Whether this is a complete sample of the build, and each other is smaller, or as large and older.
+spec fn Collection.is_best_of(self, build: Build, at: Int) -> Bool {
+  best = @finished.get(at) else return false
+  best.is_whole and best.build == build and every index, other in @finished {
+    if other.is_whole and other.build == build {
+      other.exact_size() < best.exact_size()
+        or (other.exact_size() == best.exact_size() and index <= at)
+    }
+  }
 }
 
 // Gives a place to a sample that's yet to be uploaded. Returns false if there's none.
