@@ -59,7 +59,6 @@
 - A crash has one sample at most. One that was declined, or whose sample has been removed, is
   considered afresh if it's reported again.
 - If a promise can't be saved, as when memory is full, the dump is declined and its crash is counted.
-- The representative is the complete sample that finished last.
 
 ## Uploads
 - Only an accepted piece renews an upload's time. Reporting again doesn't, and the time runs on

@@ -65,6 +65,8 @@ The reply says whether the server wants `everything`, some `sections` or `nothin
 ## Which dumps are kept
 The server can't tell junk from a dump, so **making room never removes a group's first complete sample,** however old it is. That's the one that finished earliest, of the complete samples that the group now has. It may itself be junk, or of an old version. The remedy is to `DELETE` it, and the next earliest is then protected. A later dump has no such protection, and junk can push it out.
 
+A group's **representative** is chosen within the build of the complete sample that finished last. It's that build's complete sample with the most bytes, or on a tie, the one that finished last. So junk of another build can still become the representative, and so can junk that's larger than the dump.
+
 ## Crash handlers
 Crashes are grouped by their five innermost functions, leaving out the handlers that run after the fault, wherever they stand in the stack. These are the known handlers:
 
@@ -89,6 +91,7 @@ These take the libraries at their word: the store, files, SHA-256 and the check 
 **Samples**
 - **The allowance.** A group's finished and promised samples never exceed it.
 - **The first complete sample.** No report, piece, abandoned upload or `ALLOW` takes a group's first complete sample, or makes another the first. Only a developer's `DELETE` can, and that takes no sample but the one that it names.
+- **The representative** is the one that's described above, and a group has one just if it has a complete sample. That `GROUPS` shows it is only tested.
 - **Abandoning** an upload frees its place, and takes no other sample's. Noticing that one was abandoned is only tested.
 - **The space.** No change takes the samples over `--space-mib`, or further over it if it has been lowered. This is about the sizes in the records. That a removed sample's file goes too is only tested.
 - **Asking.** Everything is lacking until the group has a whole dump of that build. After that, just the sections that NOTES.md calls wanted are, so none that's here already. That's decided when an upload begins, and not again when it resumes. A crash with no upload is asked for all that's lacking, or for just the small sections that are wanted, or for nothing. It's always asked for all that's lacking if it has no sample, its group has a free place, it fits in the free space and `--max-dump-mib`, and the promise can be saved. Falling back to the small sections, removing spare samples to make room, and starting again after an upload ran out, are only tested.

@@ -96,7 +96,7 @@ test "signing in is for one connection, and uploading a dump gives no right to s
   })
 }
 
-test "a group's representative is its newest complete dump, which comes back as it was sent" {
+test "a group's representative is its newest build's complete dump, which comes back as it was sent" {
   with_server(() => {
     newest = Caller { number: 2, version: "2.0", heap_size: (1 << 20) + 7 }
     group = newest.group()

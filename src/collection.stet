@@ -113,23 +113,38 @@ pub fn Collection.keeps_first_of(self, before: Collection) -> Bool {
   before.first_complete() is none or @first_complete() == before.first_complete()
 }
 
-// The dump for a developer to open first, which is the newest complete one.
+// The dump for a developer to open first, which is the largest of the newest complete one's build.
 pub fn Collection.representative(self) -> SampleId? {
   // **The representative.** There's one just if there's a complete sample, and it's the best.
   claim if @finished.last_where(sample => sample.is_whole) is some(newest) {
-    any at in 0..@finished.size { result == @finished[at].id and @is_best_of(newest.build, at) }
+    any at in 0..@finished.size {
+      result == @finished[at].id and @is_best_of(newest.build, at, from: 0)
+    }
   } else {
     result is none
   }
 
-  @finished.last_where(sample => sample.is_whole)?.id
+  newest = try @finished.find_last_where(sample => sample.is_whole)
+  build = @finished[newest].build
+  var best = newest
+  for at in reverse 0..newest {
+    invariant at <= best <= newest and @is_best_of(build, best, from: at)
+
+    sample = @finished[at]
+    if sample.is_whole and sample.build == build and sample.size() > @finished[best].size() {
+      best = at
+    }
+  }
+
+  @finished[best].id
 }
 
 // Whether this is a complete sample of the build, and each other is smaller, or as large and older.
-spec fn Collection.is_best_of(self, build: Build, at: Int) -> Bool {
+// Those before `from` are left out.
+spec fn Collection.is_best_of(self, build: Build, at: Int, from: Int) -> Bool {
   best = @finished.get(at) else return false
   best.is_whole and best.build == build and every index, other in @finished {
-    if other.is_whole and other.build == build {
+    if index >= from and other.is_whole and other.build == build {
       other.exact_size() < best.exact_size()
         or (other.exact_size() == best.exact_size() and index <= at)
     }

@@ -73,3 +73,22 @@ test "a newer dump with fewer kinds of section goes before the older one of its 
     with_finished(earlier + [Sample { ..sample("a"), sections: [heap] }, sample("b")])
   expect collection.remove_all_spares(0s) == "b"
 }
+
+fn sized(id: Str, size: summary.SectionSize, version: summary.Label = "1.0") -> Sample {
+  Sample { ..sample(id, version), sections: [Section { name: "heap", size, sha256: 0.hex(64) }] }
+}
+
+test "the representative has the most bytes of its build's complete samples, however few" {
+  other_platform = Build { version: "1.0", platform: "mac" }
+  var collection = with_finished([
+    sized("other version", 99, "2.0"),
+    Sample { ..sized("other platform", 99), build: other_platform },
+    sized("earlier", 20),
+    sized("later", 20),
+    sized("smaller", 19),
+    Sample { ..sized("partial", 99), is_whole: false },
+    Sample { ..sized("newest partial", 99, "2.0"), is_whole: false },
+  ])
+  expect collection.promise(sized("promised", 99))
+  expect collection.representative() == SampleId("later")
+}
