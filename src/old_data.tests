@@ -3,7 +3,7 @@ import json
 import server/rules
 import server/saved_state
 import server/saved_state_disk
-import server/scenarios { wait }
+import server/scenarios { kill, start, wait }
 import ./archive { Policy }
 import ./client { Caller, fetch, listed_groups, samples_of, with_program }
 import ./counts { Crash }
@@ -84,5 +84,29 @@ test "two bugs that were counted in one group stay there, and new crashes of the
 
     fresh = Caller { ..second, number: 3 }.verdict()
     expect fresh.group != group and fresh.want == :everything
+  })
+}
+
+test "a crash that was named with its offset finishes its upload there, and new ones go elsewhere" {
+  stack: List<Text> = ["draw + 120"]
+  caller = Caller { number: 1, version: "2.0", stack, threads_size: 900, heap_size: 2 << 20 }
+  group = old_signature(caller).group()
+  with_old_reports([caller], () => {
+    expect caller.send_piece(Piece { section: "threads", offset: 0, size: 900 }).starts_with("OK")
+    kill()
+    start([])
+
+    resumed = caller.verdict()
+    expect resumed.group == group and not resumed.is_new
+    expect resumed.next == Piece { section: "heap", offset: 0, size: 1 << 20 }
+    expect caller.upload() == :everything
+    [finished] = samples_of(group).finished else panic("there should be one sample")
+    expect fetch(group, finished.sample, "heap") == caller.bytes_of("heap")
+
+    fresh = Caller { ..caller, number: 2 }.verdict()
+    lines = listed_groups().map(line => (line.group, line.functions, line.tally.value.crashes))
+    expect lines.size == 2
+      and lines.has((group, stack, 1))
+      and lines.has((fresh.group, ["draw"], 1))
   })
 }

@@ -76,6 +76,27 @@ test "each bug has its own group and its own dump, however the program died" {
   })
 }
 
+test "two uncaught exceptions in macOS reports make two groups" {
+  with_server(() => {
+    handlers: List<Text> = [
+      "__pthread_kill + 8",
+      "pthread_kill + 288",
+      "abort + 180",
+      "abort_message + 132",
+      "demangling_terminate_handler() + 320",
+      "_objc_terminate() + 160",
+      "std::__terminate(void (*)()) + 16",
+      "__cxa_throw + 140",
+    ]
+    for number, name in ["parse_config", "draw_glyph"] {
+      verdict = verdict_for(number, handlers + ["{name} + 52", "main + 40"])
+      expect_listed(verdict.group, [name, "main"], 1)
+    }
+
+    expect listed_groups().size == 2
+  })
+}
+
 test "a crash with nothing to upload is counted, and takes no place" {
   with_server(() => {
     expect Caller { number: 1, threads_size: 0, heap_size: 0 }.verdict().want == :nothing

@@ -15,6 +15,45 @@ test "a name that only looks like those is kept whole" {
   expect functions_of([frame]) == [frame]
 }
 
+test "a decimal offset, .lto_priv and clone notes are left out too" {
+  (frame, name) = each(
+    ("draw + 120", "draw"),
+    ("draw+8", "draw"),
+    ("app.exe!draw.lto_priv.0+0x1f", "draw"),
+    ("draw.lto_priv.0.cold + 4", "draw"),
+    ("draw(int) [clone .cold]", "draw(int)"),
+    ("draw(int) [clone .isra.0] [clone .cold] + 12", "draw(int)"),
+    ("Vec::operator+ + 16", "Vec::operator+"),
+    ("Vec::operator++ + 16", "Vec::operator++"),
+    ("Vec::operator!() + 4", "Vec::operator!()"),
+    ("-[View draw:] + 44", "-[View draw:]"),
+  )
+  expect functions_of([frame]) == [name]
+}
+
+test "any other ending is part of the name" {
+  frame = each(
+    "Vec::operator+(int)",
+    "add<1 + 2>()",
+    "draw[abi:cxx11]()",
+    "draw + 1f",
+    "draw - 8",
+    "draw.lto_private",
+    "draw.localalias",
+    "draw [clone]",
+    "draw [clone .cold] [inlined]",
+    "draw [clone .avx2",
+  )
+  expect functions_of([frame]) == [frame]
+}
+
+test "only one offset is dropped, from a handler's frame too" {
+  for name in ["draw", "abort"] {
+    inner = "{name}{each(" + 1", "+0x1f")}"
+    expect functions_of(["{inner}{each(" + 2", "+0x2f")}"]) == [inner]
+  }
+}
+
 test "crash handlers, bare addresses and recursion don't split a group" {
   stack: List<Text> = ["libc.so!raise", "abort", "0x7ffe12", "walk", "visit", "walk", "", "main"]
   expect functions_of(stack) == ["walk", "visit", "main"]
