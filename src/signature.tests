@@ -98,13 +98,33 @@ const handler_frames: List<Text> = assert_path + throw_path + mac_path + other_h
 
 fn any_handler() -> Text { sim.one_of(handler_frames).cut('(').0.trim_prefix("__GI_") }
 
-// Adds any module, compiler's suffix and offset.
+fn up_to(most: Size, draw: fn() -> Text) -> Text {
+  List.filled_by(Sim.below(most + 1), _ => draw()).join("")
+}
+
+fn any_suffix() -> Text {
+  marker = sim.one_of([".cold", ".constprop", ".isra", ".llvm", ".lto_priv", ".part"])
+  "{marker}{sim.one_of(["", ".0", ".8812"])}"
+}
+
+fn any_clone_note() -> Text {
+  suffix = sim.one_of([any_suffix(), ".avx2", ".localalias.3", "+1", "(", "a)!b"])
+  "{sim.one_of(["", " ", "  "])}[clone {suffix}]"
+}
+
+fn any_offset() -> Text {
+  "{sim.one_of(["+", " + ", " +", "+  "])}{sim.one_of(["0xd3", "0x1F ", "0", "120", "8 "])}"
+}
+
+// Any of the endings that README.md lists, in any number and order that it allows.
+fn any_ending() -> Text {
+  up_to(3, any_suffix) + up_to(2, any_clone_note) + up_to(1, any_offset)
+}
+
 fn any_frame_of(name: Str) -> Text {
   module_name =
     sim.one_of(["", "libstdc++.so.6!", "/opt/app (x86)/app!", "abort!", "raise(1).dll!"])
-  suffix = sim.one_of(["", ".cold", ".part.0", ".isra.0.cold"])
-  offset = sim.one_of(["", "+0xd3", " + 0x1F "])
-  "{module_name}{name}{suffix}{offset}"
+  "{module_name}{name}{any_ending()}"
 }
 
 fn any_handler_frame() -> Text {
@@ -157,6 +177,22 @@ test "a stack's functions are its ordinary ones as they're spelled, whatever han
 
       expect functions_of(stack) == ordinary.first_items(5)
       expect group_of(stack) == group_of(ordinary)
+    }
+  })
+}
+
+// A jumble of all that has a meaning in a frame. It doesn't end with an offset, a note or a space.
+fn any_odd_frame() -> Text {
+  last_parts: List<Text> = ["draw", "abort", "operator", "!", "(", ")", "+", ".part", ".partition"]
+  other_parts: List<Text> = [" ", ".", "1", "0x1f", "[clone ", "]", ".isra.0", "__GI_"]
+  up_to(4, () => sim.one_of(last_parts + other_parts)) + sim.one_of(last_parts)
+}
+
+test "a frame's offset and suffixes never change its group, however odd the rest of it is" {
+  simulate(() => {
+    for _ in 0..500 {
+      frame = any_odd_frame()
+      expect functions_of([frame + any_ending()]) == functions_of([frame])
     }
   })
 }
