@@ -1,10 +1,8 @@
 # Notes
 
 ## Open questions
-- **Should these frames be named better?** `draw(int) [clone .cold]`, `draw.lto_priv.0` and
-  `draw + 120` keep their endings, which splits a bug's count. `check(!a)` and `verify(!a)` are both
-  named `a)`, which can merge two bugs. They're left, since the owner asked that every frame but a
-  handler keep its name. New names would start new groups for those bugs.
+- **Should `check(!a)` and `verify(!a)` be named better?** They're both named `a)`, which can merge
+  two bugs.
 
 ## Rules that must always hold
 1. Every crash is counted once, whether or not its dump is wanted, and however often it's reported.
@@ -25,6 +23,8 @@
    group a new crash joins.
 10. A sample's file is never removed while the sample is finished or promised.
 11. No promise takes the samples over the limit on space.
+12. A frame's offset and compiler's suffixes, in the forms that README.md lists, never change which
+    group a new crash joins.
 
 ## Access
 - Anyone who can reach the port may report and upload, and only developers need a token. So a
@@ -41,9 +41,8 @@
 ## Grouping
 - Crashes are similar if they have the same five innermost functions, in the same order, whatever
   their build. A function counts once, and only the first 256 bytes of its name matter.
-- Module prefixes (`app.exe!`), offsets (`+0x1f`) and compilers' suffixes (`.cold`, `.isra.0`) are
-  ignored. So are bare addresses, and the handlers that README.md lists. Crashes with no other
-  frame share one group.
+- Module prefixes (`app.exe!`) are ignored. So are bare addresses, and the endings and handlers that
+  README.md lists. Crashes with no other frame share one group.
 - Spaces around a handler's name make no difference, as in `abort ()`. Parentheses in a module's
   name aren't the frame's first `(`, so `app (x86)!abort` is a handler and `raise(1).dll!draw` isn't.
 - Versions and platforms are compared exactly as they're spelled.

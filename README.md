@@ -67,6 +67,17 @@ The server can't tell junk from a dump, so **making room never removes a group's
 
 A group's **representative** is chosen within the build of the complete sample that finished last. It's that build's complete sample with the most bytes, or on a tie, the one that finished last. So junk of another build can still become the representative, and so can junk that's larger than the dump.
 
+## Functions' names
+A frame's function is named without its module (`app.exe!`), and without these endings, which come in this order:
+
+| Ending | Forms | Example |
+|-|-|-|
+| Any number of compiler's suffixes | `.cold`, `.constprop`, `.isra`, `.llvm`, `.lto_priv` or `.part`. A dot and a digit may follow one, and then the rest of the name goes too | `draw.lto_priv.0.cold` |
+| Any number of clone notes | `[clone …]` with the spaces before it, whatever suffix it holds up to its first `]` | `draw(int) [clone .cold]` |
+| One offset | The last `+`, with or without spaces around it, and then decimal digits, or `0x` and hex digits, to the frame's end | `draw + 120`, `draw+0x1f` |
+
+**Any other ending is part of the name,** as in `draw.localalias` and `draw[abi:cxx11]`. A crash that an older server counted stays in its group, under the names that it had then.
+
 ## Crash handlers
 Crashes are grouped by their five innermost functions, leaving out the handlers that run after the fault, wherever they stand in the stack. These are the known handlers:
 
@@ -77,7 +88,7 @@ Crashes are grouped by their five innermost functions, leaving out the handlers 
 | Uncaught exceptions | `__cxa_throw`, `std::terminate`, `std::__terminate`, `__cxxabiv1::__terminate`, `__cxxabiv1::failed_throw`, `__gnu_cxx::__verbose_terminate_handler`, `abort_message`, `demangling_terminate_handler`, `_objc_terminate` |
 | Windows | `RaiseException`, `KiUserExceptionDispatcher`, `_CxxThrowException` |
 
-In deciding whether a frame is one, its module, offset and compiler's suffix make no difference, and nor do a leading `__GI_` and everything from its first `(` on. What's left must be a handler's whole name. So `libc.so.6!__GI_abort.cold+0xd3` and `std::terminate()` are handlers, and `abort_transfer` and `Job::abort()` aren't.
+In deciding whether a frame is one, its module and those endings make no difference, and nor do a leading `__GI_` and everything from its first `(` on. What's left must be a handler's whole name. So `libc.so.6!__GI_abort.cold+0xd3` and `std::terminate()` are handlers, and `abort_transfer` and `Job::abort()` aren't.
 
 **Any other handler is taken for an ordinary function.** Those keep their `__GI_` and their parameters, so `draw(int)` and `draw(float)` are different.
 

@@ -33,7 +33,7 @@ const crash_handlers: List<Text> = [
 ]
 
 // Compilers add these to the names of the functions that they split or specialize.
-const clone_markers: List<Text> = [".cold", ".constprop", ".isra", ".llvm", ".part"]
+const clone_markers: List<Text> = [".cold", ".constprop", ".isra", ".llvm", ".lto_priv", ".part"]
 
 pub type GroupId = distinct Text
 
@@ -43,8 +43,9 @@ pub fn Signature.of_stack(stack: [Text]) -> Signature {
   var functions = List<Text>()
   for frame in stack {
     if functions.size == max_functions { break }
-    name = function_name(frame).first_bytes(max_name_size)
-    if name.is_empty() or is_address(name) or is_handler(frame) { continue }
+    symbol = without_notes_and_offset(frame)
+    name = function_name(symbol).first_bytes(max_name_size)
+    if name.is_empty() or is_address(name) or is_handler(symbol) { continue }
 
     // A function counts once, so that the depth of a recursion doesn't matter.
     functions.push_unique(name)
@@ -57,15 +58,17 @@ pub fn Signature.group(self) -> GroupId {
   GroupId(codec.hex(sha256.sha256(json.encode(@functions))[..16]))
 }
 
-// Recognizes a frame such as "libc.so.6!__GI_raise(int)+0x1f".
-fn is_handler(frame: Str) -> Bool {
-  (head, _) = after_module(frame).cut('(')
-  name = without_clone_suffix(without_offset(head.trim()))
-  crash_handlers.has(name.trim_prefix("__GI_"))
+// Recognizes a symbol such as "libc.so.6!__GI_raise(int)".
+fn is_handler(symbol: Str) -> Bool {
+  (head, rest) = after_module(symbol).cut('(')
+
+  // An offset may also come before the '(', as in "abort+0x1f (libc)".
+  name = if rest is none { head.trim() } else { without_notes_and_offset(head) }
+  crash_handlers.has(without_clone_suffixes(name).trim_prefix("__GI_"))
 }
 
 // A module may have parentheses, as in "app (x86)!abort", but a '!' between them doesn't end one.
-// `without_module` can't make that distinction, since saved groups are named by what it returns.
+// `function_name` can't make that distinction, since saved groups are named by what it returns.
 fn after_module(frame: Str) -> Str {
   (head, rest) = frame.cut('!')
   tail = rest else return frame
@@ -73,30 +76,55 @@ fn after_module(frame: Str) -> Str {
   if is_enclosed { frame } else { tail }
 }
 
-// Takes "draw" from a frame such as "app.exe!draw.isra.0+0x1f".
-fn function_name(frame: Str) -> Str {
-  without_clone_suffix(without_module(without_offset(frame.trim())))
+// Takes "draw" from a symbol such as "app.exe!draw.isra.0".
+fn function_name(symbol: Str) -> Str {
+  (module_name, rest) = symbol.cut('!')
+  name = without_clone_suffixes(rest else "")
+
+  // The '!' belongs to the name in "Point::operator!=" and in "save!".
+  if module_name.ends_with("operator") or name.is_empty() {
+    without_clone_suffixes(symbol)
+  } else {
+    name
+  }
+}
+
+// Takes "draw(int)" from a frame such as "draw(int) [clone .isra.0] [clone .cold] + 12".
+fn without_notes_and_offset(frame: Str) -> Str {
+  var symbol = without_offset(frame.trim())
+  while before_clone_note(symbol) is some(shorter) { symbol = shorter }
+  symbol
 }
 
 fn without_offset(frame: Str) -> Str {
   (name, offset) = frame.cut_last('+')
-  if offset is some(text) and is_address(text.trim()) { name.trim() } else { frame }
+  if offset is some(text) and is_offset(text.trim()) { name.trim() } else { frame }
 }
 
-fn without_module(frame: Str) -> Str {
-  (module_name, rest) = frame.cut('!')
-  name = rest else return frame
-  if module_name.ends_with("operator") or name.is_empty() { frame } else { name }
+fn is_offset(text: Str) -> Bool {
+  is_address(text) or (not text.is_empty() and text.bytes.all(c => c.is_digit()))
 }
 
-fn without_clone_suffix(name: Str) -> Str {
+// Returns none unless the symbol ends with a note such as " [clone .cold]".
+fn before_clone_note(symbol: Str) -> Str? {
+  (name, suffix) = (try symbol.strip_suffix("]")).cut_last_text("[clone ")
+  if (try suffix).has(']') { none } else { name.trim_end() }
+}
+
+// This works from the end, since dropping one suffix may uncover another, as in "draw.cold.isra.0".
+fn without_clone_suffixes(name: Str) -> Str {
   var original = name
-  for marker in clone_markers {
-    (head, rest) = original.cut_text(marker)
-    if rest is some(suffix) and (suffix.is_empty() or is_clone_number(suffix)) { original = head }
+  for at in reverse 0..name.size {
+    if name[at] == '.' and is_clone_suffix(original[at..]) { original = name[..at] }
   }
 
   original
+}
+
+fn is_clone_suffix(ending: Str) -> Bool {
+  clone_markers.any(marker => {
+    ending.strip_prefix(marker) is some(rest) and (rest.is_empty() or is_clone_number(rest))
+  })
 }
 
 fn is_clone_number(suffix: Str) -> Bool {

@@ -31,6 +31,16 @@ test "a decimal offset, .lto_priv and clone notes are left out too" {
   expect functions_of([frame]) == [name]
 }
 
+test "a suffix is left out whatever comes before it" {
+  (frame, name) = each(
+    ("draw.cold.isra.0", "draw"),
+    ("text.partition.part.0", "text.partition"),
+    ("save!.cold", "save!"),
+    ("lib.part.1.so!draw.cold", "draw"),
+  )
+  expect functions_of([frame]) == [name]
+}
+
 test "any other ending is part of the name" {
   frame = each(
     "Vec::operator+(int)",
@@ -61,7 +71,7 @@ test "crash handlers, bare addresses and recursion don't split a group" {
 
 test "a handler is told from its module and its parameters, whatever those have in them" {
   frame = each("Helper (Re!abort", "db-operator!abort", "raise(Flag<!true>)", "abort+0x1f (libc)")
-  expect functions_of([frame]).is_empty()
+  expect functions_of([frame, "abort + 180 (abort.c:118)"]).is_empty()
   expect functions_of(["raise(1).dll!draw", "check(!abort())"]).size == 2
 }
 
