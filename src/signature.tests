@@ -75,6 +75,11 @@ test "a handler is told from its module and its parameters, whatever those have 
   expect functions_of(["raise(1).dll!draw", "check(!abort())"]).size == 2
 }
 
+test "a '!' inside parentheses doesn't end a module's name" {
+  expect functions_of(["check(!a)", "verify(!a)"]) == ["check(!a)", "verify(!a)"]
+  expect functions_of(["app (x86)!check(!a)"]) == ["check(!a)"]
+}
+
 test "only the five innermost functions matter" {
   expect group_of(["a", "b", "c", "d", "e", "f"]) == group_of(["a", "b", "c", "d", "e", "g"])
   expect group_of(["a", "b", "c", "d", "e"]) != group_of(["a", "b", "c", "d", "g"])
