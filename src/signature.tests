@@ -136,9 +136,28 @@ fn any_ending() -> Text {
   up_to(3, any_suffix) + up_to(2, any_clone_note) + up_to(1, any_offset)
 }
 
+// Matching parentheses, with '!' and more of them anywhere inside.
+fn any_parentheses(depth: Size = 2) -> Text {
+  inside = up_to(3, () => {
+    if depth > 0 and Sim.below(3) == 0 {
+      any_parentheses(depth - 1)
+    } else {
+      sim.one_of(["!", "a"])
+    }
+  })
+
+  "({inside})"
+}
+
 fn any_frame_of(name: Str) -> Text {
-  module_name =
-    sim.one_of(["", "libstdc++.so.6!", "/opt/app (x86)/app!", "abort!", "raise(1).dll!"])
+  module_name = sim.one_of([
+    "",
+    "libstdc++.so.6!",
+    "/opt/app (x86)/app!",
+    "abort!",
+    "raise(1).dll!",
+    "app {any_parentheses()}!",
+  ])
   "{module_name}{name}{any_ending()}"
 }
 
@@ -153,6 +172,7 @@ fn any_handler_frame() -> Text {
     "(void (*)())",
     "() [clone .cold]",
     "(Flag<!true>)",
+    any_parentheses(),
     long_list,
   ])
   any_frame_of("{prefix}{any_handler()}{parameters}")
@@ -170,6 +190,9 @@ fn any_ordinary_function() -> Text {
     "my_#",
     "Job::#()",
     "call(#)",
+    "call(!#)",
+    "check{any_parentheses()}",
+    "Flag<{any_parentheses()}>::operator!()",
     "__GI___GI_#",
     "x__GI_#",
   ])
