@@ -1,8 +1,12 @@
 # Notes
 
 ## Open questions
-- **Should `check(!a)` and `verify(!a)` be named better?** They're both named `a)`, which can merge
-  two bugs.
+- **Is it right that a few more frames have new names?** Frames that weren't listed were to keep
+  their names, but a suffix must never change a group (rule 12). The two clash on
+  `draw.cold.isra.0`, `text.partition.part.0` and `save!.cold`, which used to be named `draw.cold`,
+  `text.partition.part.0` and nothing. Rule 12 wins, so they're `draw`, `text.partition` and
+  `save!`, and new crashes with such a frame leave their old group. Keeping the old names would
+  take exceptions in README.md's list.
 
 ## Rules that must always hold
 1. Every crash is counted once, whether or not its dump is wanted, and however often it's reported.
@@ -43,8 +47,11 @@
   their build. A function counts once, and only the first 256 bytes of its name matter.
 - Module prefixes (`app.exe!`) are ignored. So are bare addresses, and the endings and handlers that
   README.md lists. Crashes with no other frame share one group.
+- A module's name ends at the first `!` that isn't inside parentheses, so `check(!a)` has no module.
+  A `(` that's never closed encloses nothing, so `Helper (Re!draw` is `draw`.
 - Spaces around a handler's name make no difference, as in `abort ()`. Parentheses in a module's
   name aren't the frame's first `(`, so `app (x86)!abort` is a handler and `raise(1).dll!draw` isn't.
+  An offset just before that `(` is ignored too, so `abort + 180 (abort.c:118)` is a handler.
 - Versions and platforms are compared exactly as they're spelled.
 - A crash's id is remembered for good. A different summary with that id is refused, and not counted.
 

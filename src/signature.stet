@@ -60,25 +60,16 @@ pub fn Signature.group(self) -> GroupId {
 
 // Recognizes a symbol such as "libc.so.6!__GI_raise(int)".
 fn is_handler(symbol: Str) -> Bool {
-  (head, rest) = after_module(symbol).cut('(')
+  (head, rest) = (cut_module(symbol).1 else symbol).cut('(')
 
   // An offset may also come before the '(', as in "abort+0x1f (libc)".
   name = if rest is none { head.trim() } else { without_notes_and_offset(head) }
   crash_handlers.has(without_clone_suffixes(name).trim_prefix("__GI_"))
 }
 
-// A module may have parentheses, as in "app (x86)!abort", but a '!' between them doesn't end one.
-// `function_name` can't make that distinction, since saved groups are named by what it returns.
-fn after_module(frame: Str) -> Str {
-  (head, rest) = frame.cut('!')
-  tail = rest else return frame
-  is_enclosed = head.count("(") > head.count(")") and tail.count(")") > tail.count("(")
-  if is_enclosed { frame } else { tail }
-}
-
 // Takes "draw" from a symbol such as "app.exe!draw.isra.0".
 fn function_name(symbol: Str) -> Str {
-  (module_name, rest) = symbol.cut('!')
+  (module_name, rest) = cut_module(symbol)
   name = without_clone_suffixes(rest else "")
 
   // The '!' belongs to the name in "Point::operator!=" and in "save!".
@@ -87,6 +78,28 @@ fn function_name(symbol: Str) -> Str {
   } else {
     name
   }
+}
+
+// Cuts at the first '!' that isn't inside parentheses, as in "app (x86)!check(!a)". A '(' that's
+// never closed encloses nothing, since a module's name may have been cut short.
+fn cut_module(symbol: Str) -> (Str, Str?) {
+  var depth = 0, end: Size? = none, depth_at_end = 0
+  for at, c in symbol.bytes {
+    match c {
+      '(' => depth += 1
+      ')' if depth > 0 => {
+        depth -= 1
+        if depth < depth_at_end { end = none }
+      }
+      '!' if end is none => {
+        end = at
+        depth_at_end = depth
+      }
+      else => {}
+    }
+  }
+
+  if end is some(at) { (symbol[..at], symbol[at + 1..]) } else { (symbol, none) }
 }
 
 // Takes "draw(int)" from a frame such as "draw(int) [clone .isra.0] [clone .cold] + 12".

@@ -80,6 +80,11 @@ test "a '!' inside parentheses doesn't end a module's name" {
   expect functions_of(["app (x86)!check(!a)"]) == ["check(!a)"]
 }
 
+test "a parenthesis with no partner doesn't enclose a '!'" {
+  module_name = each("Helper (Re", "app :)", "a) (b", "(a (!)")
+  expect functions_of(["{module_name}!check(!a)", "{module_name}!abort()"]) == ["check(!a)"]
+}
+
 test "only the five innermost functions matter" {
   expect group_of(["a", "b", "c", "d", "e", "f"]) == group_of(["a", "b", "c", "d", "e", "g"])
   expect group_of(["a", "b", "c", "d", "e"]) != group_of(["a", "b", "c", "d", "g"])
