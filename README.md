@@ -101,7 +101,7 @@ These take the libraries at their word: the store, files, SHA-256 and the check 
 
 **Samples**
 - **The allowance.** A group's finished and promised samples never exceed it.
-- **The first complete sample.** No report, piece, abandoned upload or `ALLOW` takes a group's first complete sample, or makes another the first. Only a developer's `DELETE` can, and that takes no sample but the one that it names.
+- **The first complete sample.** No report, piece, abandoned upload or `ALLOW` takes a group's first complete sample, or makes another the first. Only a developer's `DELETE` can, and that takes no sample but the one that it names. Deleting a sample, or removing a spare one, leaves the rest in the order that they finished.
 - **The representative** is the one that's described above, and a group has one just if it has a complete sample. That `GROUPS` shows it is only tested.
 - **Abandoning** an upload frees its place, and takes no other sample's. Noticing that one was abandoned is only tested.
 - **The space.** No change takes the samples over `--space-mib`, or further over it if it has been lowered. This is about the sizes in the records. That a removed sample's file goes too is only tested.
@@ -117,7 +117,7 @@ These take the libraries at their word: the store, files, SHA-256 and the check 
 - **Signing in** succeeds just if the token is a developer's, and a developer's request is answered only on a connection that has signed in. Other callers reach the store only by `REPORT` and `PIECE`, and can't start a download.
 - **Verdicts.** Whether a report's change refuses it, and what it answers, don't depend on the counts of other crashes. A verdict does tell something of the samples, as NOTES.md says. The rest is only tested, by comparing all that one caller is sent by servers with different counts and dumps. That covers the replies to pieces, and every kind of refusal that `REPORT` and `PIECE` have but `bad` and `busy`. Nothing checks what a reply's timing gives away.
 
-The rest is only tested. That includes parsing, grouping and leaving out handlers, resuming, the order in which samples go, the lists that developers get, and that counts and dumps survive kills, power failures and a full disk. test/run.stet tries the built server with 5,000 callers, a kill partway through a 256 MiB upload, a full archive, and too little memory.
+The rest is only tested. That includes parsing, grouping and leaving out handlers and frames' endings, resuming, the order in which samples go, the lists that developers get, and that counts and dumps survive kills, power failures and a full disk. test/run.stet tries the built server with 5,000 callers, a kill partway through a 256 MiB upload, a full archive, and too little memory.
 
 ## The code
 | In src/ | |

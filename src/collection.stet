@@ -113,6 +113,13 @@ pub fn Collection.keeps_first_of(self, before: Collection) -> Bool {
   before.first_complete() is none or @first_complete() == before.first_complete()
 }
 
+// Whether at most one finished sample has gone, and the rest are still in the order they finished.
+spec fn Collection.keeps_order_of(self, before: Collection) -> Bool {
+  @finished == before.finished or any at in 0..before.finished.size {
+    @finished == before.finished[..at] + before.finished[at + 1..]
+  }
+}
+
 // The dump for a developer to open first, which is the largest of the newest complete one's build.
 pub fn Collection.representative(self) -> SampleId? {
   // **The representative.** There's one just if there's a complete sample, and it's the best.
@@ -191,6 +198,7 @@ pub fn Collection.remove_spare(edit self, now: Moment) -> Sample? {
   // **Making room.** It never removes the first complete sample, or takes back a promise.
   claim @keeps_first_of(old self)
   claim @promised == old @promised and @allowance == old @allowance
+  claim @keeps_order_of(old self)
 
   claim if result is some(removed) {
     (old @finished).has(removed) and @finished.size == old @finished.size - 1
@@ -219,6 +227,7 @@ fn Collection.find_spare(self, now: Moment) -> Size? {
 // Returns none if there's no such finished sample.
 pub fn Collection.delete(edit self, id: SampleId) -> Sample? {
   claim every other in old @finished { other.id == id or @finished.has(other) }
+  claim @keeps_order_of(old self)
   claim @exact_charge() == (old self).exact_charge() - (result?.exact_charge() else 0)
 
   index = try @finished.find_where(sample => sample.id == id)
