@@ -1,12 +1,7 @@
 # Notes
 
 ## Open questions
-- **Is it right that a few more frames have new names?** Frames that weren't listed were to keep
-  their names, but a suffix must never change a group (rule 12). The two clash on
-  `draw.cold.isra.0`, `text.partition.part.0` and `save!.cold`, which used to be named `draw.cold`,
-  `text.partition.part.0` and nothing. Rule 12 wins, so they're `draw`, `text.partition` and
-  `save!`, and new crashes with such a frame leave their old group. Keeping the old names would
-  take exceptions in README.md's list.
+None.
 
 ## Rules that must always hold
 1. Every crash is counted once, whether or not its dump is wanted, and however often it's reported.
@@ -29,6 +24,10 @@
 11. No promise takes the samples over the limit on space.
 12. A frame's offset and compiler's suffixes, in the forms that README.md lists, never change which
     group a new crash joins.
+13. `returns` counts every return since the mark exactly once, however often it's reported, and even
+    if its dump is declined. So a group with a return is never shown as `fixed`.
+14. A stale crash is never promised a new upload.
+15. Each `crashes` in `TOP` is the sum of that group's matching counts in `BUILDS`.
 
 ## Access
 - Anyone who can reach the port may report and upload, and only developers need a token. So a
@@ -38,7 +37,7 @@
   enough copies of a section, and whether there's room. By reporting a section's name, size and
   hash, a caller can confirm a guess at all of its bytes, which matters if a section is short and
   secret. A reply also shows whether a crash's id is known, and its timing may hint at whether a
-  group is.
+  group is. By trying versions, a caller can also find a group's mark, but not its returns.
 - A developer may delete a group's first complete sample, even if it's the only one, since that
   isn't making room. The next earliest is then the first.
 
@@ -52,10 +51,25 @@
 - Spaces around a handler's name make no difference, as in `abort ()`. Parentheses in a module's
   name aren't the frame's first `(`, so `app (x86)!abort` is a handler and `raise(1).dll!draw` isn't.
   An offset just before that `(` is ignored too, so `abort + 180 (abort.c:118)` is a handler.
-- Versions and platforms are compared exactly as they're spelled.
+- Builds are told apart by the exact spelling of their versions and platforms. Only a mark compares
+  versions by their numbers.
 - A crash's id is remembered for good. A different summary with that id is refused, and not counted.
 
+## Marks
+- In a marked group, on every platform, a crash or sample whose version's number is below the mark's
+  is stale. A crash whose number is the mark's or above is a return, if it's first counted after the
+  mark was set. A version with no number is neither.
+- Marking again, even with the same version, starts from no returns.
+- `FIXED` and `REOPEN` change no count of crashes, remove no sample, and don't settle an allowance.
+- Anyone can report a crash, so a stranger's made-up one can make a group `returned`.
+
+## Ranking
+- A filter's `null`, a repeated field, or a `cursor` that isn't in the form of a `next` is malformed.
+- Each page is ranked afresh, so a group whose count or state changes between pages may be missed.
+
 ## Asking
+- A stale crash is counted and asked for nothing. An upload that it was promised earlier goes on and
+  resumes, but doesn't start again if it runs out. The rest of this section is about other crashes.
 - A complete sample is a finished upload of every section of one dump. A promised one doesn't count.
 - The allowance is for the whole group, and not for each of its versions and platforms.
 - Everything is asked for until the group has a whole dump of that build, finished or promised.
@@ -80,12 +94,15 @@
   it's promised, and don't come back if it's abandoned. A promise is never taken back to make room.
 - Any finished sample but the group's first complete one may go, for a place or for space. If they
   aren't enough, the dump is treated like any that doesn't fit.
-- Partial samples go first. Next is a complete one, if another of its build has all of its kinds of
-  section. Any other complete one stays until a day after it was asked for. Within each of those,
-  the one that finished first goes first.
-- For space, the groups with the most to spare give first. The search stops after 1,000 groups, or
-  once it has taken 8,000 samples, or once the groups that gave had 100,000 sections between them.
-- For ten seconds after a search fails, there's no search for more than that one could have freed.
+- Stale samples go first, however young they are, and then partial ones. Next is a complete one, if
+  another of its build has all of its kinds of section. Any other complete one stays until a day
+  after it was asked for. Within each of those, the one that finished first goes first.
+- For space, every group's stale samples go before any other sample. In each of those two rounds,
+  the groups with the most to spare, stale or not, give first.
+- The search stops after 1,000 groups, or once it has taken 8,000 samples, or once the groups that
+  gave had 100,000 sections between them. Both rounds share those limits, and a group counts once.
+- For ten seconds after a search fails, there's no search for more than that one could have freed,
+  unless a group is marked meanwhile.
 - If making room for a dump runs out of memory, nothing is removed and the dump is declined. Its
   crash is still counted.
 - Each sample counts for at least 1 MiB of the space, from when it's promised. A removed sample's
