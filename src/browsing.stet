@@ -8,13 +8,14 @@ import server/rules
 import server/store
 import ./archive { Policy }
 import ./collection { Allowance, Sample, SampleId }
-import ./counts { Tally }
+import ./counts { GroupState, Tally }
 import ./dump_files { Download, DumpFiles }
 import ./protocol { Fetch }
 import ./rejection { Rejection }
 import ./signature { GroupId }
 import ./state { database }
 import ./summary { Label, Section }
+import ./version { FixVersion }
 
 const page_size = 100
 
@@ -44,6 +45,9 @@ pub data GroupLine is Json {
   functions: List<Text>,
   tally: format.Flat<Tally>,
   representative: SampleId?,
+  state: GroupState,
+  fixed_in: FixVersion?,
+  returns: Size?,
 }
 
 pub data BuildLine is Json { version: Label, platform: Label, tally: format.Flat<Tally> }
@@ -60,6 +64,9 @@ pub fn list_groups(_developer: Developer, cursor: Str) -> Listing<GroupLine> {
           functions: group.signature.functions,
           tally: format.Flat(group.tally),
           representative: state.archive.collections.get(id)?.representative(),
+          state: group.state(),
+          fixed_in: group.mark?.fixed_in,
+          returns: group.mark?.returns,
         }
       })
 
@@ -138,4 +145,9 @@ pub fn set_allowance(_developer: Developer, group: GroupId, allowance: Allowance
     state.counts.check_has_group(group)
     state.archive.set_allowance(group, allowance)
   })
+}
+
+// Marks a group as fixed from a version on, or with none, reopens it.
+pub fn set_mark(_developer: Developer, group: GroupId, fixed_in: FixVersion?) {
+  database.change(rules.no_caller(), (state, _) => state.counts.set_mark(group, fixed_in))
 }

@@ -50,6 +50,8 @@ test "without a developer's token, a caller sees nothing and is disconnected" {
       "FETCH {group} {sample} heap 0",
       "DELETE {group} {sample}",
       "ALLOW {group} 1",
+      "FIXED {group} 2.0",
+      "REOPEN {group}",
     ] {
       reply = write_bytes(line, "{line}\nGROUPS\n", 1s)
       expect reply.bytes() == "ERR denied\n" and reply.is_closed()

@@ -4,6 +4,7 @@ import server/store
 import ./rejection { Rejection }
 import ./signature { GroupId, Signature }
 import ./summary { Build, CrashId, Summary }
+import ./version { FixVersion }
 
 // A summary, with all that the counts need worked out before the change that saves it.
 pub data Crash {
@@ -28,7 +29,21 @@ pub fn Crash.new(summary: Summary) -> Crash {
 data Receipt { fingerprint: [u8; 32], group: GroupId, build: Build }
 
 pub data Tally is Json { crashes: Int, first_seen: Moment, last_seen: Moment }
-pub data Group { signature: Signature, tally: Tally }
+
+// A developer's word that a group's bug is fixed, and how many crashes have belied it since.
+pub data Mark { fixed_in: FixVersion, returns: Size = 0 }
+
+pub data Group { signature: Signature, tally: Tally, mark: Mark? = none }
+
+pub type GroupState = open | fixed | returned
+
+pub fn Group.state(self) -> GroupState {
+  claim (result is :open) == (@mark is none)
+  claim (result is :fixed) == (@mark?.returns == 0)
+
+  mark = @mark else return :open
+  if mark.returns > 0 { :returned } else { :fixed }
+}
 
 pub data GroupIndexes { crashes: store.Index<Int> }
 
@@ -71,6 +86,19 @@ spec fn Counts.in_build(self, group: GroupId, build: Build) -> Int {
   @builds.row((group, build))?.crashes else 0
 }
 
+spec fn Counts.mark_of(self, group: GroupId) -> Mark? { @groups.row(group)?.mark }
+
+// Whether the marks are as they were, but for one more return if this crash is one.
+spec fn Counts.adds_any_return(self, before: Counts, crash: Crash) -> Bool {
+  @groups.differs_only_at(before.groups, crash.group) and match before.mark_of(crash.group) {
+    none => @mark_of(crash.group) is none
+    some(was) => @mark_of(crash.group) is some(now)
+      and now.fixed_in == was.fixed_in
+      and now.returns - was.returns
+        == if version.standing(crash.build.version, was.fixed_in) is :current { 1 } else { 0 }
+  }
+}
+
 // Whether two sets of counts have the same record of this crash, or both have none.
 pub spec fn Counts.agrees_on(self, other: Counts, crash: CrashId) -> Bool {
   @receipts.row(crash) == other.receipts.row(crash)
@@ -87,6 +115,7 @@ pub spec fn Counts.counted_once(self, before: Counts, crash: Crash) -> Bool {
     @counted_in(crash.id) == crash.group
       and @in_group(crash.group) == before.in_group(crash.group) + 1
       and @in_build(crash.group, crash.build) == before.in_build(crash.group, crash.build) + 1
+      and @adds_any_return(before, crash)
   } else {
     identical(self, before)
   }
@@ -110,6 +139,9 @@ pub fn Counts.add(edit self, crash: Crash, now: Moment) -> Bool fails Rejection 
     identical(self, old self)
   }
 
+  // **Returns.** A new id adds one to them just if it should have had the fix.
+  claim if succeeds and result { @adds_any_return(old self, crash) }
+
   Crash { id, fingerprint, signature, group, build } = crash
   if @receipts.get(id) is some(earlier) {
     if earlier.fingerprint != fingerprint { fail Rejection.conflict }
@@ -117,7 +149,9 @@ pub fn Counts.add(edit self, crash: Crash, now: Moment) -> Bool fails Rejection 
   }
 
   @receipts.insert(id, Receipt { fingerprint, group, build })
-  @groups.put(group, Group { signature, tally: plus_one(@groups.get(group)?.tally, now) })
+  was = @groups.get(group)
+  mark = was?.mark.map(earlier => earlier.after_crash_of(build))
+  @groups.put(group, Group { signature, tally: plus_one(was?.tally, now), mark })
   @builds.put((group, build), plus_one(@builds.get((group, build)), now))
   true
 }
@@ -125,6 +159,25 @@ pub fn Counts.add(edit self, crash: Crash, now: Moment) -> Bool fails Rejection 
 fn plus_one(tally: Tally?, now: Moment) -> Tally {
   earlier = tally else return Tally { crashes: 1, first_seen: now, last_seen: now }
   Tally { ..earlier, crashes: earlier.crashes + 1, last_seen: now }
+}
+
+fn Mark.after_crash_of(self, build: Build) -> Mark {
+  if version.standing(build.version, @fixed_in) is not :current { return self }
+  Mark { ..self, returns: @returns + 1 }
+}
+
+// Replaces a group's mark with one that has no returns, or with none.
+pub fn Counts.set_mark(edit self, group: GroupId, fixed_in: FixVersion?) fails Rejection {
+  claim succeeds == (old self).is_listed(group)
+  claim if succeeds {
+    @mark_of(group) == fixed_in.map(fix => Mark { fixed_in: fix, returns: 0 })
+  }
+
+  claim @groups.differs_only_at(old @groups, group)
+
+  var row = @groups.get(group) else fail Rejection.missing
+  row.mark = fixed_in.map(fix => Mark { fixed_in: fix })
+  @groups.put(group, row)
 }
 
 // ## Rules for a change, which `State.rules` applies

@@ -11,6 +11,7 @@ import server/saved_state_disk
 import ./archive { Archive, Policy }
 import ./browsing
 import ./collection { Allowance, Collection }
+import ./counts { Counts }
 import ./dump_files { DumpFiles }
 import ./reporting
 import ./state { database }
@@ -34,6 +35,7 @@ claim before talk.respond_to_developer inside talk.handle_connection { browsing.
 claim never uses DumpFiles.download except [talk.respond_to_developer]
 claim never uses browsing.delete_sample except [talk.respond_to_developer]
 claim never uses Archive.set_allowance except [talk.respond_to_developer]
+claim never uses Counts.set_mark except [talk.respond_to_developer]
 
 // Without signing in, a caller reaches the stored data only by a report or a piece.
 claim never uses saved_state.Database.state except [talk.respond_to_developer, tidying.tidy_up]

@@ -5,6 +5,7 @@ import ./rejection { Rejection }
 import ./signature { GroupId }
 import ./summary { CrashId, SectionName, Sha256, Summary }
 import ./upload { Piece, PieceSize }
+import ./version { FixVersion }
 
 pub const max_line_size = 256 << 10
 const max_word_size = 1_024
@@ -25,6 +26,7 @@ pub type DeveloperRequest =
   | fetch(Fetch)
   | delete(group: GroupId, sample: SampleId)
   | allow(group: GroupId, allowance: Allowance)
+  | mark(group: GroupId, fixed_in: FixVersion?)
 
 pub data Fetch { group: GroupId, sample: SampleId, section: Text, offset: Size }
 
@@ -36,7 +38,7 @@ pub fn parse(line: [u8]) -> Request fails Rejection {
     "REPORT" => :report(json.try_decode<Summary>(arguments) else fail Rejection.bad)
     "PIECE" => :piece(parse_piece_header(arguments) else fail Rejection.bad)
     "AUTH" => :sign_in(arguments)
-    "GROUPS" | "BUILDS" | "SAMPLES" | "FETCH" | "DELETE" | "ALLOW" =>
+    "GROUPS" | "BUILDS" | "SAMPLES" | "FETCH" | "DELETE" | "ALLOW" | "FIXED" | "REOPEN" =>
       :from_developer(parse_developer_request(words_of(text)))
     else => fail Rejection.unknown
   }
@@ -69,6 +71,8 @@ fn parse_developer_request(words: [Str]) -> DeveloperRequest fails Rejection {
     ["DELETE", group, sample] => :delete(GroupId(group), SampleId(sample))
     ["ALLOW", group, number] =>
       :allow(GroupId(group), parse_allowance(number) else fail Rejection.bad)
+    ["FIXED", group, fix] => :mark(GroupId(group), some(FixVersion.of(fix) else fail Rejection.bad))
+    ["REOPEN", group] => :mark(GroupId(group), none)
     else => fail Rejection.bad
   }
 }

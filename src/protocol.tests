@@ -1,4 +1,15 @@
-type Command = report | piece | auth | groups | builds | samples | fetch | delete | allow
+type Command =
+  | report
+  | piece
+  | auth
+  | groups
+  | builds
+  | samples
+  | fetch
+  | delete
+  | allow
+  | fixed
+  | reopen
 
 test "any line is parsed or rejected" (command: Command, words: List<Text>) {
   _ = parse("{command.name.upper_ascii()} {words.join(" ")}") catch reason {

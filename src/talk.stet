@@ -94,6 +94,10 @@ fn respond_to_developer(
       browsing.set_allowance(developer, group, allowance)
       send_ok(edit connection, Done {})
     }
+    :mark(group, fixed_in) => {
+      browsing.set_mark(developer, group, fixed_in)
+      send_ok(edit connection, Done {})
+    }
   }
 }
 

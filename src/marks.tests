@@ -1,0 +1,102 @@
+// Scenes in which developers mark a bug as fixed.
+import tasks
+import server/scenarios { kill, power_loss, start }
+import ./client { ask, Caller, listed_groups, send, with_server }
+
+with scenarios
+
+// A crash of the stack `a`, whose dump has one small section.
+fn crash(number: Int, version: Str) -> Caller {
+  Caller { number, version, stack: ["a"], threads_size: 900, heap_size: 0 }
+}
+
+fn without_dump(caller: Caller) -> Caller { Caller { ..caller, threads_size: 0 } }
+
+const group = crash(0, "1").group()
+
+fn mark(fixed_in: Str) { expect ask("FIXED {group} {fixed_in}") == "OK \{}" }
+
+// Describes the only group's line.
+fn status() -> Text {
+  [line] = listed_groups() else panic("there should be one group")
+  var text = "{line.tally.value.crashes} crashes, {line.state.name}"
+  if line.fixed_in is some(fixed_in) { text.add(", {fixed_in}") }
+  if line.returns is some(returns) { text.add(", {returns} returns") }
+  text
+}
+
+test "a marked group is fixed until a crash that should have the fix is counted" {
+  with_server(() => {
+    _ = without_dump(crash(1, "2.9")).report()
+    expect ask("GROUPS").ends_with(`"state":"open"}]}`)
+    mark("2.10")
+    expect ask("GROUPS").ends_with(`"state":"fixed","fixed_in":"2.10","returns":0}]}`)
+
+    earlier = [crash(2, "2.9"), crash(3, "2.9.99"), crash(4, "v2"), crash(5, "nightly")]
+    for caller in earlier { _ = caller.report() }
+    expect status() == "5 crashes, fixed, 2.10, 0 returns"
+
+    beta = without_dump(Caller { ..crash(6, "v2.10.0-beta"), platform: "windows" })
+    huge = crash(7, "2.100000000000000000000")
+    for _ in 0..2 { _ = beta.report() }
+    expect huge.verdict().want == :everything
+    expect status() == "7 crashes, returned, 2.10, 2 returns"
+
+    kill()
+    start([])
+    expect status() == "7 crashes, returned, 2.10, 2 returns"
+
+    mark("2.10")
+    expect status() == "7 crashes, fixed, 2.10, 0 returns"
+    for caller in [beta, huge] { expect not caller.verdict().is_new }
+    expect status() == "7 crashes, fixed, 2.10, 0 returns"
+
+    expect ask("REOPEN {group}") == "OK \{}"
+    expect status() == "7 crashes, open"
+    again = earlier[1].verdict()
+    expect not again.is_new and again.want == :everything
+  })
+}
+
+test "a mark needs a group, and a version that's just a number" {
+  with_server(() => {
+    _ = crash(1, "1.0").report()
+    for fix in ["nightly", "2.1-rc1", "2.", "2.0 beta", "", "1".repeat(65)] {
+      expect ask("FIXED {group} {fix}") == "ERR bad"
+    }
+
+    expect ask("REOPEN") == "ERR bad" and ask("REOPEN {group} 2.0") == "ERR bad"
+    expect ask("FIXED 0123 2.0") == "ERR missing" and ask("REOPEN 0123") == "ERR missing"
+
+    expect ask("REOPEN {group}") == "OK \{}"
+    expect status() == "1 crashes, open"
+    mark("v2.0")
+    expect status() == "1 crashes, fixed, v2.0, 0 returns"
+  })
+}
+
+test "returns that are reported at once, each on two connections, are counted once each" {
+  with_server(settings: ["--allowance", "1"], () => {
+    _ = crash(9, "1.0").upload()
+    mark("2.0")
+    replies = simulate(only: [], () => {
+      tasks.map_index(4, i => send("try-{i}", crash(i / 2, "2.0").report_line()))
+    })
+
+    expect replies.all(reply => reply.contains(`"want":"nothing"`))
+    expect status() == "3 crashes, returned, 2.0, 2 returns"
+  })
+}
+
+test "whatever fails, a return is counted once" {
+  with_server(() => {
+    _ = without_dump(crash(1, "1.0")).report()
+    mark("2.0")
+    _ = simulate(() => crash(2, "2.0").report())
+
+    _ = crash(2, "2.0").verdict()
+    power_loss()
+    start([])
+    expect status() == "2 crashes, returned, 2.0, 1 returns"
+  })
+}
