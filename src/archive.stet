@@ -9,6 +9,7 @@ import ./shortage { Shortage }
 import ./signature { GroupId }
 import ./summary { CrashId, Section }
 import ./upload { Progress, Upload }
+import ./version { FixVersion }
 import ./wants
 
 // Other changes wait while room is looked for, so only this many groups are asked to give some.
@@ -66,6 +67,7 @@ pub fn Archive.offer(
   policy: Policy,
   crash: Crash,
   dump: [Section],
+  fixed_in: FixVersion?,
 ) -> Upload? {
   // **The first complete sample.** Unlike the rule in `State.rules`, this has no exception.
   claim @has_first_samples_of(old self)
@@ -75,8 +77,18 @@ pub fn Archive.offer(
   claim if result is none { @used <= old @used }
   claim @space_adds_up_exactly(old self)
 
-  // **Asking.** A new upload is for what's lacking, and it's never declined while there's room.
-  claim if old @uploads.row(crash.id) is none {
+  // **Stale crashes.** One gets the upload that it had, if that's still in time, and never another.
+  claim if version.is_stale(crash.build.version, fixed_in) {
+    if old @uploads.row(crash.id) is some(begun) and not begun.is_overdue(old tx.now) {
+      result == begun
+    } else {
+      result is none
+    }
+  }
+
+  // **Asking.** Any other's new upload is for what's lacking, and isn't declined if there's room.
+  claim if old @uploads.row(crash.id) is none
+      and not version.is_stale(crash.build.version, fixed_in) {
     (if result is some(upload) { (old self).is_wanted(policy, crash, dump, upload.remaining) })
       and if (old self).is_welcome(policy, crash, dump) {
         result?.remaining == wants.lacking((old self).samples_like(policy, crash), dump)
@@ -114,6 +126,8 @@ pub fn Archive.offer(
     if not begun.is_overdue(tx.now) { return begun }
     @abandon(edit tx, crash.id)
   }
+
+  if version.is_stale(crash.build.version, fixed_in) { return none }
 
   // The space adds up so far, and `save_all` keeps it so. The proof is slow without this step.
   prove @space_adds_up_exactly(old self)

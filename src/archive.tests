@@ -71,7 +71,8 @@ fn Bench.offer(
     Section { name: "heap", size: dump_mib * mib - 9, sha256 },
   ]
   policy = copy @policy
-  upload = @change((archive, tx) => archive.offer(edit tx, policy, crash, dump)) else {
+  fixed_in = @counts.fixed_in(crash.group)
+  upload = @change((archive, tx) => archive.offer(edit tx, policy, crash, dump, fixed_in)) else {
     // With no store to commit to, the rules read every counted crash again at each change. The
     // archive has nothing of a declined one, so the bench forgets it, to keep long histories cheap.
     @counts = counts_before
@@ -202,7 +203,7 @@ test "the rules refuse an upload to any group but its crash's" {
   group = each("a", "b")
   var after = copy bench.archive, tx = saved_state.fake_tx("", bench.now + 1ms)
   dump = [Section { name: "heap", size: 9, sha256: 0.hex(64) }]
-  _ = after.offer(edit tx, bench.policy, Crash { ..crash, group: GroupId(group) }, dump)
+  _ = after.offer(edit tx, bench.policy, Crash { ..crash, group: GroupId(group) }, dump, none)
   expect bench.allows(bench.archive, after) == (group == "b")
 }
 
@@ -226,7 +227,7 @@ fn Bench.cost_of_declining(edit self, group: Str, dump_mib: Size) -> Int {
   @now += 1ms
   var tx = saved_state.fake_tx("", @now), is_declined = false
   cost = sim.bytes_allocated(() => {
-    is_declined = @archive.offer(edit tx, @policy, crash, dump) is none
+    is_declined = @archive.offer(edit tx, @policy, crash, dump, none) is none
   })
 
   expect is_declined

@@ -69,6 +69,9 @@ pub fn Counts.check_has_group(self, group: GroupId) fails Rejection {
 // Returns none if the crash hasn't been counted.
 pub fn Counts.group_of(self, crash: CrashId) -> GroupId? { @receipts.get(crash)?.group }
 
+// Returns none if the group has no mark.
+pub fn Counts.fixed_in(self, group: GroupId) -> FixVersion? { @groups.get(group)?.mark?.fixed_in }
+
 pub spec fn Counts.counted_in(self, crash: CrashId) -> GroupId? { @receipts.row(crash)?.group }
 
 pub spec fn Counts.is_listed(self, group: GroupId) -> Bool { @groups.row(group) is not none }
@@ -86,7 +89,7 @@ spec fn Counts.in_build(self, group: GroupId, build: Build) -> Int {
   @builds.row((group, build))?.crashes else 0
 }
 
-spec fn Counts.mark_of(self, group: GroupId) -> Mark? { @groups.row(group)?.mark }
+pub spec fn Counts.mark_of(self, group: GroupId) -> Mark? { @groups.row(group)?.mark }
 
 // Whether the marks are as they were, but for one more return if this crash is one.
 spec fn Counts.adds_any_return(self, before: Counts, crash: Crash) -> Bool {

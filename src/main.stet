@@ -28,6 +28,10 @@ claim never uses reporting.save_piece except [reporting.receive_piece]
 claim never uses Collection.delete except [Archive.delete]
 claim never uses Archive.delete except [browsing.delete_sample]
 
+// **Stale crashes.** A place is promised only by the change that looks at the crash's mark.
+claim never uses Collection.promise except [Archive.offer]
+claim never uses Archive.offer except [reporting.decide]
+
 // **Only developers.** Their requests are answered only on a connection that has signed in.
 claim before talk.respond_to_developer inside talk.handle_connection { browsing.sign_in returned _ }
 

@@ -1,7 +1,8 @@
 // Scenes in which developers mark a bug as fixed.
 import tasks
-import server/scenarios { kill, power_loss, start }
-import ./client { ask, Caller, listed_groups, send, with_server }
+import server/scenarios { kill, power_loss, start, wait }
+import ./client { ask, Caller, fetch, listed_groups, samples_of, send, with_server }
+import ./upload { Piece }
 
 with scenarios
 
@@ -33,7 +34,8 @@ test "a marked group is fixed until a crash that should have the fix is counted"
     expect ask("GROUPS").ends_with(`"state":"fixed","fixed_in":"2.10","returns":0}]}`)
 
     earlier = [crash(2, "2.9"), crash(3, "2.9.99"), crash(4, "v2"), crash(5, "nightly")]
-    for caller in earlier { _ = caller.report() }
+    expect earlier.map(caller => caller.verdict().want)
+      == [:nothing, :nothing, :nothing, :everything]
     expect status() == "5 crashes, fixed, 2.10, 0 returns"
 
     beta = without_dump(Caller { ..crash(6, "v2.10.0-beta"), platform: "windows" })
@@ -98,5 +100,52 @@ test "whatever fails, a return is counted once" {
     power_loss()
     start([])
     expect status() == "2 crashes, returned, 2.0, 1 returns"
+  })
+}
+
+// ## Stale crashes
+
+const large = Caller { ..crash(1, "1.0"), heap_size: 2 << 20 }
+const first_piece = Piece { section: "threads", offset: 0, size: 900 }
+
+test "an upload that was promised before the mark goes on, and a new stale crash gets none" {
+  with_server(() => {
+    _ = large.report()
+    expect large.send_piece(first_piece).starts_with("OK")
+    mark("2.0")
+
+    expect large.verdict().next == Piece { section: "heap", offset: 0, size: 1 << 20 }
+    expect large.upload() == :everything
+    [line] = samples_of(group).finished else panic("there should be one sample")
+    for name in ["threads", "heap"] {
+      expect fetch(group, line.sample, name) == large.bytes_of(name)
+    }
+
+    declined = `OK {"group":"` + "{group}" + `","is_new":true,"want":"nothing","sections":[]}`
+    expect crash(2, "1.0").report() == declined
+    expect Caller { ..crash(3, "1.0"), platform: "mac" }.report() == declined
+    expect Caller { ..crash(4, "1.0"), stack: ["b"] }.verdict().want == :everything
+  })
+}
+
+test "a stale crash's upload doesn't start again once it has run out" {
+  with_server(() => {
+    _ = large.report()
+    mark("2.0")
+    wait(11m)
+    expect large.verdict().want == :nothing and samples_of(group).promised == 0
+  })
+}
+
+test "a stale crash that races the mark keeps the answer that it got first" {
+  with_server(() => {
+    _ = without_dump(crash(9, "1.0")).report()
+    stale = crash(1, "1.0")
+    (_, first_want, _) = simulate(only: [], () => {
+      tasks.all(() => mark("2.0"), () => stale.verdict().want, () => crash(2, "2.0").verdict())
+    })
+
+    expect stale.verdict().want == first_want
+    expect samples_of(group).promised == if first_want == :nothing { 1 } else { 2 }
   })
 }

@@ -5,7 +5,7 @@ import server/saved_state
 import server/saved_state_disk
 import server/scenarios { kill, start, wait }
 import ./archive { Policy }
-import ./client { Caller, fetch, listed_groups, samples_of, with_program }
+import ./client { ask, Caller, fetch, listed_groups, samples_of, with_program }
 import ./counts { Crash }
 import ./crash_paths { abort_path }
 import ./main
@@ -31,7 +31,7 @@ fn save_old_reports(callers: [Caller]) {
         crash = Crash { ..Crash(summary), signature, group: signature.group() }
         database.change(rules.no_caller(), (state, tx) => {
           _ = state.counts.add(crash, tx.now)
-          _ = state.archive.offer(edit tx, policy, crash, summary.dump())
+          _ = state.archive.offer(edit tx, policy, crash, summary.dump(), none)
         })
       }
     })
@@ -108,5 +108,15 @@ test "a crash that was named with its offset finishes its upload there, and new 
     expect lines.size == 2
       and lines.has((group, stack, 1))
       and lines.has((fresh.group, ["draw"], 1))
+  })
+}
+
+test "a crash that was grouped differently goes by the mark of the group that it's counted in" {
+  caller = Caller { number: 1, stack: ["abort", "draw", "main"] }
+  with_old_reports([caller], () => {
+    expect ask("FIXED {old_signature(caller).group()} 2.0") == "OK \{}"
+    wait(2m)
+    expect caller.verdict().want == :nothing
+    expect Caller { ..caller, number: 2 }.verdict().want == :everything
   })
 }

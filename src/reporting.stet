@@ -96,15 +96,16 @@ fn decide(edit state: State, edit tx: Tx, policy: Policy, crash: Crash, dump: [S
   claim if succeeds { state.counts.counted_once(old state.counts, crash) }
 
   // **Counts are hidden.** A verdict has just what `count` said, and what the archive asks for.
-  // The archive isn't given the counts, or anything of them but the crash's group.
+  // The archive isn't given the counts, or anything of them but the crash's group and its fix.
   claim if succeeds {
     any count(_, counted, now) returned declined {
       counted == crash
         and now == old tx.now
-        and any Archive.offer(_, _, offer_policy, offered, sections) returned upload {
+        and any Archive.offer(_, _, offer_policy, offered, sections, fixed_in) returned upload {
           offer_policy == policy
             and offered == Crash { ..crash, group: declined.group }
             and sections == dump
+            and fixed_in == (old state.counts).mark_of(declined.group)?.fixed_in
             and result == asking_for(upload, declined)
         }
     }
@@ -114,7 +115,8 @@ fn decide(edit state: State, edit tx: Tx, policy: Policy, crash: Crash, dump: [S
 
   declined = count(edit state.counts, crash, tx.now)
   counted = Crash { ..crash, group: declined.group }
-  asking_for(state.archive.offer(edit tx, policy, counted, dump), declined)
+  fixed_in = state.counts.fixed_in(declined.group)
+  asking_for(state.archive.offer(edit tx, policy, counted, dump, fixed_in), declined)
 }
 
 fn asking_for(wanted: Upload?, declined: Verdict) -> Verdict {

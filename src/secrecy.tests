@@ -1,7 +1,7 @@
 // What a caller without a token can learn. `two_worlds` doesn't compare raw connections, so these
 // run the same caller against servers with different secrets, and compare all that it's sent.
 import server/scenarios
-import ./client { Caller, heap, samples_of, send, threads, with_server }
+import ./client { ask, Caller, heap, samples_of, send, threads, with_server }
 
 with scenarios
 
@@ -91,4 +91,25 @@ test "no reply to an outsider depends on how many crashes there are, or on which
 test "no reply to an outsider depends on another's crash id, or on the bytes or size of its dump" {
   expect replies_in_world(Caller { number: 7_777, threads_size: 99, heap_size: 5_000 })
     == replies_in_world(usual_owner)
+}
+
+test "no reply to an outsider depends on whether its group's bug has returned" {
+  replies = [0, 3].map(return_count => {
+    var seen = List<Text>()
+    with_server(() => {
+      _ = usual_owner.upload()
+      expect ask("FIXED {usual_owner.group()} 4.0") == "OK \{}"
+      for n in 0..return_count {
+        _ = Caller { number: 2_000 + n, version: "4.0", threads_size: 0, heap_size: 0 }.verdict()
+      }
+
+      seen = [(1, "1.0"), (2, "nightly"), (3, "4.0")].map(((number, version)) => {
+        Caller { number, version }.report()
+      })
+    })
+
+    seen
+  })
+
+  expect replies[0] == replies[1]
 }

@@ -23,6 +23,10 @@ pub fn standing(version: Str, fixed_in: FixVersion?) -> Standing {
   if number < fix_number { :stale } else { :current }
 }
 
+pub fn is_stale(version: Str, fixed_in: FixVersion?) -> Bool {
+  standing(version, fixed_in) is :stale
+}
+
 // Reads the number that a version starts with, in a form that `<` orders by value. A part may be
 // too long for any integer, so it's a count of significant digits and then those digits.
 fn number_of(version: Str) -> List<(Int, Text)>? {
