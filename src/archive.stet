@@ -133,7 +133,7 @@ pub fn Archive.offer(
   prove @space_adds_up_exactly(old self)
 
   var shortage = @shortage
-  chosen = @choose(edit tx, policy, crash, dump, edit shortage)
+  chosen = @choose(edit tx, policy, crash, dump, fixed_in, edit shortage)
   if shortage != @shortage { @shortage = shortage }
 
   plan = try chosen
@@ -155,6 +155,7 @@ fn Archive.choose(
   policy: Policy,
   crash: Crash,
   dump: [Section],
+  fixed_in: FixVersion?,
   edit shortage: Shortage?,
 ) -> Plan? {
   claim if result is some(plan) {
@@ -192,7 +193,7 @@ fn Archive.choose(
       asked_at: tx.now,
     }
 
-    if @plan_room(policy, crash.group, sample, may_remove, edit shortage) is some(plan) {
+    if @plan_room(policy, crash.group, fixed_in, sample, may_remove, edit shortage) is some(plan) {
       return plan
     }
   }
@@ -314,6 +315,7 @@ fn Archive.plan_room(
   self,
   policy: Policy,
   group: GroupId,
+  fixed_in: FixVersion?,
   sample: Sample,
   may_remove: Bool,
   edit shortage: Shortage?,
@@ -326,7 +328,8 @@ fn Archive.plan_room(
   if sample.size() > min(policy.max_dump, policy.space) { return none }
 
   now = sample.asked_at
-  var own = @collection_for(policy, group), removed = List<Sample>()
+  var own = @collections.get(group) else Collection(policy.allowance, fixed_in)
+  var removed = List<Sample>()
   if own.free_places() == 0 and may_remove { removed.push(try own.remove_spare(now)) }
   if not own.promise(sample) { return none }
 
@@ -482,12 +485,25 @@ pub fn Archive.delete(edit self, edit tx: Tx, group: GroupId, id: SampleId) fail
   @save(group, collection)
 }
 
-pub fn Archive.set_allowance(edit self, group: GroupId, allowance: Allowance) fails Rejection {
+pub fn Archive.set_allowance(edit self, group: GroupId, allowance: Allowance, fixed_in: FixVersion?)
+    fails Rejection {
   claim @has_first_samples_of(old self)
   claim @used == old @used
 
-  var collection = @collections.get(group) else Collection(allowance)
+  var collection = @collections.get(group) else Collection(allowance, fixed_in)
   if not collection.set_allowance(allowance) { fail Rejection.taken }
+  @save(group, collection)
+}
+
+// Follows a change to a group's mark. If it has no collection, it's given the fix along with one.
+pub fn Archive.set_fixed_in(edit self, group: GroupId, fixed_in: FixVersion?) {
+  // **Marking** removes no sample.
+  claim @collections.differs_only_at(old @collections, group) and @used == old @used
+  claim @collections.row(group)?.finished == old @collections.row(group)?.finished
+  claim @collections.row(group)?.promised == old @collections.row(group)?.promised
+
+  var collection = @collections.get(group) else return
+  collection.set_fixed_in(fixed_in)
   @save(group, collection)
 }
 
@@ -528,6 +544,24 @@ pub inline fn Archive.uploads_follow_crashes(self, before: Archive, counts: Coun
     upload = now else return true
     counts.group_of(crash) == upload.group
   })
+}
+
+pub inline fn Archive.follows_marks(
+  self,
+  before: Archive,
+  counts: Counts,
+  counts_before: Counts,
+) -> Bool {
+  @collections.all_changes(before.collections, (group, _, now) => {
+    collection = now else return true
+    collection.fixed_in == counts.fixed_in(group)
+  })
+    and counts.groups.all_changes(counts_before.groups, (group, was, now) => {
+      fixed_in = now?.mark?.fixed_in
+      if fixed_in == was?.mark?.fixed_in { return true }
+      collection = @collections.get(group) else return true
+      collection.fixed_in == fixed_in
+    })
 }
 
 pub inline fn Archive.space_adds_up(self, before: Archive) -> Bool {

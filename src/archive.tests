@@ -89,6 +89,14 @@ fn Bench.add(edit self, group: Str, version: summary.Label, dump_mib: Size) -> T
   upload.remaining.map(section => "{section.name}").join(" ")
 }
 
+// Does nothing if no dump of the group has been taken, since the bench then has no such group.
+fn Bench.mark(edit self, group: Str, fixed_in: FixVersion?) {
+  id = GroupId(group)
+  if not @counts.groups.has(id) { return }
+  @counts.set_mark(id, fixed_in)
+  @change((archive, _) => archive.set_fixed_in(id, fixed_in))
+}
+
 // Describes each finished sample, as "group version" for a complete one.
 fn Bench.contents(self) -> List<Text> {
   @archive.collections.all().to_list().flat_map(((group, collection)) => {
@@ -205,6 +213,30 @@ test "the rules refuse an upload to any group but its crash's" {
   dump = [Section { name: "heap", size: 9, sha256: 0.hex(64) }]
   _ = after.offer(edit tx, bench.policy, Crash { ..crash, group: GroupId(group) }, dump, none)
   expect bench.allows(bench.archive, after) == (group == "b")
+}
+
+test "the rules refuse a mark that only the counts have, or only the collection" {
+  var bench = Bench(10)
+  _ = bench.add("a", "1", 2)
+
+  before = State { counts: copy bench.counts, archive: copy bench.archive }
+  (in_counts, in_archive) = (each(true, false), each(true, false))
+  var after = copy before
+  if in_counts { after.counts.set_mark(GroupId("a"), "2") }
+  if in_archive { after.archive.set_fixed_in(GroupId("a"), "2") }
+  expect rules_allow(before, after) == (in_counts == in_archive)
+}
+
+test "a group's place comes from a stale sample, until it's reopened" {
+  var bench = Bench(100, allowance: 3)
+  for version in ["1", "2", "3"] { _ = bench.add("a", version, 2) }
+  bench.mark("a", "4")
+  expect bench.add("a", "4", 2) == "threads heap"
+  expect bench.add("a", "4", 2) == ""  // Only a build's first whole dump removes a sample.
+
+  bench.mark("a", none)
+  expect bench.add("a", "5", 2) == ""
+  expect bench.contents() == ["a 1", "a 3", "a 4"]
 }
 
 // ## The cost of declining

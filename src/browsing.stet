@@ -143,11 +143,14 @@ pub fn delete_sample(developer: Developer, group: GroupId, sample: SampleId) {
 pub fn set_allowance(_developer: Developer, group: GroupId, allowance: Allowance) {
   database.change(rules.no_caller(), (state, _) => {
     state.counts.check_has_group(group)
-    state.archive.set_allowance(group, allowance)
+    state.archive.set_allowance(group, allowance, state.counts.fixed_in(group))
   })
 }
 
 // Marks a group as fixed from a version on, or with none, reopens it.
 pub fn set_mark(_developer: Developer, group: GroupId, fixed_in: FixVersion?) {
-  database.change(rules.no_caller(), (state, _) => state.counts.set_mark(group, fixed_in))
+  database.change(rules.no_caller(), (state, _) => {
+    state.counts.set_mark(group, fixed_in)
+    state.archive.set_fixed_in(group, fixed_in)
+  })
 }

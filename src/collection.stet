@@ -1,6 +1,7 @@
 // One group's samples, and the rules for changing them. Other modules can't write its fields.
 import server/store
 import ./summary { Build, CrashId, Section }
+import ./version { FixVersion }
 
 pub type Allowance = Int where 0 <= it <= 32
 
@@ -53,6 +54,8 @@ pub type Collection {
   pub readonly finished: List<Sample> = [],  // The oldest is first.
   pub readonly promised: List<Sample> = [],
   pub readonly deletions: Int = 0,  // How many samples developers have deleted.
+  // From the group's mark. An index can only see this row.
+  pub readonly fixed_in: FixVersion? = none,
 }
   // **Allowance.** Finished and promised samples never exceed it.
   claim @finished.size + @promised.size <= @allowance
@@ -63,6 +66,8 @@ pub type Collection {
   // `State.rules` takes a rise in this for a deletion, so nothing else may move it.
   claim every method except [delete] { @deletions == old @deletions }
 
+  claim every method except [set_fixed_in] { @fixed_in == old @fixed_in }
+
   // A sample gets in only by being promised.
   claim every method except [promise] {
     every sample: Sample {
@@ -72,7 +77,9 @@ pub type Collection {
 
 pub Collection is store.Row
 
-pub fn Collection.new(allowance: Allowance) -> Collection { Collection { allowance } }
+pub fn Collection.new(allowance: Allowance, fixed_in: FixVersion? = none) -> Collection {
+  Collection { allowance, fixed_in }
+}
 
 pub fn Collection.samples(self) -> List<Sample> { @finished + @promised }
 
@@ -208,10 +215,38 @@ pub fn Collection.remove_spare(edit self, now: Moment) -> Sample? {
 
   claim @exact_charge() == (old self).exact_charge() - (result?.exact_charge() else 0)
 
+  // **Stale samples.** If any may go, the one that finished first does, whatever the time is.
+  claim every at in 0..old @finished.size {
+    if (old self).is_stale_spare(at)
+        and every earlier in 0..at { not (old self).is_stale_spare(earlier) } {
+      result == (old @finished)[at]
+    }
+  }
+
   @finished.remove(try @find_spare(now))
 }
 
+// Whether this finished sample is stale, and isn't the first complete one.
+spec fn Collection.is_stale_spare(self, at: Int) -> Bool {
+  sample = @finished.get(at) else return false
+  version.is_stale(sample.build.version, @fixed_in)
+    and (not sample.is_whole or any earlier in 0..at { @finished[earlier].is_whole })
+}
+
+fn Collection.find_stale_spare(self) -> Size? {
+  claim if result is some(at) { @is_stale_spare(at) }
+  claim every earlier in 0..(result else @finished.size) { not @is_stale_spare(earlier) }
+
+  kept = @finished.find_where(sample => sample.is_whole)
+  for at, sample in @finished {
+    if kept != at and version.is_stale(sample.build.version, @fixed_in) { return at }
+  }
+
+  none
+}
+
 fn Collection.find_spare(self, now: Moment) -> Size? {
+  if @find_stale_spare() is some(stale) { return stale }
   if @finished.find_where(sample => not sample.is_whole) is some(partial) { return partial }
   if @finished.size < 2 { return none }
 
@@ -241,3 +276,5 @@ pub fn Collection.set_allowance(edit self, allowance: Allowance) -> Bool {
   @allowance = allowance
   true
 }
+
+pub fn Collection.set_fixed_in(edit self, fixed_in: FixVersion?) { @fixed_in = fixed_in }

@@ -74,6 +74,29 @@ test "a newer dump with fewer kinds of section goes before the older one of its 
   expect collection.remove_all_spares(0s) == "b"
 }
 
+test "stale samples go first, in the order that they finished, but not the first complete one" {
+  var collection = with_finished([
+    sample("a", "3.0", is_whole: false),
+    sample("b", "1.0", is_whole: false),
+    sample("c", each("1.0", "3.0")),
+    sample("d", "1.9"),
+    sample("e", "nightly"),
+    sample("f", "1.1", is_whole: false),
+    sample("g", "2.0"),
+    sample("h", "1.0"),
+  ])
+  collection.set_fixed_in("2.0")
+  expect collection.remove_all_spares(each(0s, -100_000h)) == "bdfha"
+  expect collection.remove_all_spares(24h) == "eg"
+}
+
+test "a stale promise isn't taken back" {
+  var collection = with_finished([sample("a")])
+  expect collection.promise(sample("b"))
+  collection.set_fixed_in("2.0")
+  expect collection.remove_all_spares(100_000h) == ""
+}
+
 fn sized(id: Str, size: summary.SectionSize, version: summary.Label = "1.0") -> Sample {
   Sample { ..sample(id, version), sections: [Section { name: "heap", size, sha256: 0.hex(64) }] }
 }

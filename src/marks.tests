@@ -2,6 +2,7 @@
 import tasks
 import server/scenarios { kill, power_loss, start, wait }
 import ./client { ask, Caller, fetch, listed_groups, samples_of, send, with_server }
+import ./signature { GroupId }
 import ./upload { Piece }
 
 with scenarios
@@ -147,5 +148,52 @@ test "a stale crash that races the mark keeps the answer that it got first" {
 
     expect stale.verdict().want == first_want
     expect samples_of(group).promised == if first_want == :nothing { 1 } else { 2 }
+  })
+}
+
+// ## Making room
+
+fn finished_versions(of: GroupId = group) -> List<Text> {
+  samples_of(of).finished.map(line => "{line.version}")
+}
+
+test "stale samples give their places to later versions, however young they are" {
+  with_server(settings: ["--allowance", "3"], () => {
+    for number in 0..3 { expect crash(number, "1.{number}").upload() == :everything }
+    expect crash(3, "2.0").verdict().want == :nothing
+
+    mark("2.0")
+    expect finished_versions() == ["1.0", "1.1", "1.2"]
+    expect crash(3, "2.0").verdict().want == :everything
+    expect finished_versions() == ["1.0", "1.2"]
+    expect status() == "4 crashes, fixed, 2.0, 0 returns"
+
+    expect [crash(4, "2.1"), crash(5, "2.2")].map(caller => caller.verdict().want)
+      == [:everything, :nothing]
+    expect finished_versions() == ["1.0"] and samples_of(group).promised == 2
+    expect status() == "6 crashes, returned, 2.0, 2 returns"
+  })
+}
+
+test "a group that's marked before it has a sample still takes them, and gives up stale ones" {
+  with_server(settings: ["--allowance", "2"], () => {
+    _ = without_dump(crash(0, "1.0")).report()
+    mark("2.0")
+    if each(true, false) { expect ask("ALLOW {group} 2") == "OK \{}" }
+    for number in 1..3 { expect crash(number, "2.{number}").upload() == :everything }
+
+    mark("3.0")
+    expect crash(3, "3.0").upload() == :everything
+    expect finished_versions() == ["2.1", "3.0"]
+  })
+}
+
+test "a mark doesn't settle a group's allowance" {
+  with_server(() => {
+    _ = without_dump(crash(0, "1.0")).report()
+    mark("2.0")
+    kill()
+    start(["--listen", "127.0.0.1:8090", "--allowance", "3"])
+    expect samples_of(group).allowance == 3
   })
 }

@@ -44,6 +44,9 @@ pub State is saved_state.Stored {
     uploads_follow_crashes = after.archive.uploads_follow_crashes(before.archive, after.counts)
     tx.guard_rule("a crash's sample goes to the group that it's counted in", uploads_follow_crashes)
 
+    follows_marks = after.archive.follows_marks(before.archive, after.counts, before.counts)
+    tx.guard_rule("a group's samples are judged by its own mark", follows_marks)
+
     promises_match_uploads = tx.keeps_rule(
       "a place is promised for just as long as its upload lasts",
       after.archive.promises_match_uploads(before.archive),
