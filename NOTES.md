@@ -102,7 +102,7 @@ None.
 - The search stops after 1,000 groups, or once it has taken 8,000 samples, or once the groups that
   gave had 100,000 sections between them. Both rounds share those limits, and a group counts once.
 - For ten seconds after a search fails, there's no search for more than that one could have freed,
-  unless a group is marked meanwhile.
+  unless `FIXED` meanwhile leaves a group with a stale sample that may go.
 - If making room for a dump runs out of memory, nothing is removed and the dump is declined. Its
   crash is still counted.
 - Each sample counts for at least 1 MiB of the space, from when it's promised. A removed sample's

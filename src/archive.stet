@@ -27,12 +27,17 @@ pub data Policy {
   max_dump: Size,      // The most that one may.
 }
 
-pub data CollectionIndexes { spare_charge: store.Index<Int> }
+// A search for space has two rounds, and walks this index backward, so the stale round is first.
+const stale_round = 1
+const general_round = 0
+
+pub data CollectionIndexes { round_and_spare: store.Index<(Int, Int)> }
 
 pub CollectionIndexes is store.Indexes<GroupId, Collection> {
   fn add_keys(edit self, _group: GroupId, collection: Collection) {
     spare = collection.spare_charge()
-    if spare > 0 { @spare_charge.add(spare) }
+    if spare > 0 { @round_and_spare.add((general_round, spare)) }
+    if collection.has_stale_spare() { @round_and_spare.add((stale_round, spare)) }
   }
 }
 
@@ -339,17 +344,23 @@ fn Archive.plan_room(
   if excess > 0 and may_remove {
     if shortage is some(known) and known.rules_out(needed, now) { return none }
 
-    var changed_sections = 0
-    for row in @collections.all_by(it => it.spare_charge).reversed().limit(max_donors) {
+    // A group may come up in both rounds, and counts toward the limits once.
+    var asked = Set<GroupId>(), gave = Set<GroupId>(), changed_sections = 0
+    for row in @collections.all_by(it => it.round_and_spare).reversed() {
       invariant @keeps_first_samples_in(changed)
       invariant @adds_one_promise(changed, group) and @has_other_groups(changed, group)
       invariant @adds_only(changed, group, sample)
       invariant excess == @used + @growth(changed) - policy.space
 
-      id = row.key()
+      (id, takes_any) = (row.key(), row.walk_key().0 == general_round)
+      _ = asked.add(id)
+      if asked.size > max_donors { break }
+
       var donor = changed.get(id) else @collection_for(policy, id)
       (section_count, removed_before) = (donor.section_count(), removed.size)
-      while excess > 0 and donor.remove_spare(now) is some(spare) {
+      while excess > 0
+          and (takes_any or donor.has_stale_spare())
+          and donor.remove_spare(now) is some(spare) {
         invariant if @first_in(id) is some(first) { donor.first_complete() == first }
         invariant @adds_one_promise(changed, group) and @has_other_groups(changed, group)
         invariant donor.promised.size == @promises_in(id) + if id == group { 1 } else { 0 }
@@ -367,7 +378,7 @@ fn Archive.plan_room(
         changed[id] = donor
       }
 
-      if removed.size > removed_before { changed_sections += section_count }
+      if removed.size > removed_before and gave.add(id) { changed_sections += section_count }
       if excess <= 0 or removed.size >= max_removals or changed_sections >= max_changed_sections {
         break
       }
@@ -504,6 +515,7 @@ pub fn Archive.set_fixed_in(edit self, group: GroupId, fixed_in: FixVersion?) {
 
   var collection = @collections.get(group) else return
   collection.set_fixed_in(fixed_in)
+  if collection.has_stale_spare() { @shortage = none }  // A search may now find more.
   @save(group, collection)
 }
 

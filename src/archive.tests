@@ -239,6 +239,76 @@ test "a group's place comes from a stale sample, until it's reopened" {
   expect bench.contents() == ["a 1", "a 3", "a 4"]
 }
 
+test "space comes from every group's stale samples before any other, and then from the rest" {
+  var bench = Bench(25)
+  for (group, version, size) in [
+    ("a", "1", 2),
+    ("a", "2", 9),
+    ("b", "1", 2),
+    ("b", "2", 2),
+    ("b", "5", 4),
+    ("c", "1", 2),
+    ("c", "2", 2),
+    ("d", "1", 2),
+  ] {
+    expect bench.add(group, version, size) == "threads heap"
+  }
+
+  for group in ["b", "c"] { bench.mark(group, "3") }
+  bench.now += 24h
+  (size, kept) = each(
+    (2, "a 1, a 2, b 1, b 5, c 1, c 2"),
+    (4, "a 1, a 2, b 1, b 5, c 1"),
+    (5, "a 1, b 1, b 5, c 1"),
+    (17, "a 1, b 1, c 1"),
+  )
+  expect bench.add("d", "2", size) == "threads heap"
+  expect bench.contents().join(", ") == "{kept}, d 1, d 2"
+}
+
+test "no stale sample is removed for a dump that wouldn't fit anyway" {
+  var bench = Bench(4)
+  for version in ["1", "2"] { _ = bench.add("a", version, 2) }
+  bench.mark("a", "3")
+  expect bench.add(each("a", "b"), "3", 3) == ""
+  expect bench.contents() == ["a 1", "a 2"]
+}
+
+// Fills the space with groups that each have a first sample, a stale one, and another that may go.
+// It skips the bench's check of each change, which is slow with so many.
+fn marked_bench(group_count: Size) -> Bench {
+  var bench = Bench(group_count * 3, max_dump_mib: group_count * 3)
+  for group in 0..group_count {
+    var collection = Collection(8, "2")
+    for (version, is_whole) in [("0", true), ("1", true), ("2", false)] {
+      sample = Sample {
+        id: SampleId("{group}-{version}"),
+        crash: 0.hex(32),
+        build: summary.Build { version: summary.Label(version), platform: "linux" },
+        sections: [],
+        is_whole,
+        asked_at: bench.now,
+      }
+
+      expect collection.promise(sample)
+      collection.finish(sample.id)
+    }
+
+    bench.archive.save(GroupId("{group}"), collection)
+  }
+
+  bench
+}
+
+test "both rounds of a search share its 1,000 groups, and a group counts once" {
+  (group_count, dump_mib, fits) =
+    each((1_000, 2_000, true), (1_001, 1_000, true), (1_001, 1_001, false))
+  var bench = marked_bench(group_count), tx = saved_state.fake_tx("", Moment.epoch())
+  crash = bench.count_crash("new", "1")
+  dump = [Section { name: "heap", size: dump_mib * mib, sha256: 0.hex(64) }]
+  expect (bench.archive.offer(edit tx, bench.policy, crash, dump, none) is not none) == fits
+}
+
 // ## The cost of declining
 // Work is measured by the memory that it asks for, which is the same on any machine.
 
@@ -303,6 +373,13 @@ test "a failed search doesn't stop a dump that fits once a sample is deleted" {
   expect bench.add("new", "1", 2) == "threads heap"
 }
 
+test "a failed search is forgotten once a mark makes a sample stale" {
+  var bench = full_bench(4, second_version: "2")
+  _ = bench.cost_of_declining("new", 2)
+  bench.mark("0", "3")
+  expect bench.add("new", "1", 2) == "threads heap"
+}
+
 test "a failed search is forgotten after ten seconds, or if the clock is set back" {
   var bench = Bench(3)
   _ = bench.add("a", "1", 2)
@@ -329,6 +406,10 @@ fn Bench.first_dumps(self) -> Set<SampleId> {
 }
 
 fn Bench.take_random_step(edit self) {
+  if Sim.below(8) == 0 {
+    @mark(sim.one_of(["a", "b", "c"]), FixVersion.of(sim.one_of(["1", "2", "3", "reopen"])))
+  }
+
   uploading = @archive.uploads.all().keys()
   if uploading.is_empty() or Sim.below(2) == 0 {
     if Sim.below(6) == 0 { @now += 25h }
@@ -362,6 +443,14 @@ test "in any history, the allowance and the space hold, and samples go only for 
 
       if not Set.of(bench.contents()).has_all(Set.of(before.contents())) {
         expect bench.archive.uploads.get(bench.crash_count.hex(32))?.remaining.size == 2
+      }
+
+      // A new promise isn't stale. Versions here are single digits, which compare as text.
+      for crash, upload in bench.archive.uploads.all().to_map() {
+        if before.archive.uploads.has(crash) { continue }
+        fixed_in = bench.counts.fixed_in(upload.group) else continue
+        expect bench.all_samples()
+          .any(each => each.crash == crash and each.build.version >= fixed_in)
       }
 
       // No build has its heap twice.

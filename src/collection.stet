@@ -233,6 +233,8 @@ spec fn Collection.is_stale_spare(self, at: Int) -> Bool {
     and (not sample.is_whole or any earlier in 0..at { @finished[earlier].is_whole })
 }
 
+pub fn Collection.has_stale_spare(self) -> Bool { @find_stale_spare() is not none }
+
 fn Collection.find_stale_spare(self) -> Size? {
   claim if result is some(at) { @is_stale_spare(at) }
   claim every earlier in 0..(result else @finished.size) { not @is_stale_spare(earlier) }

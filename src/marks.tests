@@ -197,3 +197,27 @@ test "a mark doesn't settle a group's allowance" {
     expect samples_of(group).allowance == 3
   })
 }
+
+test "space comes from a fixed bug's stale samples, before another group's spare ones" {
+  with_server(settings: ["--space-mib", "5"], () => {
+    for number in 0..3 { expect crash(number, "1.0").upload() == :everything }
+    b = Caller { ..crash(3, "1.0"), stack: ["b"] }
+    for caller in [b, Caller { ..b, number: 4, version: "1.1" }] {
+      expect caller.upload() == :everything
+    }
+
+    expect ask("FIXED {b.group()} 2.0") == "OK \{}"
+    kept = samples_of(group).finished.map(line => line.sample)
+    if each(true, false) {
+      kill()
+      start([])
+    }
+
+    expect Caller { ..b, number: 5, stack: ["c"] }.verdict().want == :everything
+    expect finished_versions(b.group()) == ["1.0"] and finished_versions().size == 3
+
+    expect Caller { ..b, number: 6, stack: ["d"] }.verdict().want == :everything
+    expect samples_of(group).finished.map(line => line.sample) == [kept[0], kept[2]]
+    expect finished_versions(b.group()) == ["1.0"]
+  })
+}
