@@ -8,12 +8,13 @@ import server/rules
 import server/store
 import ./archive { Policy }
 import ./collection { Allowance, Sample, SampleId }
-import ./counts { GroupState, Tally }
+import ./counts { Group, GroupState, Tally }
 import ./dump_files { Download, DumpFiles }
 import ./protocol { Fetch }
+import ./ranking { Filter, Rank }
 import ./rejection { Rejection }
 import ./signature { GroupId }
-import ./state { database }
+import ./state { database, State }
 import ./summary { Label, Section }
 import ./version { FixVersion }
 
@@ -50,6 +51,9 @@ pub data GroupLine is Json {
   returns: Size?,
 }
 
+// The line's tally has just the matching crashes, and `total` has all of the group's.
+pub data TopLine is Json { line: format.Flat<GroupLine>, total: Int }
+
 pub data BuildLine is Json { version: Label, platform: Label, tally: format.Flat<Tally> }
 
 // Lists the groups, with the most crashes first.
@@ -58,19 +62,41 @@ pub fn list_groups(_developer: Developer, cursor: Str) -> Listing<GroupLine> {
     page = state.counts.groups
       .all_by(it => it.crashes)
       .reversed()
-      .page(cursor, page_size, (id, group) => {
-        GroupLine {
-          group: id,
-          functions: group.signature.functions,
-          tally: format.Flat(group.tally),
-          representative: state.archive.collections.get(id)?.representative(),
-          state: group.state(),
-          fixed_in: group.mark?.fixed_in,
-          returns: group.mark?.returns,
-        }
-      })
+      .page(cursor, page_size, (id, group) => group_line(state, id, group, group.tally))
 
     Listing { items: page.items, next: page.next }
+  })
+}
+
+fn group_line(state: State, id: GroupId, group: Group, tally: Tally) -> GroupLine {
+  GroupLine {
+    group: id,
+    functions: group.signature.functions,
+    tally: format.Flat(tally),
+    representative: state.archive.collections.get(id)?.representative(),
+    state: group.state(),
+    fixed_in: group.mark?.fixed_in,
+    returns: group.mark?.returns,
+  }
+}
+
+// Lists the groups that match, with the most matching crashes first.
+pub fn list_top(_developer: Developer, filter: Filter, after: Rank?) -> Listing<TopLine> {
+  store.read_state(database.state(), state => {
+    entries = ranking.top(state.counts, filter, after, page_size + 1)
+    items = entries.first_items(page_size).map(entry => {
+      group = state.counts.groups.get(entry.group) else panic("a ranked group is listed")
+      line = group_line(state, entry.group, group, entry.tally)
+      TopLine { line: format.Flat(line), total: group.tally.crashes }
+    })
+
+    next = if entries.size > page_size {
+      some(entries[page_size - 1].rank().cursor())
+    } else {
+      none
+    }
+
+    Listing { items, next }
   })
 }
 

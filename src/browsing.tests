@@ -52,6 +52,7 @@ test "without a developer's token, a caller sees nothing and is disconnected" {
       "ALLOW {group} 1",
       "FIXED {group} 2.0",
       "REOPEN {group}",
+      "TOP \{}",
     ] {
       reply = write_bytes(line, "{line}\nGROUPS\n", 1s)
       expect reply.bytes() == "ERR denied\n" and reply.is_closed()

@@ -3,7 +3,7 @@ import codec
 import json
 import sha256
 import server/scenarios { close, write_bytes, write_bytes_until }
-import ./browsing { GroupLine, Listing, SampleListing }
+import ./browsing { GroupLine, Listing, SampleListing, TopLine }
 import ./collection { SampleId }
 import ./main
 import ./reporting { Receipt, Verdict, Want }
@@ -44,6 +44,8 @@ pub fn ask(line: Str) -> Text {
 }
 
 pub fn listed_groups() -> List<GroupLine> { body_of<Listing<GroupLine>>(ask("GROUPS")).items }
+
+pub fn top(filter: Str) -> Listing<TopLine> { body_of<Listing<TopLine>>(ask("TOP {filter}")) }
 
 pub fn samples_of(group: GroupId) -> SampleListing {
   body_of<SampleListing>(ask("SAMPLES {group}"))

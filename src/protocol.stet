@@ -1,6 +1,7 @@
 // Parses a line into a request. README.md describes the protocol.
 import json
 import ./collection { Allowance, SampleId }
+import ./ranking { Filter, Rank }
 import ./rejection { Rejection }
 import ./signature { GroupId }
 import ./summary { CrashId, SectionName, Sha256, Summary }
@@ -21,6 +22,7 @@ pub type Request =
 
 pub type DeveloperRequest =
   | groups(cursor: Text)
+  | top(filter: Filter, after: Rank?)
   | builds(group: GroupId, cursor: Text)
   | samples(GroupId)
   | fetch(Fetch)
@@ -38,6 +40,7 @@ pub fn parse(line: [u8]) -> Request fails Rejection {
     "REPORT" => :report(json.try_decode<Summary>(arguments) else fail Rejection.bad)
     "PIECE" => :piece(parse_piece_header(arguments) else fail Rejection.bad)
     "AUTH" => :sign_in(arguments)
+    "TOP" => :from_developer(parse_top(arguments) else fail Rejection.bad)
     "GROUPS" | "BUILDS" | "SAMPLES" | "FETCH" | "DELETE" | "ALLOW" | "FIXED" | "REOPEN" =>
       :from_developer(parse_developer_request(words_of(text)))
     else => fail Rejection.unknown
@@ -53,6 +56,12 @@ fn parse_piece_header(arguments: Str) -> PieceHeader? {
   }
 
   PieceHeader { crash: try CrashId.of(crash), piece, sha256: try Sha256.of(hash) }
+}
+
+fn parse_top(arguments: Str) -> DeveloperRequest? {
+  filter = json.decode_strict<Filter>(arguments) catch _ { return none }
+  cursor = filter.cursor else return :top(filter, none)
+  :top(filter, some(try Rank.of_cursor(cursor)))
 }
 
 fn parse_developer_request(words: [Str]) -> DeveloperRequest fails Rejection {

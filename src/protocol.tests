@@ -10,6 +10,7 @@ type Command =
   | allow
   | fixed
   | reopen
+  | top
 
 test "any line is parsed or rejected" (command: Command, words: List<Text>) {
   _ = parse("{command.name.upper_ascii()} {words.join(" ")}") catch reason {
@@ -38,4 +39,24 @@ test "a section table has its limits" {
   names = List.filled_by(257, i => "s{i}")
   expect parse(report_of(names[..256].map(name => (name[..], 1)))) is :report(_)
   expect parse(report_of(names.map(name => (name[..], 1)))) fails :bad
+}
+
+test "a filter is an object of known fields and states" {
+  filter = each(
+    "",
+    "2.0",
+    "[]",
+    "null",
+    `{"version":"2.0"`,
+    `{} {}`,
+    `{"state":"new"}`,
+    `{"state":"Open"}`,
+    `{"release":"2.0"}`,
+    `{"version":2}`,
+    `{"version":null}`,
+    `{"version":"1","version":"2"}`,
+    `{"cursor":"soon"}`,
+    `{"cursor":"99999999999999999999-a"}`,
+  )
+  expect parse("TOP {filter}".trim()) fails :bad
 }

@@ -80,6 +80,7 @@ fn respond_to_developer(
 ) {
   match request {
     :groups(cursor) => send_ok(edit connection, browsing.list_groups(developer, cursor))
+    :top(filter, after) => send_ok(edit connection, browsing.list_top(developer, filter, after))
     :builds(group, cursor) =>
       send_ok(edit connection, browsing.list_builds(developer, group, cursor))
     :samples(group) =>
