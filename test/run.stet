@@ -1,7 +1,7 @@
 // Tries the built server on a bad release: thousands of callers with the same huge dump, a kill
 // partway through its upload, and the largest summary. Set HEAP_MIB to try a larger dump.
 // Then it tries reports for which making room would take too much memory, and a server whose
-// memory is full of uploads.
+// memory is full of uploads. Last, it ranks 50,000 groups.
 import codec
 import exec
 import json
@@ -201,9 +201,51 @@ fn try_bad_release(port: net.Port) {
   check(exec.stop(server, :term, 10s) is :exited(0), "the server stops cleanly")
 }
 
+// Reports a crash of each of four builds, for every `step`th group from `first` on.
+fn report_four_builds(port: net.Port, first: Int, step: Int, group_count: Int) {
+  with_connection(port, connection => {
+    for group in first..group_count by step {
+      for build in 0..4 {
+        summary = json.object()
+          .put("crash", (group * 4 + build).hex(32))
+          .put("version", "{build / 2}.0")
+          .put("platform", ["linux", "windows"][build % 2])
+          .put("stack", ["f{group}"])
+          .finish()
+        _ = request(edit connection, "REPORT {summary}")
+      }
+    }
+  })
+}
+
+fn try_large_ranking(port: net.Port) {
+  (group_count, connection_count) = (50_000, 200)
+  server = start_server(port, ["--data", "ranked"])
+  _ = tasks.map_index(connection_count, max_tasks: connection_count, first => {
+    report_four_builds(port, first, connection_count, group_count)
+  })
+
+  with_connection(port, connection => {
+    _ = request(edit connection, "AUTH {token}")
+    for (filter, crashes) in [
+      (`{}`, 4),
+      (`{"version":"1.0","state":"open"}`, 2),
+      (`{"version":"1.0","platform":"linux","cursor":"1-1"}`, 1),
+    ] {
+      started = Clock.monotonic()
+      page = request(edit connection, "TOP {filter}")
+      check(Clock.monotonic() - started < 2s, "a page takes under two seconds")
+      check(page.at("items").item(99).at("crashes").int() == crashes, "the page is full")
+    }
+  })
+
+  check(exec.stop(server, :term, 10s) is :exited(0), "the server stops cleanly")
+}
+
 fn main() {
   port = settings.port("PORT") else panic("PORT isn't set")
   try_bad_release(port)
   try_making_too_much_room(port)
   try_full_memory(port)
+  try_large_ranking(port)
 }
