@@ -132,8 +132,6 @@ pub fn Archive.offer(
     @abandon(edit tx, crash.id)
   }
 
-  if version.is_stale(crash.build.version, fixed_in) { return none }
-
   // The space adds up so far, and `save_all` keeps it so. The proof is slow without this step.
   prove @space_adds_up_exactly(old self)
 
@@ -173,10 +171,14 @@ fn Archive.choose(
       and plan.sample.is_whole == (plan.sample.sections == dump)
   }
 
-  claim if @is_welcome(policy, crash, dump) {
+  claim if version.is_stale(crash.build.version, fixed_in) {
+    result is none
+  } else if @is_welcome(policy, crash, dump) {
     result is some(plan)
       and plan.sample.sections == wants.lacking(@samples_like(policy, crash), dump)
   }
+
+  if version.is_stale(crash.build.version, fixed_in) { return none }
 
   collection = @collection_for(policy, crash.group)
   if collection.finished.any(sample => sample.crash == crash.id) { return none }
@@ -462,7 +464,19 @@ fn Archive.finish(edit self, crash: CrashId) {
 // Ends a crash's upload, and frees its place.
 pub fn Archive.abandon(edit self, edit tx: Tx, crash: CrashId) {
   claim @has_first_samples_of(old self)
-  claim @used < old @used
+  claim @used < old @used and @space_adds_up_exactly(old self)
+  claim @uploads.differs_only_at(old @uploads, crash) and @uploads.row(crash) is none
+  claim every group: GroupId {
+    (@collections.row(group) is none) == (old @collections.row(group) is none)
+      and @promises_in(group)
+        == (old self).promises_in(group) - (old self).places_held(crash, group)
+  }
+
+  claim every group: GroupId {
+    every sample: Sample {
+      if @holds(group, sample) { (old self).holds(group, sample) }
+    }
+  }
 
   upload = @end_upload(crash)
   var collection = @collection_of(upload)
