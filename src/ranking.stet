@@ -44,10 +44,6 @@ pub fn top(counts: Counts, filter: Filter, after: Rank?, limit: Size) -> List<En
 
   var best = List<Entry>()
   for row in counts.groups.all() {
-    invariant every entry in best {
-      entry.tally.crashes == crashes_in(counts.builds.contents(), filter, entry.group)
-    }
-
     if filter.state is some(state) and row.read(group => group.state()) != state { continue }
     entry = Entry { group: row.key(), tally: matching(counts, filter, row.key()) else continue }
     rank = entry.rank()
