@@ -51,16 +51,37 @@ The reply says whether the server wants `everything`, some `sections` or `nothin
 | Request | Reply |
 |-|-|
 | `AUTH token` | Signs in, which the others need |
-| `GROUPS [cursor]` | The groups, most crashes first, each with its functions and its `representative` sample |
+| `GROUPS [cursor]` | The groups, most crashes first, each with its functions, its `representative` sample and its `state` |
+| `TOP filter` | The groups, ranked by their crashes of one version or platform (Ranking, below) |
 | `BUILDS group [cursor]` | The group's crashes for each version and platform |
 | `SAMPLES group` | Its allowance, its number of promised samples, and its finished ones with their section tables |
 | `FETCH group sample section offset` | `OK {"size":N}`, and then the section's N bytes from that offset on |
 | `DELETE group sample` | Removes a finished sample, even the last, as when its bug is fixed |
 | `ALLOW group number` | Sets the group's allowance. With 0, its crashes are only counted |
+| `FIXED group version` | Marks the group as fixed from that version on, replacing any mark (Fixed bugs, below) |
+| `REOPEN group` | Removes any mark |
 
 `FETCH` checks the whole section against its hash, even from an offset, so resuming far into a large one takes a while to start. If the file has been damaged, the connection closes before the last of the N bytes, and the log says so. `DELETE` that sample, so that another can be asked for.
 
 `GROUPS` and `BUILDS` give 100 `items` at a time, and a cursor in `next` if there are more. src/rejection.stet explains each `ERR` word, and says which ones close the connection. NOTES.md has the rules for grouping, asking and making room.
+
+## Fixed bugs
+A group's `state` is `open` with no mark, `returned` if its mark has a return, and otherwise `fixed`. A marked group's line also has `fixed_in`, as it was spelled, and the count `returns`. On every platform:
+- A crash or sample whose version is below the mark's is **stale**. A stale crash is counted, but gets no new upload. Stale samples are the first to go when room is needed, though a group's first complete sample stays.
+- A crash whose version is the mark's or above is a **return**, if it's first counted after the mark was set. Marking again starts from no returns.
+
+Versions are compared by their *numbers*: the decimal numbers, joined by dots, that they start with after an optional lower-case `v`. Those compare part by part, by value, and a missing part is 0. So `2.9` is below `2.10`. A version with no number, such as `nightly`, is neither stale nor a return. `FIXED` takes a number with nothing after it, of up to 64 bytes.
+
+**Whatever follows the number is ignored.** So `v2.10.0-beta` equals `2.10`, and its crashes are returns of a bug that was fixed in `2.10`, even if that beta came before the fix.
+
+## Ranking
+`TOP`'s filter is a JSON object with any of `version`, `platform`, `state` and `cursor`. Versions and platforms match by exact spelling, and a field that's left out matches everything.
+
+    TOP {"version":"2.0","state":"open"}
+
+It lists each group that's in that state and has a matching crash, with the most of those first, and on a tie, the greater id. A line is as in `GROUPS`, but `crashes`, `first_seen` and `last_seen` cover only the matching crashes, and `total` is the group's whole count. A page has 100 `items`. If there are more, add its `next` to the same filter as `cursor`.
+
+Each page reads the counts of every group in that state. That takes about half a second for 50,000 groups of four builds each, and reports go on meanwhile.
 
 ## Which dumps are kept
 The server can't tell junk from a dump, so **making room never removes a group's first complete sample,** however old it is. That's the one that finished earliest, of the complete samples that the group now has. It may itself be junk, or of an old version. The remedy is to `DELETE` it, and the next earliest is then protected. A later dump has no such protection, and junk can push it out.
@@ -98,14 +119,18 @@ These take the libraries at their word: the store, files, SHA-256 and the check 
 **Counts**
 - **Counted once.** Counting a new crash adds one to its group and to its build, and a repeat changes no count. No change to the store forgets a crash, or moves a count without one.
 - **Counted, even if declined.** A report's verdict comes only from a change that counted its crash. That change refuses it just if another crash has its id, whatever its dump is and however little room there is. If the change can't be saved, counting the crash by itself is tried before the report fails. That it works when memory runs out is only tested.
+- **Returns.** Counting a new crash adds one to its group's returns just if its version is the mark's or above, whatever happens to its dump, and a repeat adds none. It changes no mark otherwise. Only a developer sets or removes a mark, and a new one has no returns. A group's state is `fixed` just if it has a mark with no returns. How two versions compare, here and below, is only tested, and so is that the lists show that state.
+- **Ranking.** The count that a group is ranked by is the sum of its matching builds' counts. Which groups are listed, their order, their times, the pages, and that the reply shows that count, are only tested.
 
 **Samples**
 - **The allowance.** A group's finished and promised samples never exceed it.
 - **The first complete sample.** No report, piece, abandoned upload or `ALLOW` takes a group's first complete sample, or makes another the first. Only a developer's `DELETE` can, and that takes no sample but the one that it names. Deleting a sample, or removing a spare one, leaves the rest in the order that they finished.
+- **Stale samples.** When a group gives up a sample, it's the stale one that finished first, if it has any besides its first complete sample. Marking removes no sample. That the samples are judged by their group's current mark is checked on every change. That every group's stale samples go before any other, for space, is only tested.
 - **The representative** is the one that's described above, and a group has one just if it has a complete sample. That `GROUPS` shows it is only tested.
 - **Abandoning** an upload frees its place, and takes no other sample's. Noticing that one was abandoned is only tested.
 - **The space.** No change takes the samples over `--space-mib`, or further over it if it has been lowered. This is about the sizes in the records. That a removed sample's file goes too is only tested.
-- **Asking.** Everything is lacking until the group has a whole dump of that build. After that, just the sections that NOTES.md calls wanted are, so none that's here already. That's decided when an upload begins, and not again when it resumes. A crash with no upload is asked for all that's lacking, or for just the small sections that are wanted, or for nothing. It's always asked for all that's lacking if it has no sample, its group has a free place, it fits in the free space and `--max-dump-mib`, and the promise can be saved. Falling back to the small sections, removing spare samples to make room, and starting again after an upload ran out, are only tested.
+- **Stale crashes.** One is never promised a new upload. It keeps the upload that it had, while that's in time.
+- **Asking.** Everything is lacking until the group has a whole dump of that build. After that, just the sections that NOTES.md calls wanted are, so none that's here already. That's decided when an upload begins, and not again when it resumes. A crash with no upload is asked for all that's lacking, or for just the small sections that are wanted, or for nothing. It's always asked for all that's lacking if it isn't stale and has no sample, its group has a free place, it fits in the free space and `--max-dump-mib`, and the promise can be saved. Falling back to the small sections, removing spare samples to make room, and starting again after an upload ran out, are only tested.
 - **The records agree.** Every change keeps four rules: a group has as many promised places as uploads, the space in use is what the samples take, every sample's group is one that developers can list, and each upload and sample is in the group that its crash is counted in. The last two are proved for a store that has kept them since it was empty. An older server's data might not have, so a change's groups and uploads are also checked at run time, and nothing is saved if one breaks them.
 
 **Dumps**
@@ -115,16 +140,17 @@ These take the libraries at their word: the store, files, SHA-256 and the check 
 
 **Only developers see counts and dumps**
 - **Signing in** succeeds just if the token is a developer's, and a developer's request is answered only on a connection that has signed in. Other callers reach the store only by `REPORT` and `PIECE`, and can't start a download.
-- **Verdicts.** Whether a report's change refuses it, and what it answers, don't depend on the counts of other crashes. A verdict does tell something of the samples, as NOTES.md says. The rest is only tested, by comparing all that one caller is sent by servers with different counts and dumps. That covers the replies to pieces, and every kind of refusal that `REPORT` and `PIECE` have but `bad` and `busy`. Nothing checks what a reply's timing gives away.
+- **Verdicts.** Whether a report's change refuses it, and what it answers, don't depend on the counts of other crashes. A verdict does tell something of the samples and the mark, as NOTES.md says. The rest is only tested, by comparing all that one caller is sent by servers with different counts and dumps. That covers the replies to pieces, and every kind of refusal that `REPORT` and `PIECE` have but `bad` and `busy`. Nothing checks what a reply's timing gives away.
 
-The rest is only tested. That includes parsing, grouping and leaving out handlers and frames' endings, resuming, the order in which samples go, the lists that developers get, and that counts and dumps survive kills, power failures and a full disk. test/run.stet tries the built server with 5,000 callers, a kill partway through a 256 MiB upload, a full archive, and too little memory.
+The rest is only tested. That includes parsing, grouping and leaving out handlers and frames' endings, resuming, the order in which samples go, the lists that developers get, and that counts and dumps survive kills, power failures and a full disk. test/run.stet tries the built server with 5,000 callers, a kill partway through a 256 MiB upload, a full archive, too little memory, and a ranking of 50,000 groups.
 
 ## The code
 | In src/ | |
 |-|-|
 | main, talk, protocol, rejection | Options and claims on the whole program, each connection's loop, parsing and errors |
 | reporting, browsing | The requests of crashed computers, and of developers |
-| summary, signature, counts | What a caller says, which group it's in, and the counts |
+| summary, signature, counts | What a caller says, which group it's in, and the counts with their marks |
+| version, ranking | Comparing a version with a fix's, and the order of `TOP` |
 | wants, collection, archive, shortage | What's lacking, one group's samples, room across all groups, and the last failed search for it |
 | upload, running_hash | An upload's progress, and its section's hash so far |
 | dump_files, tidying | The samples' files, and the jobs that remove them and end abandoned uploads |
