@@ -64,7 +64,8 @@ None.
 - Anyone can report a crash, so a stranger's made-up one can make a group `returned`.
 
 ## Ranking
-- A filter's `null`, a repeated field, or a `cursor` that isn't in the form of a `next` is malformed.
+- A filter is malformed if it has a `null`, a repeated field, or a `cursor` that isn't a count, a
+  `-` and an id, as `next` is.
 - Each page is ranked afresh, so a group whose count or state changes between pages may be missed.
 
 ## Asking
