@@ -1,7 +1,9 @@
 # Notes
 
 ## Open questions
-None.
+- Should `ALLOW group 0` remove the group's first complete sample too? The ticket has `ALLOW` remove
+  enough finished samples to fit, but rule 4 lets only `DELETE` take that one. So for now it gets
+  `ERR taken`, and nothing is removed.
 
 ## Rules that must always hold
 1. Every crash is counted once, whether or not its dump is wanted, and however often it's reported.
@@ -28,6 +30,10 @@ None.
     if its dump is declined. So a group with a return is never shown as `fixed`.
 14. A stale crash is never promised a new upload.
 15. Each `crashes` in `TOP` is the sum of that group's matching counts in `BUILDS`.
+16. An `ALLOW` happens whole or not at all, even if the server is killed. One that's refused changes
+    nothing.
+17. `ALLOW` removes no more samples than it needs to, and its reply names exactly those that it
+    removed.
 
 ## Access
 - Anyone who can reach the port may report and upload, and only developers need a token. So a
@@ -91,8 +97,9 @@ None.
 - A connection is closed after a minute of silence, or if one request takes ten minutes to arrive.
 
 ## Making room
-- Only a build's first whole dump removes other samples, and only if it then fits. They go when
-  it's promised, and don't come back if it's abandoned. A promise is never taken back to make room.
+- A report removes samples only for a build's first whole dump, and only if it then fits. They go
+  when it's promised, and don't come back if it's abandoned. A promise is never taken back to make
+  room.
 - Any finished sample but the group's first complete one may go, for a place or for space. If they
   aren't enough, the dump is treated like any that doesn't fit.
 - Stale samples go first, however young they are, and then partial ones. Next is a complete one, if
@@ -108,6 +115,9 @@ None.
   crash is still counted.
 - Each sample counts for at least 1 MiB of the space, from when it's promised. A removed sample's
   file is deleted a moment later.
-- A group keeps the allowance that it had at its first promise, until `ALLOW` changes it. That
-  refuses a number below the places that are taken.
+- A group keeps the allowance that it had at its first promise, until `ALLOW` changes it.
+- `ALLOW` with a number below the places that are taken removes the group's finished samples in the
+  order above, until the rest fit. None has to be a day old, and being so doesn't make one go sooner.
+- `ALLOW` gets `ERR taken` if the group's promised samples and its first complete one don't fit.
+- An `ALLOW` that removes samples works even when memory is short, as `DELETE` does.
 - Lowering `--space-mib` removes nothing until room is next needed.
