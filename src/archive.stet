@@ -510,14 +510,22 @@ pub fn Archive.delete(edit self, edit tx: Tx, group: GroupId, id: SampleId) fail
   @save(group, collection)
 }
 
-pub fn Archive.set_allowance(edit self, group: GroupId, allowance: Allowance, fixed_in: FixVersion?)
-    fails Rejection {
+// Returns the samples that had to go, in the order that they went.
+pub fn Archive.set_allowance(
+  edit self,
+  edit tx: Tx,
+  group: GroupId,
+  allowance: Allowance,
+  fixed_in: FixVersion?,
+) -> List<Sample> fails Rejection {
   claim @has_first_samples_of(old self)
-  claim @used == old @used
+  claim @used == old @used - if succeeds { result.sum(sample => sample.exact_charge()) } else { 0 }
 
   var collection = @collections.get(group) else Collection(allowance, fixed_in)
-  if not collection.set_allowance(allowance) { fail Rejection.taken }
+  removed = collection.set_allowance(allowance) else fail Rejection.taken
+  for sample in removed { dump_files.remove_later(edit tx, sample) }
   @save(group, collection)
+  removed
 }
 
 // Follows a change to a group's mark. If it has no collection, it's given the fix along with one.

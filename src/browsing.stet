@@ -5,6 +5,7 @@ import net
 import server/auth_throttle
 import server/config
 import server/rules
+import server/saved_state { Tx }
 import server/store
 import ./archive { Policy }
 import ./collection { Allowance, Sample, SampleId }
@@ -161,15 +162,23 @@ pub fn start_download(_developer: Developer, files: DumpFiles, fetch: Fetch) -> 
 pub fn delete_sample(developer: Developer, group: GroupId, sample: SampleId) {
   database.change(rules.no_caller(), (state, tx) => {
     state.archive.delete(edit tx, group, sample)
-    tx.allow_when_full()
-    tx.log_after_commit("{developer.name} deleted sample {sample}")
+    note_removal(edit tx, developer, sample)
   })
 }
 
-pub fn set_allowance(_developer: Developer, group: GroupId, allowance: Allowance) {
-  database.change(rules.no_caller(), (state, _) => {
+// A developer's removal is logged, and works even when there's no room for other changes.
+fn note_removal(edit tx: Tx, developer: Developer, sample: SampleId) {
+  tx.allow_when_full()
+  tx.log_after_commit("{developer.name} deleted sample {sample}")
+}
+
+// Returns the samples that had to go, in the order that they went.
+pub fn set_allowance(developer: Developer, group: GroupId, allowance: Allowance) -> List<SampleId> {
+  database.change(rules.no_caller(), (state, tx) => {
     state.counts.check_has_group(group)
-    state.archive.set_allowance(group, allowance, state.counts.fixed_in(group))
+    removed = state.archive.set_allowance(edit tx, group, allowance, state.counts.fixed_in(group))
+    for sample in removed { note_removal(edit tx, developer, sample.id) }
+    removed.map(sample => sample.id)
   })
 }
 

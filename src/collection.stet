@@ -200,8 +200,8 @@ pub fn Collection.abandon(edit self, id: SampleId) -> Sample {
 }
 
 // Makes room, by removing the finished sample that will be missed least. Returns none if all of
-// them have to stay.
-pub fn Collection.remove_spare(edit self, now: Moment) -> Sample? {
+// them have to stay. If there's no `now`, no sample waits for `min_stay`.
+pub fn Collection.remove_spare(edit self, now: Moment?) -> Sample? {
   // **Making room.** It never removes the first complete sample, or takes back a promise.
   claim @keeps_first_of(old self)
   claim @promised == old @promised and @allowance == old @allowance
@@ -247,7 +247,7 @@ fn Collection.find_stale_spare(self) -> Size? {
   none
 }
 
-fn Collection.find_spare(self, now: Moment) -> Size? {
+fn Collection.find_spare(self, now: Moment?) -> Size? {
   if @find_stale_spare() is some(stale) { return stale }
   if @finished.find_where(sample => not sample.is_whole) is some(partial) { return partial }
   if @finished.size < 2 { return none }
@@ -255,7 +255,7 @@ fn Collection.find_spare(self, now: Moment) -> Size? {
   // There are several and they're all complete, so all but the first may go.
   later = @finished[1..]
   at = try (later.find_where(sample => @finished.count(other => other.covers(sample)) > 1)
-    else later.find_where(sample => now >= sample.asked_at + min_stay))
+    else later.find_where(sample => now is not some(time) or time >= sample.asked_at + min_stay))
   at + 1
 }
 
@@ -272,11 +272,19 @@ pub fn Collection.delete(edit self, id: SampleId) -> Sample? {
   @finished.remove(index)
 }
 
-// Returns false if more places than that are taken.
-pub fn Collection.set_allowance(edit self, allowance: Allowance) -> Bool {
-  if @finished.size + @promised.size > allowance { return false }
+// Removes just enough spare samples to fit, however young, and returns them in the order that they
+// went. Returns none if the samples that have to stay don't fit.
+pub fn Collection.set_allowance(edit self, allowance: Allowance) -> List<Sample>? {
+  kept = @promised.size + if @first_complete() is none { 0 } else { 1 }
+  if kept > allowance { return none }
+
+  var removed = List<Sample>()
+  while @finished.size + @promised.size > allowance {
+    removed.push(@remove_spare(none) else panic("all but the first complete sample are spare"))
+  }
+
   @allowance = allowance
-  true
+  removed
 }
 
 pub fn Collection.set_fixed_in(edit self, fixed_in: FixVersion?) { @fixed_in = fixed_in }

@@ -115,3 +115,35 @@ test "the representative has the most bytes of its build's complete samples, how
   expect collection.promise(sized("promised", 99))
   expect collection.representative() == SampleId("later")
 }
+
+// Returns the ids that went, in order, or none if the allowance was refused.
+fn Collection.lower_to(edit self, allowance: Allowance) -> Text? {
+  removed = try @set_allowance(allowance)
+  removed.map(sample => "{sample.id}").join("")
+}
+
+test "a lower allowance takes stale, partial, covered and then other samples, as far as it must" {
+  var collection = with_finished([
+    sample("a", "1.0"),
+    Sample { ..sample("b", "2.0"), asked_at: Moment.epoch() + 100_000h },
+    sample("c", "3.0"),
+    sample("d", "3.0"),
+    sample("e", "3.0", is_whole: false),
+    sample("f", "1.0"),
+  ])
+  collection.set_fixed_in("2.0")
+  count = each(0..=5)
+  expect collection.lower_to(6 - count) == "fecbd"[..count]
+  expect collection.allowance == 6 - count and collection.free_places() == 0
+}
+
+test "an allowance of 0 takes every sample, unless one is complete or promised" {
+  var collection = with_finished([sample("a", is_whole: false), sample("b", is_whole: false)])
+  expect collection.promise(sample("c"))
+  if each(true, false) { collection.finish(SampleId("c")) }
+  before = copy collection
+  expect collection.lower_to(0) is none and collection == before
+
+  if collection.delete(SampleId("c")) is none { _ = collection.abandon(SampleId("c")) }
+  expect collection.lower_to(0) == "ab"
+}

@@ -24,7 +24,7 @@ claim never uses Archive.finish except [Archive.record]
 claim never uses Archive.record except [reporting.save_piece]
 claim never uses reporting.save_piece except [reporting.receive_piece]
 
-// **The first complete sample.** Nothing but a developer's DELETE deletes a sample.
+// **The first complete sample.** Nothing but a developer's DELETE calls what can take it.
 claim never uses Collection.delete except [Archive.delete]
 claim never uses Archive.delete except [browsing.delete_sample]
 

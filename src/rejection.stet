@@ -8,7 +8,7 @@ pub table Rejection | ends_connection: Bool {
   busy              | true  // The server can't do it now. It's safe to send it again later.
   conflict          | false  // Another crash was reported with that id.
   missing           | false  // There's no such group, finished sample or section.
-  taken             | false  // The group has more samples than that allowance.
+  taken             | false  // The group's promised samples and first complete one exceed that allowance.
   damaged           | false  // The piece doesn't have the hash that it came with.
   order             | false  // It isn't the upload's next piece.
   unwanted          | false  // The crash has no upload under way.

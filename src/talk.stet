@@ -8,6 +8,7 @@ import server/config
 import server/listener
 import ./archive { Policy }
 import ./browsing { Developer }
+import ./collection { SampleId }
 import ./dump_files { Download, DumpFiles }
 import ./protocol
 import ./rejection { Rejection }
@@ -92,8 +93,8 @@ fn respond_to_developer(
       send_ok(edit connection, Done {})
     }
     :allow(group, allowance) => {
-      browsing.set_allowance(developer, group, allowance)
-      send_ok(edit connection, Done {})
+      removed = browsing.set_allowance(developer, group, allowance)
+      send_ok(edit connection, Allowed { removed: if removed.is_empty() { none } else { removed } })
     }
     :mark(group, fixed_in) => {
       browsing.set_mark(developer, group, fixed_in)
@@ -103,6 +104,7 @@ fn respond_to_developer(
 }
 
 data Done is json.Json {}
+data Allowed is json.Json { removed: List<SampleId>? }
 data DownloadHeader is json.Json { size: Int }
 
 fn send_download(edit connection: listener.Connection, take download: Download) {
