@@ -1,6 +1,9 @@
 // Scenes in which developers lower a group's allowance.
 import json
-import server/scenarios { checkpoint, kill, read_file_bytes, start, wait }
+import tasks
+import server/scenarios {
+  checkpoint, kill, power_loss, read_file_bytes, set_disk_fault, start, wait,
+}
 import ./client { ask, Caller, fetch, listed_groups, samples_of, send, with_server }
 import ./collection { SampleId }
 
@@ -124,5 +127,56 @@ test "an upload that's under way keeps its place" {
     expect allow(1) == "ERR taken" and finished() == [a, b]
     expect allow(2) == removing([b])
     expect uploading.upload() == :everything and finished().size == 2
+  })
+}
+
+// ## Races and failures
+
+// Its dump is cheap enough for a scene that runs many times.
+fn small(number: Int) -> Caller { Caller { number, version: "{number}.0", stack: ["a"] } }
+
+fn upload_three_small() -> List<SampleId> {
+  for number in 0..3 { expect small(number).upload() == :everything }
+  finished()
+}
+
+test "two developers and a crash that arrive at once remove each sample once, and no more" {
+  with_server(() => {
+    samples = upload_three_small()
+    for name in ["one", "other"] { client.sign_in(name) }
+    (one, other, want) = simulate(only: [], () => {
+      tasks.all(
+        () => send("one", "ALLOW {group} 2"),
+        () => send("other", "ALLOW {group} 2"),
+        () => small(3).verdict().want,
+      )
+    })
+
+    // The crash has a place only if it came first, and then one more sample has to go.
+    gone = if want == :everything { 2 } else { 1 }
+    expect Set.of([one, other]) == Set.of(["OK \{}", removing(samples[1..1 + gone])])
+    expect finished() == [samples[0]] + samples[1 + gone..]
+    expect samples_of(group).promised == gone - 1
+  })
+}
+
+test "whatever fails, an ALLOW happens whole or not at all, and its reply says which" {
+  with_server(() => {
+    samples = upload_three_small()
+    client.sign_in("ann")
+    reply = simulate(() => send("ann", "ALLOW {group} 1"))
+
+    wait(5s)
+    if each(true, false) { power_loss() } else { kill() }
+    start([])
+    wait(2m)
+    is_done = samples_of(group).allowance == 1
+    if not reply.is_empty() {
+      expect reply == if is_done { removing(samples[1..]) } else { "ERR busy" }
+    }
+
+    expect samples_of(group).allowance == if is_done { 1 } else { 8 }
+    expect finished() == samples[..if is_done { 1 } else { 3 }]
+    expect samples.filter(has_file) == finished()
   })
 }
