@@ -180,3 +180,17 @@ test "whatever fails, an ALLOW happens whole or not at all, and its reply says w
     expect samples.filter(has_file) == finished()
   })
 }
+
+test "an ALLOW whose sync fails may have been saved, so it gets no reply in place of a refusal" {
+  with_server(() => {
+    samples = upload_three_small()
+    client.sign_in("ann")
+    set_disk_fault(:error)
+    reply = scenarios.write_bytes("ann", "ALLOW {group} 1\n", 1s)
+    expect reply.bytes().is_empty() and reply.is_closed()
+
+    set_disk_fault(:ok)
+    wait(20s)
+    expect allow(1) == removing(samples[1..])
+  })
+}

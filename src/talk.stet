@@ -93,7 +93,14 @@ fn respond_to_developer(
       send_ok(edit connection, Done {})
     }
     :allow(group, allowance) => {
-      removed = browsing.set_allowance(developer, group, allowance)
+      removed = browsing.set_allowance(developer, group, allowance) catch error.Error(failure) {
+        if failure.had_no_effect() { fail failure }
+
+        // An ERR line would say that no sample has gone.
+        Log.line("can't tell how an ALLOW ended: {failure}")
+        fail listener.EndReason.aborted
+      }
+
       send_ok(edit connection, Allowed { removed: if removed.is_empty() { none } else { removed } })
     }
     :mark(group, fixed_in) => {
