@@ -119,7 +119,8 @@
 - `ALLOW` with a number below the places that are taken removes the group's finished samples in the
   order above, until the rest fit. None has to be a day old, and being so doesn't make one go sooner.
 - `ALLOW` gets `ERR taken` if the group's promised samples and its first complete one don't fit.
-- An `ALLOW` that removes samples works even when memory is short, as `DELETE` does.
+- When memory is full, an `ALLOW` that removes samples uses the store's small reserve, as `DELETE`
+  does. If it removes more than two or so, it may get `ERR busy`, so then lower it in steps.
 - If the disk fails so that an `ALLOW` may or may not have been saved, the connection closes with no
   reply, since `ERR busy` would be a refusal. `SAMPLES` shows what happened.
 - Lowering `--space-mib` removes nothing until room is next needed.

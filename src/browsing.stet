@@ -166,7 +166,7 @@ pub fn delete_sample(developer: Developer, group: GroupId, sample: SampleId) {
   })
 }
 
-// A developer's removal is logged, and works even when there's no room for other changes.
+// A developer's removal is logged, and may use the store's reserve when there's no other room.
 fn note_removal(edit tx: Tx, developer: Developer, sample: SampleId) {
   tx.allow_when_full()
   tx.log_after_commit("{developer.name} deleted sample {sample}")
