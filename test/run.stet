@@ -1,7 +1,8 @@
 // Tries the built server on a bad release: thousands of callers with the same huge dump, a kill
 // partway through its upload, and the largest summary. Set HEAP_MIB to try a larger dump.
 // Then it tries reports for which making room would take too much memory, and a server whose
-// memory is full of uploads. Last, it ranks 50,000 groups.
+// memory is full of uploads. Last, it lowers the largest group's allowance, and ranks 50,000
+// groups.
 import codec
 import exec
 import json
@@ -156,6 +157,46 @@ fn try_making_too_much_room(port: net.Port) {
   check(exec.stop(small_server, :term, 10s) is :exited(0), "the server stops cleanly")
 }
 
+// Uploads the most samples that a group can have, with the most sections. They're complete and of
+// one build, and none covers another, so it takes longest to choose among them. Returns the group.
+fn upload_largest_group(port: net.Port) -> Text {
+  hash = codec.hex(sha256.sha256("x"))
+  groups = tasks.map_index(32, max_tasks: 32, index => {
+    number = 10_000 + index
+    sections = List.filled_by(256, i => {
+      Section { name: (index * 256 + i).hex(64), size: 1, sha256: hash }
+    })
+
+    verdict = report(port, number, ["largest"], sections)
+    with_connection(port, connection => {
+      for section in sections {
+        _ = request(edit connection, "PIECE {number.hex(32)} {section.name} 0 1 {hash}", "x")
+      }
+    })
+
+    copy verdict.at("group").text()
+  })
+
+  groups[0]
+}
+
+fn check_lowering(edit connection: Connection, group: Str) {
+  _ = request(edit connection, "AUTH {token}")
+  before = request(edit connection, "SAMPLES {group}")
+  reply = request(edit connection, "ALLOW {group} 1")
+  for index in 0..31 {
+    sample = before.at("finished").item(index + 1).at("sample").text()
+    check(reply.at("removed").item(index).text() == sample, "all but the first sample go")
+  }
+}
+
+fn try_largest_lowering(port: net.Port) {
+  server = start_server(port, ["--data", "lowered", "--allowance", "32"])
+  group = upload_largest_group(port)
+  with_connection(port, connection => check_lowering(edit connection, group))
+  check(exec.stop(server, :term, 10s) is :exited(0), "the server stops cleanly")
+}
+
 fn try_full_memory(port: net.Port) {
   memory = exec.EnvVar { name: "STET_MEMORY", value: "96M" }
   server = start_server(port, ["--data", "full"], [memory])
@@ -247,5 +288,6 @@ fn main() {
   try_bad_release(port)
   try_making_too_much_room(port)
   try_full_memory(port)
+  try_largest_lowering(port)
   try_large_ranking(port)
 }
