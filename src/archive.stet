@@ -521,6 +521,20 @@ pub fn Archive.set_allowance(
   claim @has_first_samples_of(old self)
   claim @used == old @used - if succeeds { result.sum(sample => sample.exact_charge()) } else { 0 }
 
+  // **Lowering.** It changes no other group and no upload, and nothing at all if it's refused.
+  claim @collections.differs_only_at(old @collections, group) and identical(@uploads, old @uploads)
+  claim if fails { identical(self, old self) }
+
+  // What's returned is just what the group has lost, and that's as little as fits the allowance.
+  claim if succeeds {
+    was = old @collections.row(group) else Collection(allowance)
+    @collections.row(group) is some(now)
+      and now.allowance == allowance
+      and now.promised == was.promised
+      and is_permutation(now.finished + result, was.finished)
+      and result.size == max(was.finished.size + was.promised.size - allowance, 0)
+  }
+
   var collection = @collections.get(group) else Collection(allowance, fixed_in)
   removed = collection.set_allowance(allowance) else fail Rejection.taken
   for sample in removed { dump_files.remove_later(edit tx, sample) }

@@ -7,7 +7,7 @@ import server/config
 import server/rules
 import server/saved_state { Tx }
 import server/store
-import ./archive { Policy }
+import ./archive { Archive, Policy }
 import ./collection { Allowance, Sample, SampleId }
 import ./counts { Group, GroupState, Tally }
 import ./dump_files { Download, DumpFiles }
@@ -174,6 +174,12 @@ fn note_removal(edit tx: Tx, developer: Developer, sample: SampleId) {
 
 // Returns the samples that had to go, in the order that they went.
 pub fn set_allowance(developer: Developer, group: GroupId, allowance: Allowance) -> List<SampleId> {
+  claim if succeeds {
+    any Archive.set_allowance(_, _, changed, number, _) returned removed {
+      changed == group and number == allowance and result == removed.map(sample => sample.id)
+    }
+  }
+
   database.change(rules.no_caller(), (state, tx) => {
     state.counts.check_has_group(group)
     removed = state.archive.set_allowance(edit tx, group, allowance, state.counts.fixed_in(group))

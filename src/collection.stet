@@ -215,6 +215,11 @@ pub fn Collection.remove_spare(edit self, now: Moment?) -> Sample? {
 
   claim @exact_charge() == (old self).exact_charge() - (result?.exact_charge() else 0)
 
+  // With no waiting, only the first complete sample has to stay.
+  claim if now is none and result is none {
+    @finished.size == if @first_complete() is none { 0 } else { 1 }
+  }
+
   // **Stale samples.** If any may go, the one that finished first does, whatever the time is.
   claim every at in 0..old @finished.size {
     if (old self).is_stale_spare(at)
@@ -275,12 +280,35 @@ pub fn Collection.delete(edit self, id: SampleId) -> Sample? {
 // Removes just enough spare samples to fit, however young, and returns them in the order that they
 // went. Returns none if the samples that have to stay don't fit.
 pub fn Collection.set_allowance(edit self, allowance: Allowance) -> List<Sample>? {
+  // **Refusing.** It's just when the promises and a complete sample don't fit, and changes nothing.
+  claim (result is none)
+    == (old @promised.size + min((old @finished).count(sample => sample.is_whole), 1) > allowance)
+  claim if result is none { self == old self }
+
+  // **Just enough.** No place is left free by a removal, and no promise is taken back.
+  claim @promised == old @promised
+  claim if result is some(removed) {
+    @allowance == allowance
+      and removed.size == max(old @finished.size + old @promised.size - allowance, 0)
+  }
+
+  // **Exactly those.** Each finished sample is either still here or returned.
+  claim if result is some(removed) {
+    is_permutation(@finished + removed, old @finished)
+      and @exact_charge()
+        == (old self).exact_charge() - removed.sum(sample => sample.exact_charge())
+  }
+
   kept = @promised.size + if @first_complete() is none { 0 } else { 1 }
   if kept > allowance { return none }
 
   var removed = List<Sample>()
   while @finished.size + @promised.size > allowance {
-    removed.push(@remove_spare(none) else panic("all but the first complete sample are spare"))
+    invariant is_permutation(@finished + removed, old @finished)
+
+    spare = @remove_spare(none)
+    prove spare is not none  // So the panic can't happen.
+    removed.push(spare else panic("all but the first complete sample are spare"))
   }
 
   @allowance = allowance
