@@ -57,13 +57,22 @@ The reply says whether the server wants `everything`, some `sections` or `nothin
 | `SAMPLES group` | Its allowance, its number of promised samples, and its finished ones with their section tables |
 | `FETCH group sample section offset` | `OK {"size":N}`, and then the section's N bytes from that offset on |
 | `DELETE group sample` | Removes a finished sample, even the last, as when its bug is fixed |
-| `ALLOW group number` | Sets the group's allowance. With 0, its crashes are only counted |
+| `ALLOW group number` | Sets the group's allowance, and removes samples to fit it (Lowering an allowance, below). With 0, its crashes are only counted |
 | `FIXED group version` | Marks the group as fixed from that version on, replacing any mark (Fixed bugs, below) |
 | `REOPEN group` | Removes any mark |
 
 `FETCH` checks the whole section against its hash, even from an offset, so resuming far into a large one takes a while to start. If the file has been damaged, the connection closes before the last of the N bytes, and the log says so. `DELETE` that sample, so that another can be asked for.
 
 `GROUPS` and `BUILDS` give 100 `items` at a time, and a cursor in `next` if there are more. src/rejection.stet explains each `ERR` word, and says which ones close the connection. NOTES.md has the rules for grouping, asking and making room.
+
+## Lowering an allowance
+If its number is below the places that are taken, `ALLOW` removes just enough of the group's finished samples to fit. They go in the order for making room, in NOTES.md, but none has to be a day old. The reply has their ids in the order that they went, or is `OK {}` if none had to:
+
+    OK {"removed":["…","…"]}
+
+As with `DELETE`, their space is free at once, their files go a moment later, and the log names each one with the developer.
+
+Promised samples and the group's first complete sample always stay. If those don't fit, the reply is `ERR taken`, and nothing changes. So before `ALLOW group 0`, lower the allowance to 1 and `DELETE` that sample.
 
 ## Fixed bugs
 A group's `state` is `open` with no mark, `returned` if its mark has a return, and otherwise `fixed`. A marked group's line also has `fixed_in`, as it was spelled, and the count `returns`. On every platform:
@@ -125,6 +134,7 @@ These take the libraries at their word: the store, files, SHA-256 and the check 
 **Samples**
 - **The allowance.** A group's finished and promised samples never exceed it.
 - **The first complete sample.** No report, piece, abandoned upload or `ALLOW` takes a group's first complete sample, or makes another the first. Only a developer's `DELETE` can, and that takes no sample but the one that it names. Deleting a sample, or removing a spare one, leaves the rest in the order that they finished.
+- **Lowering an allowance.** The change that `ALLOW` makes removes just as many finished samples as are over the number, and returns the ids of exactly those. It frees their space, and leaves promised samples and other groups' samples alone. A group's samples stand in its way only if the promised ones and a complete one don't fit, and then none is removed. That the reply and the log show those ids, their order, that counts and marks stay, and that it's whole or not at all after a kill, are only tested.
 - **Stale samples.** When a group gives up a sample, it's the stale one that finished first, if it has any besides its first complete sample. Marking removes no sample. That the samples are judged by their group's current mark is checked on every change. That every group's stale samples go before any other, for space, is only tested.
 - **The representative** is the one that's described above, and a group has one just if it has a complete sample. That `GROUPS` shows it is only tested.
 - **Abandoning** an upload frees its place, and takes no other sample's. Noticing that one was abandoned is only tested.
@@ -142,7 +152,7 @@ These take the libraries at their word: the store, files, SHA-256 and the check 
 - **Signing in** succeeds just if the token is a developer's, and a developer's request is answered only on a connection that has signed in. Other callers reach the store only by `REPORT` and `PIECE`, and can't start a download.
 - **Verdicts.** Whether a report's change refuses it, and what it answers, don't depend on the counts of other crashes. A verdict does tell something of the samples and the mark, as NOTES.md says. The rest is only tested, by comparing all that one caller is sent by servers with different counts and dumps. That covers the replies to pieces, and every kind of refusal that `REPORT` and `PIECE` have but `bad` and `busy`. Nothing checks what a reply's timing gives away.
 
-The rest is only tested. That includes parsing, grouping and leaving out handlers and frames' endings, resuming, the order in which samples go, the lists that developers get, and that counts and dumps survive kills, power failures and a full disk. test/run.stet tries the built server with 5,000 callers, a kill partway through a 256 MiB upload, a full archive, too little memory, and a ranking of 50,000 groups.
+The rest is only tested. That includes parsing, grouping and leaving out handlers and frames' endings, resuming, the order in which samples go, the lists that developers get, and that counts and dumps survive kills, power failures and a full disk. test/run.stet tries the built server with 5,000 callers, a kill partway through a 256 MiB upload, a full archive, too little memory, lowering the largest group's allowance, and a ranking of 50,000 groups.
 
 ## The code
 | In src/ | |
