@@ -123,36 +123,40 @@ In deciding whether a frame is one, its module and those endings make no differe
 **Any other handler is taken for an ordinary function.** Those keep their `__GI_` and their parameters, so `draw(int)` and `draw(float)` are different.
 
 ## What's proved
-These take the libraries at their word: the store, files, SHA-256 and the check of a token. They say nothing of a request that panics or is stopped.
+The proofs take the libraries at their word: the store, files, SHA-256 and the check of a token. They say nothing of a request that panics or is stopped. They're about what the server decides and saves, so **reading the options and requests, and writing the replies and the log, are only tested.** So is how two versions compare.
 
 **Counts**
-- **Counted once.** Counting a new crash adds one to its group and to its build, and a repeat changes no count. No change to the store forgets a crash, or moves a count without one.
-- **Counted, even if declined.** A report's verdict comes only from a change that counted its crash. That change refuses it just if another crash has its id, whatever its dump is and however little room there is. If the change can't be saved, counting the crash by itself is tried before the report fails. That it works when memory runs out is only tested.
-- **Returns.** Counting a new crash adds one to its group's returns just if its version is the mark's or above, whatever happens to its dump, and a repeat adds none. It changes no mark otherwise. Only a developer sets or removes a mark, and a new one has no returns. A group's state is `fixed` just if it has a mark with no returns. How two versions compare, here and below, is only tested, and so is that the lists show that state.
-- **Ranking.** The count that a group is ranked by is the sum of its matching builds' counts. Which groups are listed, their order, their times, the pages, and that the reply shows that count, are only tested.
+- **Counted once.** A new crash adds one to its group's count and to its build's, and a repeat changes no count. No crash is ever forgotten, and no count moves without a crash. Telling a repeat from another crash with the same id is only tested.
+- **Counted, even if declined.** A report gets `OK` only if its crash is counted. What its dump is, and how little room there is, never keep it from being counted. If the decision about the dump can't be saved, the server tries to save just the count. That this works when memory runs out is only tested.
+- **Returns.** A new crash adds one to its group's returns just if its version is the mark's or above, whatever happens to its dump. A repeat adds none, and a report changes nothing else in a mark. Only a developer sets or removes a mark, and a new one has no returns. A group is `fixed` just if it has a mark with no returns.
+- **Ranking.** The count that a group is ranked by is the sum of its matching builds' counts. Which groups are listed, their order, their times and the pages are only tested.
 
 **Samples**
 - **The allowance.** A group's finished and promised samples never exceed it.
-- **The first complete sample.** No report, piece, abandoned upload or `ALLOW` takes a group's first complete sample, or makes another the first. Only a developer's `DELETE` can, and that takes no sample but the one that it names. Deleting a sample, or removing a spare one, leaves the rest in the order that they finished.
-- **Lowering an allowance.** The change that `ALLOW` makes removes just as many finished samples as are over the number, and returns the ids of exactly those. It frees their space, and leaves promised samples and other groups' samples alone. A group's samples stand in its way only if the promised ones and a complete one don't fit, and then none is removed. That the reply and the log show those ids, their order, that counts and marks stay, and that it's whole or not at all after a kill, are only tested.
-- **Stale samples.** When a group gives up a sample, it's the stale one that finished first, if it has any besides its first complete sample. Marking removes no sample. That the samples are judged by their group's current mark is checked on every change. That every group's stale samples go before any other, for space, is only tested.
-- **The representative** is the one that's described above, and a group has one just if it has a complete sample. That `GROUPS` shows it is only tested.
+- **The first complete sample.** No report, piece, abandoned upload or `ALLOW` takes a group's first complete sample, or makes another the first. Only a developer's `DELETE` can, and that takes no sample but the one that it names. Removing a sample leaves the rest in the order that they finished.
+- **Lowering an allowance.** `ALLOW` removes just as many finished samples as are over the number, and gives the ids of exactly those for its reply. It frees their space, and leaves promised samples and other groups' samples alone. With `ERR taken`, it removes none. The group's own check refuses a number just if its promised samples and its first complete one don't fit. That `ALLOW` otherwise goes through, that counts and marks stay, and that it's whole or not at all after a kill, are only tested.
+- **Stale samples.** A group that has to give up a sample gives the stale one that finished first, if it has any besides its first complete sample. Marking removes no sample. That samples are judged by their group's current mark is checked whenever anything is saved. That every group's stale samples go before any other, for space, is only tested.
+- **The representative** is the one that's described above, and a group has one just if it has a complete sample.
 - **Abandoning** an upload frees its place, and takes no other sample's. Noticing that one was abandoned is only tested.
-- **The space.** No change takes the samples over `--space-mib`, or further over it if it has been lowered. This is about the sizes in the records. That a removed sample's file goes too is only tested.
-- **Stale crashes.** One is never promised a new upload. It keeps the upload that it had, while that's in time.
-- **Asking.** Everything is lacking until the group has a whole dump of that build. After that, just the sections that NOTES.md calls wanted are, so none that's here already. That's decided when an upload begins, and not again when it resumes. A crash with no upload is asked for all that's lacking, or for just the small sections that are wanted, or for nothing. It's always asked for all that's lacking if it isn't stale and has no sample, its group has a free place, it fits in the free space and `--max-dump-mib`, and the promise can be saved. Falling back to the small sections, removing spare samples to make room, and starting again after an upload ran out, are only tested.
-- **The records agree.** Every change keeps four rules: a group has as many promised places as uploads, the space in use is what the samples take, every sample's group is one that developers can list, and each upload and sample is in the group that its crash is counted in. The last two are proved for a store that has kept them since it was empty. An older server's data might not have, so a change's groups and uploads are also checked at run time, and nothing is saved if one breaks them.
+- **The space.** Nothing takes the samples over `--space-mib`, or further over it if it has been lowered. This is about their recorded sizes. That a removed sample's file goes too is only tested.
+- **The records agree.** A group has as many promised places as uploads, and the space in use is what the samples take. Every upload and sample is in the group that its crash is counted in, and developers can list that group. The proof of that last sentence doesn't cover an older server's data, so a changed group or upload is also checked before it's saved.
+
+**Asking**
+- **What's lacking.** Until a group has a whole dump of a build, finished or promised, every section is lacking. After that, a section is lacking just if no sample of that build has the same one, and too few have one of its name: fewer than three for a section of up to 1 MiB, and none for a larger one. NOTES.md's rule is three *different* copies, but identical ones are counted too (bug 2 in REVIEWS.md).
+- **What's asked for.** A new upload is for all that's lacking, or for just the small sections that are lacking. That's decided when it begins, and not again when it resumes.
+- **A dump with room isn't declined.** A crash that isn't stale, and has no sample or upload, is asked for all that's lacking if its group has a free place, that fits in the free space and `--max-dump-mib`, and the promise can be saved. Falling back to the small sections, removing spare samples to make room, and starting again after an upload ran out, are only tested.
+- **A stale crash** is never promised a new upload. It keeps one that it already had, until that runs out.
 
 **Dumps**
-- **Pieces.** A piece is accepted only if it has the hash that it came with, and only once its bytes have been written at the upload's position in its file, and synced.
-- **Sections.** A section is accepted just if the bytes of all its pieces have the hash that its summary gave, and a sample is finished only by accepting its last section. This is proved a piece at a time, from the upload's saved progress. That two pieces which arrive at once don't get mixed, that `FETCH` reads the right bytes back, and that a damaged file is noticed, is only tested.
-- **Files.** One job alone removes a dump's file, and it checks each time that the sample is no longer in its crash's group. It's proved that it always checks first, and, for a store as above, that no other group can have that sample. This relies on the store never giving out a sample's id twice.
+- **Pieces.** A piece is accepted only if it has the hash that it came with, and only once it has been written at the upload's position in its file, and synced.
+- **Sections.** A section is accepted just if its bytes, as they arrived, have the hash that its summary gave. A sample is finished only by accepting its last section. This is proved a piece at a time, and the file isn't read back until `FETCH`. That two pieces which arrive at once don't get mixed, that `FETCH` reads the right bytes, and that it notices a damaged file, are only tested.
+- **Files.** A dump's file is removed only after a check that its crash's group no longer has the sample. No other group can have it, except perhaps in an older server's data. This relies on the store never giving out a sample's id twice.
 
 **Only developers see counts and dumps**
 - **Signing in** succeeds just if the token is a developer's, and a developer's request is answered only on a connection that has signed in. Other callers reach the store only by `REPORT` and `PIECE`, and can't start a download.
-- **Verdicts.** Whether a report's change refuses it, and what it answers, don't depend on the counts of other crashes. A verdict does tell something of the samples and the mark, as NOTES.md says. The rest is only tested, by comparing all that one caller is sent by servers with different counts and dumps. That covers the replies to pieces, and every kind of refusal that `REPORT` and `PIECE` have but `bad` and `busy`. Nothing checks what a reply's timing gives away.
+- **Replies to reports.** What the server decides about a report doesn't depend on the counts of other crashes. Its reply does tell something of the samples and the mark, as NOTES.md says. That callers learn nothing more is only tested, by comparing what servers with different counts and dumps send to one caller. Those tests cover the replies to pieces too, and every refusal but `bad` and `busy`. Nothing checks what a reply's timing gives away.
 
-The rest is only tested. That includes parsing, grouping and leaving out handlers and frames' endings, resuming, the order in which samples go, the lists that developers get, and that counts and dumps survive kills, power failures and a full disk. test/run.stet tries the built server with 5,000 callers, a kill partway through a 256 MiB upload, a full archive, too little memory, lowering the largest group's allowance, and a ranking of 50,000 groups.
+The rest is only tested. That includes grouping, leaving out handlers and frames' endings, resuming, the order in which samples go, the lists that developers get, and that counts and dumps survive kills, power failures and a full disk. test/run.stet tries the built server with 5,000 callers, a kill partway through a 256 MiB upload, a full archive, too little memory, lowering the largest group's allowance, and a ranking of 50,000 groups.
 
 ## The code
 | In src/ | |
