@@ -83,3 +83,78 @@ README.md or NOTES.md allows each of these. I tried them, and they could hurt a 
   `data/dumps` that links outside it is refused at the start.
 - The store's journal cut in half. After a clean stop the server refuses to start. After a kill it
   takes that for a torn write, logs it, and goes on with the counts that are left.
+
+## 2027-01-07, at 45491cd
+A second review of the same code, which looked where the first didn't. The three bugs above are
+still open.
+
+### Bugs
+**4. If making room runs out of memory, every crash of a bad release waits for it to be tried again.**
+It took a server that was short of memory. I didn't see it with the default limit.
+- Input, seen on the built server:
+  1. With `--space-mib 8000`, upload a crash of each version from `1.0` to `1.7`, for each of 1,000
+     stacks. Each has six sections of 50 random bytes, with the same six names.
+  2. Send `FIXED group 2` for each group, so that 7,000 samples are stale and may go.
+  3. Restart with `STET_MEMORY=64M`.
+  4. From 20 callers at a time, report 1,000 crashes of one new stack and build, each with a `heap`
+     of 6,900 MiB.
+- Right answer: all are counted and sent away within seconds. With a `heap` of 7,100 MiB, for which
+  the search fails too, that takes 0.2 s. NOTES.md says that a failed search isn't repeated for ten
+  seconds, and thousands of callers with one huge dump are what SPEC.md is about.
+- What it did: it took **158 s**, and logged `deciding about a dump was stopped: "the work ran out of
+  memory"` 1,000 times. Another group's reports, which had no dump, waited up to 3 s each, where they
+  had waited 0.02 s. Every crash was counted, and no sample was lost.
+- Two other ways to see it:
+  - test/run.stet's `crowded` archive at `STET_MEMORY=112M`, with its dump of 50 MiB. The script
+    reports one such crash. 5,000 of them, 200 at a time, took 80 s.
+  - The archive of steps 1 and 2 at `STET_MEMORY=512M` and `--space-mib 16000`, once a stranger has
+    filled the memory with 7,880 promises of 256 sections each. Step 4 then took 19 s.
+
+### For the owner to decide
+README.md or NOTES.md allows each of these, or says nothing of it. I tried them, and they could hurt
+a user.
+- **100 KiB of junk fills the default space for good.** In 26 s, a stranger uploaded 102,400 dumps of
+  one byte, each with its own stack. Each counts for 1 MiB and is its group's first complete sample,
+  so none can be removed for room. A real crash was then declined, and again after a restart. Getting
+  the space back takes a `DELETE` for each.
+- **One computer can keep a build's dump from ever arriving.** Its `heap` had a byte that differed
+  from its summary's. It got `ERR mismatch`, reported again as README.md says to after any error, and
+  was asked for everything again, five times out of five. The good crashes in between weren't asked
+  for their `heap`, and the group had no complete sample. A stranger did the same by sending sections
+  of one byte, each just in time, which could last 42 hours for one report at the default patience.
+  Should a crash be asked again after a mismatch?
+- **Stacks with no symbols share one group.** `["app.exe+0x1a2b","app.exe+0x77f0","kernel32.dll+0x17034"]`
+  and the same with other offsets in `app.exe` were one group, so the second's `heap` was declined.
+- **glibc's frames get a group for each address,** as `./app(draw+0x1f) [0x55d0c0a4]` and
+  `./app(draw+0x1f) [0x5612f0a4]` did, and both were asked for everything. gdb's
+  `0x00007f12 in draw ()` keeps its address too. `Point::operator !=(Point)`, with that space, is
+  named `=(Point)` unless it has a module.
+- **A commit's hash is taken for a version's number.** After `FIXED` at `2.1`, a crash of `1c9e4f2`
+  was stale and was declined, and one of `7f3c2ab` made the group `returned`.
+- **`GROUPS` can miss the group that's growing.** With 150 groups, one on the second page had two more
+  crashes between the pages, and was on neither. NOTES.md warns of this only for `TOP`.
+- **Restoring an older store leaves dumps that nobody can list or delete.** I put back a copy of the
+  store, and kept `data/dumps`. The newer dumps, which are customers' memory, stayed there uncounted,
+  and the log said nothing of them. After two restores, `--space-mib 7` held 14 MiB.
+- **With little memory, promises can stop real uploads.** At `STET_MEMORY=96M`, after a stranger's
+  1,479 promises, each 1 MiB piece of an upload that had begun earlier got `ERR busy`. At 256M they
+  went through.
+- **An empty section isn't in a complete sample's table,** and `FETCH` of it gets `ERR missing`.
+
+### What else I tried, and found right
+- A model of the rules for asking, making room, marks and the representative, against 45,000 random
+  steps with kills. Verdicts, samples, removals, counts, fetched bytes and the number of files all
+  agreed. No sample in it was a day old.
+- Data that real older servers saved (76fe92d, a618423 and 35b7857), after a stop and after a kill.
+  Repeats were recognized, an upload resumed, and the old samples made room.
+- The same pieces on five connections at once, some reset and some with other bytes, and 600 uploads
+  at once. Every finished sample that I fetched had the right bytes.
+- 1,200,000 crashes in 800,000 groups. A page of `TOP` took about 4 s, and reports went on meanwhile.
+  `GROUPS` and `TOP` over the largest records, and making room by removing 7,900 samples.
+- 100,000 uploads that ran out while the server was down. Their places were free in 4 s, though a
+  file that was deleted next took 18 s to go. Files that can't be removed didn't hold up the others.
+- 50 callers at once with memory full. In one of two runs at 96M, 45 of 3,000 were reset with no
+  reply, as an earlier session saw. None of those had been counted, and each was when it came again.
+- `data` moved, and `data/dumps` removed, while in use. Uploads then got `ERR busy`.
+- Odd values of `--data`, `--patience` and `TOKENS`; pipelined requests with CRLF and a half-closed
+  connection; frames that look like HTTP; a slow `FETCH`; and a piece that stops partway.
