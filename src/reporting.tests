@@ -176,6 +176,52 @@ test "a section that isn't the one described ends its upload, and frees the plac
   })
 }
 
+test "a crash whose dump didn't match is never asked again, so a good crash's dump arrives" {
+  with_server(() => {
+    damaged = Caller { number: 1, threads_size: 900, heap_size: 2 << 20 }
+    (first, group) = (Piece { ..threads, size: 900 }, damaged.group())
+    expect damaged.verdict().want == :everything
+    for piece in [first, Piece { ..heap, size: 1 << 20 }] {
+      expect damaged.send_piece(piece).starts_with("OK")
+    }
+
+    last = Piece { ..heap, offset: 1 << 20, size: 1 << 20 }
+    var bytes = damaged.bytes_in(last)
+    bytes[9] ^= 1
+    expect send("damaged", damaged.piece_line(last, bytes), bytes) == "ERR mismatch"
+
+    declined = Verdict { group, is_new: false, want: :nothing }
+    expect damaged.verdict() == declined and damaged.send_piece(first) == "ERR unwanted"
+    kill()
+    start([])
+    expect damaged.verdict() == declined and damaged.send_piece(first) == "ERR unwanted"
+
+    expect Caller { ..damaged, number: 2 }.upload() == :everything
+    SampleListing { promised, finished, .. } = samples_of(group)
+    expect promised == 0 and finished.size == 1
+    expect listed_groups().map(line => (line.representative, line.tally.value.crashes))
+      == [(finished[0].sample, 2)]
+
+    expect ask("DELETE {group} {finished[0].sample}") == "OK \{}"
+    expect damaged.verdict() == declined
+  })
+}
+
+test "a crash is still asked after a damaged piece, and after its upload has run out" {
+  with_server(settings: ["--patience", "2s"], () => {
+    caller = Caller { number: 1 }
+    _ = caller.report()
+    expect send("noisy", caller.piece_line(threads, "other"), caller.bytes_in(threads))
+      == "ERR damaged"
+    expect caller.verdict().next == threads
+
+    wait(3s)
+    expect samples_of(caller.group()).promised == 0
+    expect caller.upload() == :everything
+    expect samples_of(caller.group()).finished.size == 1
+  })
+}
+
 test "an abandoned upload frees its place and its file, and its crash stays counted" {
   with_server(settings: ["--allowance", "1", "--patience", "1m"], () => {
     (quitter, other) = (Caller { number: 1 }, Caller { number: 2 })
