@@ -467,3 +467,45 @@ test "in any history, the allowance and the space hold, and samples go only for 
     expect bench.archive.collections.all().values().all(each => each.promised.is_empty())
   })
 }
+
+// What a crash would be asked for, were it to report this sample's sections now.
+fn Bench.asks_again(self, group: GroupId, sample: Sample) -> List<Section>? {
+  crash = Crash {
+    id: sample.crash,
+    fingerprint: [0; 32],
+    signature: Signature { functions: [] },
+    group,
+    build: sample.build,
+  }
+
+  var archive = copy @archive, tx = saved_state.fake_tx("", @now + 1ms)
+  archive.offer(edit tx, @policy, crash, sample.sections, @counts.fixed_in(group))?.remaining
+}
+
+test "in any history, a mismatch ends a crash's uploads for good, and no other ending does" {
+  simulate(() => {
+    var bench = Bench(5 + Sim.below(30), Allowance(1 + Sim.below(4)))
+    var ended = List<(GroupId, Sample, Bool)>()
+    for _ in 0..30 {
+      bench.take_random_step()
+      if Sim.below(3) == 0 and bench.archive.uploads.all().to_list().first() is some((id, upload)) {
+        sample = bench.all_samples().first_where(each => each.crash == id) else panic("no promise")
+        is_mismatch = Sim.below(2) == 0 and not upload.is_overdue(bench.now)
+        policy = copy bench.policy
+        ended.push((upload.group, sample, is_mismatch))
+        bench.change((archive, tx) => {
+          if is_mismatch {
+            archive.record(edit tx, policy, id, upload.sample, :mismatched)
+          } else {
+            archive.abandon(edit tx, id)
+          }
+        })
+      }
+
+      for (group, sample, is_mismatch) in ended {
+        as_new_crash = bench.asks_again(group, Sample { ..sample, crash: 0.hex(32) })
+        expect bench.asks_again(group, sample) == if is_mismatch { none } else { as_new_crash }
+      }
+    }
+  })
+}
