@@ -34,6 +34,7 @@
     nothing.
 17. `ALLOW` removes no more samples than it needs to, and its reply names exactly those that it
     removed.
+18. A crash whose upload ended in `ERR mismatch` is never promised another.
 
 ## Access
 - Anyone who can reach the port may report and upload, and only developers need a token. So a
@@ -84,13 +85,14 @@
   name, and a larger one only if there's none. An empty section is never asked for.
 - If that doesn't fit, just the small sections that are lacking are asked for, if those fit.
 - A crash has one sample at most. One that was declined, or whose sample has been removed, is
-  considered afresh if it's reported again.
+  considered afresh if it's reported again, unless it has had a mismatch.
 - If a promise can't be saved, as when memory is full, the dump is declined and its crash is counted.
 
 ## Uploads
 - Only an accepted piece renews an upload's time. Reporting again doesn't, and the time runs on
   while the server is down. An upload that ran out starts from nothing if it's asked for again.
-- A section that arrives with another hash than its summary gave ends the whole upload.
+- A section that arrives with another hash than its summary gave ends the whole upload, with
+  `ERR mismatch`. That's remembered for good, but an older server kept no record of one.
 - An upload whose file is gone or cut short ends at its next piece, which gets `ERR unwanted`.
 - A finished sample whose file is damaged or gone stays listed until a developer deletes it. Until
   then no replacement is asked for, and it may be the one that making room keeps.

@@ -47,6 +47,8 @@ The reply says whether the server wants `everything`, some `sections` or `nothin
 
 **To resume,** after any break, error or lost reply, send the same `REPORT` again. It isn't counted twice, and its reply says where to go on. A crash stays in the group where it was first counted, even by a server that grouped differently. The reply names that group, and any sample goes there.
 
+A piece that gets `ERR damaged` can be sent again. But `ERR mismatch` means that a whole section isn't the one in the summary. That crash stays counted and is never asked for anything again, so that another can give the dump.
+
 ### For developers
 | Request | Reply |
 |-|-|

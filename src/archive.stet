@@ -47,12 +47,17 @@ pub UploadIndexes is store.Indexes<CrashId, Upload> {
   fn add_keys(edit self, _crash: CrashId, upload: Upload) { @deadlines.add(upload.deadline) }
 }
 
+// A crash's upload ended with a section that its summary didn't describe.
+data Mismatch {}
+
 pub type Archive {
   pub readonly collections: store.Table<GroupId, Collection, store.OnDisk, CollectionIndexes> =
     store.Table(),
   pub readonly uploads: store.Table<CrashId, Upload, store.InMemory, UploadIndexes> = store.Table(),
   pub readonly used: Int = 0,  // The sum of the collections' charges.
   shortage: Shortage? = none,
+  // These are kept for good, since such a crash would only send the same dump again.
+  mismatches: store.Table<CrashId, Mismatch, store.OnDisk> = store.Table(),
 }
 
 pub Archive is store.Tables
@@ -82,8 +87,10 @@ pub fn Archive.offer(
   claim if result is none { @used <= old @used }
   claim @space_adds_up_exactly(old self)
 
-  // **Stale crashes.** One gets the upload that it had, if that's still in time, and never another.
-  claim if version.is_stale(crash.build.version, fixed_in) {
+  // **Stale and mismatched crashes.** One gets an upload that it had, if that's still in time, and
+  // never another.
+  claim identical(@mismatches, old @mismatches)
+  claim if version.is_stale(crash.build.version, fixed_in) or (old self).has_mismatch(crash.id) {
     if old @uploads.row(crash.id) is some(begun) and not begun.is_overdue(old tx.now) {
       result == begun
     } else {
@@ -171,14 +178,14 @@ fn Archive.choose(
       and plan.sample.is_whole == (plan.sample.sections == dump)
   }
 
-  claim if version.is_stale(crash.build.version, fixed_in) {
+  claim if version.is_stale(crash.build.version, fixed_in) or @has_mismatch(crash.id) {
     result is none
   } else if @is_welcome(policy, crash, dump) {
     result is some(plan)
       and plan.sample.sections == wants.lacking(@samples_like(policy, crash), dump)
   }
 
-  if version.is_stale(crash.build.version, fixed_in) { return none }
+  if version.is_stale(crash.build.version, fixed_in) or @mismatches.has(crash.id) { return none }
 
   collection = @collection_for(policy, crash.group)
   if collection.finished.any(sample => sample.crash == crash.id) { return none }
@@ -229,12 +236,18 @@ spec fn Archive.is_wanted(
   sections == wants.lacking(samples, dump) or sections == wants.lacking_small(samples, dump)
 }
 
-// Whether a crash has given no sample, and what's lacking of its dump has a free place and fits.
+pub spec fn Archive.has_mismatch(self, crash: CrashId) -> Bool {
+  @mismatches.row(crash) is not none
+}
+
+// Whether a crash has given no sample and had no mismatch, and what's lacking of its dump has a
+// free place and fits.
 spec fn Archive.is_welcome(self, policy: Policy, crash: Crash, dump: [Section]) -> Bool {
   collection = @row_for(policy, crash.group)
   sections = wants.lacking(@samples_like(policy, crash), dump)
   sections.size > 0
     and (every sample in collection.finished { sample.crash != crash.id })
+    and not @has_mismatch(crash.id)
     and collection.free_places() > 0
     and @has_space_for(policy, sections)
 }
@@ -445,12 +458,21 @@ pub fn Archive.record(
   claim @used <= old @used
   claim before Archive.finish(_, finished) { progress is :finished and finished == crash }
 
+  // **Mismatches.** A crash gets one just by a section that isn't the one that it described.
+  claim @mismatches.differs_only_at(old @mismatches, crash)
+  claim @has_mismatch(crash)
+    == ((old self).has_mismatch(crash) or (succeeds and progress is :mismatched))
+
   upload = @upload_for_sample(crash, sample, tx.now)
   match progress {
     :unfinished(reached) =>
       @uploads.put(crash, upload.advanced_to(reached, tx.now + policy.patience))
     :finished => @finish(crash)
-    :mismatched => @abandon(edit tx, crash)
+    :mismatched => {
+      @abandon(edit tx, crash)
+      @mismatches.put(crash, Mismatch {})
+      tx.allow_when_full()  // This frees more than it adds.
+    }
   }
 }
 
@@ -466,6 +488,7 @@ pub fn Archive.abandon(edit self, edit tx: Tx, crash: CrashId) {
   claim @has_first_samples_of(old self)
   claim @used < old @used and @space_adds_up_exactly(old self)
   claim @uploads.differs_only_at(old @uploads, crash) and @uploads.row(crash) is none
+  claim identical(@mismatches, old @mismatches)
   claim every group: GroupId {
     (@collections.row(group) is none) == (old @collections.row(group) is none)
       and @promises_in(group)
@@ -570,6 +593,19 @@ pub spec fn Archive.agrees_with(self, counts: Counts) -> Bool {
         if @holds(group, sample) { counts.counted_in(sample.crash) == group }
       }
     }
+}
+
+// Whether no crash that has had a mismatch has an upload.
+pub spec fn Archive.shuts_out_mismatches(self) -> Bool {
+  every crash: CrashId {
+    if @has_mismatch(crash) { @uploads.row(crash) is none }
+  }
+}
+
+pub spec fn Archive.keeps_mismatches_of(self, before: Archive) -> Bool {
+  every crash: CrashId {
+    if before.has_mismatch(crash) { @has_mismatch(crash) }
+  }
 }
 
 pub inline fn Archive.promises_match_uploads(self, before: Archive) -> Bool {

@@ -12,5 +12,5 @@ pub table Rejection | ends_connection: Bool {
   damaged           | false  // The piece doesn't have the hash that it came with.
   order             | false  // It isn't the upload's next piece.
   unwanted          | false  // The crash has no upload under way.
-  mismatch          | false  // The section doesn't have the hash in the summary, so the upload has ended.
+  mismatch          | false  // The section doesn't have the hash in the summary, so the crash gets no more uploads.
 }

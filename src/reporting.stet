@@ -172,6 +172,11 @@ fn save_piece(policy: Policy, files: DumpFiles, header: PieceHeader, bytes: [u8]
       }
   }
 
+  // The caller is told just what was recorded, so no mismatch goes unrecorded.
+  claim if succeeds {
+    any Archive.record(_, _, _, _, _, recorded) returned _ { recorded == result }
+  }
+
   // This reads in a change, so that it comes after an earlier piece's, even one whose caller
   // stopped waiting for it. Otherwise we could write over a piece that's about to be recorded.
   upload = database.change(rules.no_caller(), (state, tx) => {

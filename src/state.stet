@@ -9,7 +9,9 @@ pub type State { pub counts: Counts = Counts(), pub archive: Archive = Archive()
 pub State is store.Tables
 
 // What holds of all the rows together. No change can break it, and other proofs rest on it.
-pub spec fn State.is_valid(self) -> Bool { @counts.is_valid() and @archive.agrees_with(@counts) }
+pub spec fn State.is_valid(self) -> Bool {
+  @counts.is_valid() and @archive.agrees_with(@counts) and @archive.shuts_out_mismatches()
+}
 
 pub proof fn new_state_is_valid() { claim State {}.is_valid() }
 
@@ -61,6 +63,7 @@ pub State is saved_state.Stored {
     // Only tests skip these proofs, when they break a rule on purpose.
     if not tx.skips_proof {
       proved require after.archive.space_adds_up_exactly(before.archive)
+      proved require after.archive.keeps_mismatches_of(before.archive)
       proved require if before.is_valid() { after.is_valid() }
       proved require if before.is_valid() { groups_are_listed and uploads_follow_crashes }
     }
