@@ -111,6 +111,16 @@ test "a crash that was named with its offset finishes its upload there, and new 
   })
 }
 
+test "a crash that was named with its module stays in that group, and new ones go elsewhere" {
+  caller = Caller { number: 1, stack: ["db-operator!reconcile"] }
+  with_old_reports([caller], () => {
+    expect caller.verdict().group == old_signature(caller).group()
+    _ = Caller { ..caller, number: 2 }.report()
+    expect listed_groups().map(line => "{line.functions[0]} {line.tally.value.crashes}").sorted()
+      == ["db-operator!reconcile 1", "reconcile 1"]
+  })
+}
+
 test "a crash that was grouped differently goes by the mark of the group that it's counted in" {
   caller = Caller { number: 1, stack: ["abort", "draw", "main"] }
   with_old_reports([caller], () => {

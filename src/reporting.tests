@@ -97,6 +97,21 @@ test "two uncaught exceptions in macOS reports make two groups" {
   })
 }
 
+test "a bug in a module whose name ends in 'operator' has one group, whatever its addresses" {
+  with_server(() => {
+    wanted = List.filled_by(20, number => {
+      frames: List<Text> = ["0x7f00{number.hex(4)}", "reconcile", "main"]
+      stack = frames.map(frame => "db-operator!{frame}")
+      Caller { number, stack, threads_size: 900, heap_size: 2 << 20 }.upload()
+    })
+
+    expect wanted[..3] == [:everything, :sections, :sections]
+    expect wanted[3..].all(want => want == :nothing)
+    expect_listed(verdict_for(20, ["reconcile", "main"]).group, ["reconcile", "main"], 21)
+    expect listed_groups().size == 1
+  })
+}
+
 test "a crash with nothing to upload is counted, and takes no place" {
   with_server(() => {
     expect Caller { number: 1, threads_size: 0, heap_size: 0 }.verdict().want == :nothing

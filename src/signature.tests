@@ -85,6 +85,19 @@ test "a parenthesis with no partner doesn't enclose a '!'" {
   expect functions_of(["{module_name}!check(!a)", "{module_name}!abort()"]) == ["check(!a)"]
 }
 
+test "a '!' after 'operator' ends a module's name only if a word comes next" {
+  (frame, name) = each(
+    ("operator!main", "main"),
+    ("my_operator!main", "main"),
+    ("db-operator!operator!=(A, A)", "operator!=(A, A)"),
+    ("app!Point::operator!=(Point)", "Point::operator!=(Point)"),
+    ("Point::operator!=(Point)", "Point::operator!=(Point)"),
+    ("Flag::operator!()", "Flag::operator!()"),
+    ("Flag::operator!", "Flag::operator!"),
+  )
+  expect functions_of([frame]) == [name]
+}
+
 test "only the five innermost functions matter" {
   expect group_of(["a", "b", "c", "d", "e", "f"]) == group_of(["a", "b", "c", "d", "e", "g"])
   expect group_of(["a", "b", "c", "d", "e"]) != group_of(["a", "b", "c", "d", "g"])
