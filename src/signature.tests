@@ -252,3 +252,22 @@ test "a frame's offset and suffixes never change its group, however odd the rest
     }
   })
 }
+
+test "a module makes no difference, unless it ends in 'operator' and no word follows its '!'" {
+  starts = List.filled_by(95, i => "{Char(u8(32 + i))}") + ["é"]
+  word_starts = "abcdefghijklmnopqrstuvwxyzABCDEFGHIJKLMNOPQRSTUVWXYZ0123456789_"
+  simulate(() => {
+    for start in starts {
+      parts: List<Text> = ["operator", "Operator", "db-", "A::", ".so", ".part", " ", "s", "0x1f"]
+      module_name = up_to(3, () => sim.one_of(parts)) + sim.one_of(["operator", "operators", "db"])
+      name = start + sim.one_of(["x1f", "draw", "draw(!a)", "::operator!=(A)", "operator!main"])
+      frame = "{module_name}!{name}"
+      expect functions_of([frame + any_ending()])
+        == if module_name.ends_with("operator") and not word_starts.contains(start) {
+          [frame.trim()]
+        } else {
+          functions_of(["app!{name}"])
+        }
+    }
+  })
+}
