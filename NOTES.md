@@ -54,7 +54,8 @@
 - Module prefixes (`app.exe!`) are ignored. So are bare addresses, and the endings and handlers that
   README.md lists. Crashes with no other frame share one group.
 - A module's name ends at the first `!` that isn't inside parentheses, so `check(!a)` has no module.
-  A `(` that's never closed encloses nothing, so `Helper (Re!draw` is `draw`.
+  A `(` that's never closed encloses nothing, so `Helper (Re!draw` is `draw`. README.md has the
+  exception for a `!` after `operator`, which never hides a handler, even in `db-operator! abort`.
 - Spaces around a handler's name make no difference, as in `abort ()`. Parentheses in a module's
   name aren't the frame's first `(`, so `app (x86)!abort` is a handler and `raise(1).dll!draw` isn't.
   An offset just before that `(` is ignored too, so `abort + 180 (abort.c:118)` is a handler.

@@ -110,6 +110,8 @@ A frame's function is named without its module (`app.exe!`), and without these e
 
 **Any other ending is part of the name,** as in `draw.localalias` and `draw[abi:cxx11]`. A crash that an older server counted stays in its group, under the names that it had then.
 
+**A `!` that follows `operator` is part of a function's name,** unless an ASCII letter, a digit or `_` comes next. So `Point::operator!=(Point)` is kept whole, and `db-operator!main` is `main`. A frame can't always settle this, and the rule has a limit: a module whose name ends in `operator` stays in the name of a function that starts with anything else, as in `db-operator!(anonymous namespace)::run`.
+
 ## Crash handlers
 Crashes are grouped by their five innermost functions, leaving out the handlers that run after the fault, wherever they stand in the stack. These are the known handlers:
 

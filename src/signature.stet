@@ -72,12 +72,17 @@ fn function_name(symbol: Str) -> Str {
   (module_name, rest) = cut_module(symbol)
   name = without_clone_suffixes(rest else "")
 
-  // The '!' belongs to the name in "Point::operator!=" and in "save!".
-  if module_name.ends_with("operator") or name.is_empty() {
+  // The '!' belongs to the name in "Point::operator!=" and in "save!", but not in
+  // "db-operator!main".
+  if name.is_empty() or (module_name.ends_with("operator") and not starts_with_word(name)) {
     without_clone_suffixes(symbol)
   } else {
     name
   }
+}
+
+fn starts_with_word(name: Str) -> Bool {
+  name.get(0) is some('a'..='z' | 'A'..='Z' | '0'..='9' | '_')
 }
 
 // Cuts at the first '!' that isn't inside parentheses, as in "app (x86)!check(!a)". A '(' that's

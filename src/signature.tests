@@ -70,7 +70,13 @@ test "crash handlers, bare addresses and recursion don't split a group" {
 }
 
 test "a handler is told from its module and its parameters, whatever those have in them" {
-  frame = each("Helper (Re!abort", "db-operator!abort", "raise(Flag<!true>)", "abort+0x1f (libc)")
+  frame = each(
+    "Helper (Re!abort",
+    "db-operator!abort",
+    "db-operator! abort",
+    "raise(Flag<!true>)",
+    "abort+0x1f (libc)",
+  )
   expect functions_of([frame, "abort + 180 (abort.c:118)"]).is_empty()
   expect functions_of(["raise(1).dll!draw", "check(!abort())"]).size == 2
 }
