@@ -53,13 +53,7 @@ fn request(edit connection: Connection, line: Str, body: [u8] = []) -> json.Doc 
   json.parse(reply.strip_prefix("OK ") else panic("unexpected reply: {reply}"))
 }
 
-fn report(
-  port: net.Port,
-  number: Int,
-  stack: [Text],
-  sections: List<Section>,
-  version: Str = "2.0",
-) -> json.Doc {
+fn report_line(number: Int, stack: [Text], sections: List<Section>, version: Str) -> Text {
   summary = json.object()
     .put("crash", number.hex(32))
     .put("version", version)
@@ -67,7 +61,18 @@ fn report(
     .put("stack", stack)
     .put("sections", sections)
     .finish()
-  with_connection(port, connection => request(edit connection, "REPORT {summary}"))
+  "REPORT {summary}"
+}
+
+fn report(
+  port: net.Port,
+  number: Int,
+  stack: [Text],
+  sections: List<Section>,
+  version: Str = "2.0",
+) -> json.Doc {
+  line = report_line(number, stack, sections, version)
+  with_connection(port, connection => request(edit connection, line))
 }
 
 fn heap_piece(index: Int) -> List<u8> { index.hex(16).repeat(mib / 16).into_bytes() }
@@ -154,6 +159,61 @@ fn try_making_too_much_room(port: net.Port) {
   // A search finds room for a smaller dump, but this server runs out of memory in making it.
   small_server = start_server(port, options, [exec.EnvVar { name: "STET_MEMORY", value: "112M" }])
   check_counted_and_declined(port, 10_000, [Section { ..dump[0], size: 50 * mib }])
+  check(exec.stop(small_server, :term, 10s) is :exited(0), "the server stops cleanly")
+}
+
+// Gives a new group eight samples of six sections, and marks it so that seven of them may go.
+fn fill_stale_group(port: net.Port, group: Int) {
+  hash = codec.hex(sha256.sha256("x"))
+  sections = List.filled_by(6, i => Section { name: "s{i}", size: 1, sha256: hash })
+  with_connection(port, connection => {
+    _ = request(edit connection, "AUTH {token}")
+    for build in 0..8 {
+      number = group * 8 + build
+      verdict = request(edit connection, report_line(number, ["f{group}"], sections, "1.{build}"))
+      for section in sections {
+        _ = request(edit connection, "PIECE {number.hex(32)} {section.name} 0 1 {hash}", "x")
+      }
+
+      if build == 7 {
+        _ = request(edit connection, "FIXED {verdict.at("group").text()} 2")
+      }
+    }
+  })
+}
+
+fn want_for_heap(port: net.Port, number: Int, function: Text, heap_mib: Int) -> Text {
+  dump: List<Section> = [Section { name: "heap", size: heap_mib * mib, sha256: 0.hex(64) }]
+  copy report(port, number, [function], dump).at("want").text()
+}
+
+fn check_two_bad_releases_are_counted(edit connection: Connection) {
+  _ = request(edit connection, "AUTH {token}")
+  groups = request(edit connection, "GROUPS")
+  for index in 0..2 {
+    check(groups.at("items").item(index).at("crashes").int() == 1_000, "every crash is counted")
+  }
+}
+
+fn try_bad_release_with_little_memory(port: net.Port) {
+  options: List<Text> = ["--data", "stale", "--space-mib", "8000"]
+  server = start_server(port, options)
+  _ = tasks.map_index(1_000, max_tasks: 200, group => fill_stale_group(port, group))
+  check(exec.stop(server, :term, 10s) is :exited(0), "the server stops cleanly")
+
+  // A search finds room for each of these dumps, but this server runs out of memory in making it.
+  small_server = start_server(port, options, [exec.EnvVar { name: "STET_MEMORY", value: "64M" }])
+  for (first, least_mib, spread) in [(10_000, 6_900, 1), (20_000, 6_800, 200)] {
+    started = Clock.monotonic()
+    _ = tasks.map_index(1_000, max_tasks: 20, index => {
+      want = want_for_heap(port, first + index, "new {first}", least_mib + Random.below(spread))
+      check(want == "nothing", "a dump that room can't be made for is declined")
+      check(Clock.monotonic() - started < 10s, "a bad release is answered within ten seconds")
+    })
+  }
+
+  check(want_for_heap(port, 30_000, "small", 2) == "everything", "a small dump still gets room")
+  with_connection(port, connection => check_two_bad_releases_are_counted(edit connection))
   check(exec.stop(small_server, :term, 10s) is :exited(0), "the server stops cleanly")
 }
 
@@ -287,6 +347,7 @@ fn main() {
   port = settings.port("PORT") else panic("PORT isn't set")
   try_bad_release(port)
   try_making_too_much_room(port)
+  try_bad_release_with_little_memory(port)
   try_full_memory(port)
   try_largest_lowering(port)
   try_large_ranking(port)
