@@ -116,6 +116,9 @@
   unless `FIXED` meanwhile leaves a group with a stale sample that may go.
 - If making room for a dump runs out of memory, nothing is removed and the dump is declined. Its
   crash is still counted.
+- A search is long if it goes past 8 groups or 1,000 sections. Reports that need one take turns, and
+  other reports don't wait for a turn. If a long search runs out of memory, or its plan can't be
+  saved, it counts as one that failed, and could have freed half of what it needed.
 - Each sample counts for at least 1 MiB of the space, from when it's promised. A removed sample's
   file is deleted a moment later.
 - A group keeps the allowance that it had at its first promise, until `ALLOW` changes it.

@@ -5,7 +5,7 @@ import ./collection { Allowance, Collection, Sample, SampleId }
 import ./counts { Counts, Crash }
 import ./dump_files
 import ./rejection { Rejection }
-import ./shortage { Shortage }
+import ./shortage { Search, Shortage }
 import ./signature { GroupId }
 import ./summary { CrashId, Section }
 import ./upload { Progress, Upload }
@@ -18,6 +18,10 @@ const max_donors = 1_000
 // A search also stops once its plan is this large, so that it fits in a connection's memory.
 const max_removals = 8_000
 const max_changed_sections = 100_000
+
+// A short search stays within these, so that it's cheap even if every caller repeats it.
+const max_short_donors = 8
+const max_short_sections = 1_000
 
 // The operator's choices.
 pub data Policy {
@@ -78,6 +82,7 @@ pub fn Archive.offer(
   crash: Crash,
   dump: [Section],
   fixed_in: FixVersion?,
+  edit search: Search,
 ) -> Upload? {
   // **The first complete sample.** Unlike the rule in `State.rules`, this has no exception.
   claim @has_first_samples_of(old self)
@@ -143,7 +148,7 @@ pub fn Archive.offer(
   prove @space_adds_up_exactly(old self)
 
   var shortage = @shortage
-  chosen = @choose(edit tx, policy, crash, dump, fixed_in, edit shortage)
+  chosen = @choose(edit tx, policy, crash, dump, fixed_in, edit shortage, edit search)
   if shortage != @shortage { @shortage = shortage }
 
   plan = try chosen
@@ -167,6 +172,7 @@ fn Archive.choose(
   dump: [Section],
   fixed_in: FixVersion?,
   edit shortage: Shortage?,
+  edit search: Search,
 ) -> Plan? {
   claim if result is some(plan) {
     plan.sample.crash == crash.id and @is_sound(plan, policy, crash.group)
@@ -207,9 +213,8 @@ fn Archive.choose(
       asked_at: tx.now,
     }
 
-    if @plan_room(policy, crash.group, fixed_in, sample, may_remove, edit shortage) is some(plan) {
-      return plan
-    }
+    plan = @plan_room(policy, crash.group, fixed_in, sample, may_remove, edit shortage, edit search)
+    if plan is not none { return plan }
   }
 
   none
@@ -339,6 +344,7 @@ fn Archive.plan_room(
   sample: Sample,
   may_remove: Bool,
   edit shortage: Shortage?,
+  edit search: Search,
 ) -> Plan? {
   claim if result is some(plan) { plan.sample == sample and @is_sound(plan, policy, group) }
   claim if @row_for(policy, group).free_places() > 0 and @has_space_for(policy, sample.sections) {
@@ -373,6 +379,13 @@ fn Archive.plan_room(
 
       var donor = changed.get(id) else @collection_for(policy, id)
       (section_count, removed_before) = (donor.section_count(), removed.size)
+      if search is :short
+          and (asked.size > max_short_donors
+            or changed_sections + section_count > max_short_sections) {
+        search = :cut_short(needed)
+        return none
+      }
+
       while excess > 0
           and (takes_any or donor.has_stale_spare())
           and donor.remove_spare(now) is some(spare) {
@@ -405,6 +418,13 @@ fn Archive.plan_room(
   }
 
   if excess > 0 { none } else { Plan { sample, changed, removed } }
+}
+
+// Records that room for this many bytes couldn't be made, as when memory ran out. Nothing says how
+// much could have been, so half is taken to be worth trying.
+pub fn Archive.note_unsaved_search(edit self, needed: Int, now: Moment) {
+  if @shortage is some(known) and known.rules_out(needed, now) { return }
+  @shortage = Shortage { found_at: now, spare: needed / 2 }
 }
 
 // Every change to a collection is saved here, which keeps `used` up to date.

@@ -5,6 +5,19 @@ import ./state { State }
 
 const mib = 1 << 20
 
+// Offers a dump, with as long a search for space as it needs.
+fn Archive.offer_in_full(
+  edit self,
+  edit tx: Tx,
+  policy: Policy,
+  crash: Crash,
+  dump: [Section],
+  fixed_in: FixVersion?,
+) -> Upload? {
+  var search = Search.long
+  @offer(edit tx, policy, crash, dump, fixed_in, edit search)
+}
+
 // An archive with a clock, for which a sample's bytes needn't exist.
 type Bench {
   policy: Policy,
@@ -72,7 +85,9 @@ fn Bench.offer(
   ]
   policy = copy @policy
   fixed_in = @counts.fixed_in(crash.group)
-  upload = @change((archive, tx) => archive.offer(edit tx, policy, crash, dump, fixed_in)) else {
+  upload = @change(
+    (archive, tx) => archive.offer_in_full(edit tx, policy, crash, dump, fixed_in)
+  ) else {
     // With no store to commit to, the rules read every counted crash again at each change. The
     // archive has nothing of a declined one, so the bench forgets it, to keep long histories cheap.
     @counts = counts_before
@@ -211,7 +226,13 @@ test "the rules refuse an upload to any group but its crash's" {
   group = each("a", "b")
   var after = copy bench.archive, tx = saved_state.fake_tx("", bench.now + 1ms)
   dump = [Section { name: "heap", size: 9, sha256: 0.hex(64) }]
-  _ = after.offer(edit tx, bench.policy, Crash { ..crash, group: GroupId(group) }, dump, none)
+  _ = after.offer_in_full(
+    edit tx,
+    bench.policy,
+    Crash { ..crash, group: GroupId(group) },
+    dump,
+    none,
+  )
   expect bench.allows(bench.archive, after) == (group == "b")
 }
 
@@ -306,7 +327,7 @@ test "both rounds of a search share its 1,000 groups, and a group counts once" {
   var bench = marked_bench(group_count), tx = saved_state.fake_tx("", Moment.epoch())
   crash = bench.count_crash("new", "1")
   dump = [Section { name: "heap", size: dump_mib * mib, sha256: 0.hex(64) }]
-  expect (bench.archive.offer(edit tx, bench.policy, crash, dump, none) is not none) == fits
+  expect (bench.archive.offer_in_full(edit tx, bench.policy, crash, dump, none) is not none) == fits
 }
 
 // ## The cost of declining
@@ -329,7 +350,7 @@ fn Bench.cost_of_declining(edit self, group: Str, dump_mib: Size) -> Int {
   @now += 1ms
   var tx = saved_state.fake_tx("", @now), is_declined = false
   cost = sim.bytes_allocated(() => {
-    is_declined = @archive.offer(edit tx, @policy, crash, dump, none) is none
+    is_declined = @archive.offer_in_full(edit tx, @policy, crash, dump, none) is none
   })
 
   expect is_declined
@@ -389,6 +410,17 @@ test "a failed search is forgotten after ten seconds, or if the clock is set bac
   bench.change((archive, _) => archive.finish(crash))
   bench.now += each(10s, -1h)
   expect bench.add("new", "1", 1) == "threads heap"
+}
+
+test "after a search that couldn't be saved, there's none for over half as much for ten seconds" {
+  (dump_mib, delay, fits) = each((2, 0s, true), (3, 9s, false), (4, 10s, true))
+  var bench = full_bench(4, second_version: "1")
+  for needed_mib in [4, 100] {
+    bench.change((archive, tx) => archive.note_unsaved_search(needed_mib * mib, tx.now))
+  }
+
+  bench.now += delay
+  expect (bench.add("new", "1", dump_mib) == "threads heap") == fits
 }
 
 // ## Random histories
@@ -479,7 +511,13 @@ fn Bench.asks_again(self, group: GroupId, sample: Sample) -> List<Section>? {
   }
 
   var archive = copy @archive, tx = saved_state.fake_tx("", @now + 1ms)
-  archive.offer(edit tx, @policy, crash, sample.sections, @counts.fixed_in(group))?.remaining
+  archive.offer_in_full(
+    edit tx,
+    @policy,
+    crash,
+    sample.sections,
+    @counts.fixed_in(group),
+  )?.remaining
 }
 
 test "in any history, a mismatch ends a crash's uploads for good, and no other ending does" {

@@ -9,6 +9,7 @@ import ./client { ask, Caller, fetch, listed_groups, samples_of, with_program }
 import ./counts { Crash }
 import ./crash_paths { abort_path }
 import ./main
+import ./shortage { Search }
 import ./signature { GroupId, Signature }
 import ./state { database }
 import ./summary { Summary }
@@ -31,7 +32,8 @@ fn save_old_reports(callers: [Caller]) {
         crash = Crash { ..Crash(summary), signature, group: signature.group() }
         database.change(rules.no_caller(), (state, tx) => {
           _ = state.counts.add(crash, tx.now)
-          _ = state.archive.offer(edit tx, policy, crash, summary.dump(), none)
+          var search = Search.long
+          _ = state.archive.offer(edit tx, policy, crash, summary.dump(), none, edit search)
         })
       }
     })

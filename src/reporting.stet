@@ -6,12 +6,14 @@ import sha256
 import tasks
 import server/rules
 import server/saved_state { Tx }
+import server/slots
 import ./archive { Archive, Policy }
 import ./counts { Counts, Crash }
 import ./dump_files { DumpFiles }
 import ./protocol { PieceHeader }
 import ./rejection { Rejection }
 import ./running_hash
+import ./shortage { Search }
 import ./signature { GroupId }
 import ./state { database, State }
 import ./summary { Section, SectionName, Summary }
@@ -56,12 +58,41 @@ pub fn report(policy: Policy, summary: Summary) -> Verdict {
   }
 }
 
+type NeedsLongSearch { needed: Int }
+
 fn count_with_dump(policy: Policy, crash: Crash, dump: [Section]) -> Verdict {
   tasks.isolated(() => {
-    database.change(
-      rules.no_caller(),
-      (state, tx) => decide(edit state, edit tx, policy, crash, dump),
-    )
+    database.change(rules.no_caller(), (state, tx) => {
+      var search = Search.short
+      verdict = decide(edit state, edit tx, policy, crash, dump, edit search)
+      if search is :cut_short(needed) { fail NeedsLongSearch { needed } }
+      verdict
+    })
+  }) catch NeedsLongSearch(put_off) {
+    slots.run_when_free("long search", () => 1, forever, () => {
+      count_with_long_search(policy, crash, dump, put_off.needed)
+    }) else fail Rejection.busy
+  }
+}
+
+fn count_with_long_search(policy: Policy, crash: Crash, dump: [Section], needed: Int) -> Verdict {
+  tasks.isolated(() => {
+    database.change(rules.no_caller(), (state, tx) => {
+      var search = Search.long
+      decide(edit state, edit tx, policy, crash, dump, edit search)
+    })
+  }) catch e {
+    if e is not Rejection(_) { note_unsaved_search(needed) }
+    fail e
+  }
+}
+
+fn note_unsaved_search(needed: Int) {
+  tasks.isolated(() => {
+    database.change(rules.no_caller(), (state, tx) => {
+      state.archive.note_unsaved_search(needed, tx.now)
+      tx.allow_when_full()
+    })
   })
 }
 
@@ -89,8 +120,14 @@ fn count(edit counts: Counts, crash: Crash, now: Moment) -> Verdict fails Reject
 }
 
 // Counts a crash, and asks for what's wanted of its dump.
-fn decide(edit state: State, edit tx: Tx, policy: Policy, crash: Crash, dump: [Section]) -> Verdict
-    fails Rejection {
+fn decide(
+  edit state: State,
+  edit tx: Tx,
+  policy: Policy,
+  crash: Crash,
+  dump: [Section],
+  edit search: Search,
+) -> Verdict fails Rejection {
   // **Counted, even if declined.** Neither of these depends on the dump, the policy or the archive.
   claim succeeds == not (old state.counts).conflicts_with(crash)
   claim if succeeds { state.counts.counted_once(old state.counts, crash) }
@@ -116,7 +153,7 @@ fn decide(edit state: State, edit tx: Tx, policy: Policy, crash: Crash, dump: [S
   declined = count(edit state.counts, crash, tx.now)
   counted = Crash { ..crash, group: declined.group }
   fixed_in = state.counts.fixed_in(declined.group)
-  asking_for(state.archive.offer(edit tx, policy, counted, dump, fixed_in), declined)
+  asking_for(state.archive.offer(edit tx, policy, counted, dump, fixed_in, edit search), declined)
 }
 
 fn asking_for(wanted: Upload?, declined: Verdict) -> Verdict {
