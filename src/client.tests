@@ -75,6 +75,7 @@ pub data Caller {
   stack: List<Text> = ["draw", "main"],
   threads_size: Size = 20,
   heap_size: Size = 30,
+  threads_like: Int? = none,  // The number of another crash, whose threads have the same bytes.
 }
 
 // The two pieces of a dump that has the default sizes.
@@ -87,7 +88,8 @@ pub fn Caller.group(self) -> GroupId { Signature.of_stack(@stack).group() }
 
 pub fn Caller.bytes_of(self, section: Str) -> List<u8> {
   size = if section == "heap" { @heap_size } else { @threads_size }
-  pattern = "<{section} of {@number}>"
+  owner = if section == "heap" { @number } else { @threads_like else @number }
+  pattern = "<{section} of {owner}>"
   copy pattern.repeat(size / pattern.size + 1).bytes[..size]
 }
 

@@ -24,6 +24,22 @@ test "a build's first crash is asked for everything, the next few for a section,
   })
 }
 
+test "two copies of a small section that are the same count as one of its three" {
+  with_server(() => {
+    first = Caller { number: 1, threads_size: 900, heap_size: 2 << 20 }
+    expect first.upload() == :everything and Caller { ..first, number: 2 }.upload() == :sections
+    group = first.group()
+    expect ask("DELETE {group} {samples_of(group).finished[0].sample}") == "OK \{}"
+
+    wanted = [(3, 2), (4, 4), (5, 5), (6, 6)].map(((number, threads_like)) => {
+      Caller { ..first, number, threads_like }.upload()
+    })
+
+    expect wanted == [:everything, :sections, :sections, :nothing]
+    expect samples_of(group).finished.map(line => line.sections.size) == [1, 2, 1, 1]
+  })
+}
+
 fn verdict_for(number: Int, stack: [Text]) -> Verdict {
   Caller { number, version: "2.0", stack, threads_size: 0, heap_size: 2 << 20 }.verdict()
 }
