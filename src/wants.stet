@@ -9,9 +9,38 @@ const small_copies = 3
 
 // NOTES.md's rule for one section. It has its own numbers, so that a slip in the code's would show.
 spec fn is_worth_having(samples: [Sample], section: Section) -> Bool {
-  copies = samples.count(sample => sample.sections.any(held => held.name == section.name))
-  (every sample in samples { not sample.sections.has(section) })
-    and (copies == 0 or (section.size <= 1_048_576 and copies < 3))
+  not is_held(samples, section)
+    and if section.size <= 1_048_576 {
+      not has_three_different(samples, section.name)
+    } else {
+      every other: Section {
+        if is_held(samples, other) { other.name != section.name }
+      }
+    }
+}
+
+spec fn is_held(samples: [Sample], section: Section) -> Bool {
+  any sample in samples { sample.sections.has(section) }
+}
+
+spec fn has_three_different(samples: [Sample], name: Str) -> Bool {
+  any a: Section, b: Section, c: Section {
+    a != b
+      and b != c
+      and a != c
+      and a.name == name
+      and b.name == name
+      and c.name == name
+      and is_held(samples, a)
+      and is_held(samples, b)
+      and is_held(samples, c)
+  }
+}
+
+// **Identical copies.** What's wanted doesn't depend on how many of the samples have each section.
+pub proof fn copies_make_no_difference(few: [Sample], many: [Sample], section: Section) {
+  require every held: Section { is_held(few, held) == is_held(many, held) }
+  claim lacks(few, section) == lacks(many, section)
 }
 
 // Returns the sections that the build's samples still lack. Until there's a whole dump, that's all
