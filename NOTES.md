@@ -35,6 +35,7 @@
 17. `ALLOW` removes no more samples than it needs to, and its reply names exactly those that it
     removed.
 18. A crash whose upload ended in `ERR mismatch` is never promised another.
+19. Identical copies of a small section never keep a different one from being wanted.
 
 ## Access
 - Anyone who can reach the port may report and upload, and only developers need a token. So a
@@ -83,7 +84,8 @@
 - The allowance is for the whole group, and not for each of its versions and platforms.
 - Everything is asked for until the group has a whole dump of that build, finished or promised.
 - After that, a section of up to 1 MiB is wanted until there are three different copies with its
-  name, and a larger one only if there's none. An empty section is never asked for.
+  name, and a larger one only if there's none. Copies are the same if their sizes and hashes are,
+  whether finished or promised. An empty section is never asked for.
 - If that doesn't fit, just the small sections that are lacking are asked for, if those fit.
 - A crash has one sample at most. One that was declined, or whose sample has been removed, is
   considered afresh if it's reported again, unless it has had a mismatch.

@@ -146,7 +146,7 @@ The proofs take the libraries at their word: the store, files, SHA-256 and the c
 - **The records agree.** A group has as many promised places as uploads, and the space in use is what the samples take. Every upload and sample is in the group that its crash is counted in, and developers can list that group. The proof of that last sentence doesn't cover an older server's data, so a changed group or upload is also checked before it's saved.
 
 **Asking**
-- **What's lacking.** Until a group has a whole dump of a build, finished or promised, every section is lacking. After that, a section is lacking just if no sample of that build has the same one, and too few have one of its name: fewer than three for a section of up to 1 MiB, and none for a larger one. NOTES.md's rule is three *different* copies, but identical ones are counted too (bug 2 in REVIEWS.md).
+- **What's lacking.** Until a group has a whole dump of a build, finished or promised, every section is lacking. After that, a section is lacking just if no sample of that build has the same one, and they have too few different ones of its name: fewer than three for a section of up to 1 MiB, and none for a larger one. How many samples have each of those makes no difference.
 - **What's asked for.** A new upload is for all that's lacking, or for just the small sections that are lacking. That's decided when it begins, and not again when it resumes.
 - **A dump with room isn't declined.** A crash that isn't stale, and has no sample or upload, is asked for all that's lacking if its group has a free place, that fits in the free space and `--max-dump-mib`, and the promise can be saved. Falling back to the small sections, removing spare samples to make room, and starting again after an upload ran out, are only tested.
 - **A stale crash** is never promised a new upload. It keeps one that it already had, until that runs out.

@@ -86,6 +86,22 @@ fn lacks(samples: [Sample], section: Section) -> Bool {
   claim result == is_worth_having(samples, section)
 
   if samples.any(sample => sample.sections.has(section)) { return false }
-  copies = samples.count(sample => sample.sections.any(held => held.name == section.name))
-  copies < if is_small(section) { small_copies } else { 1 }
+  different_copies(samples, section.name).size < if is_small(section) { small_copies } else { 1 }
+}
+
+fn different_copies(samples: [Sample], name: Str) -> List<Section> {
+  claim every held: Section {
+    result.has(held) == (held.name == name and is_held(samples, held))
+  }
+
+  claim every later in 0..result.size { not result[..later].has(result[later]) }
+
+  var copies = List<Section>()
+  for sample in samples {
+    for held in sample.sections {
+      if held.name == name { copies.push_unique(held) }
+    }
+  }
+
+  copies
 }
