@@ -1,4 +1,7 @@
-import server/scenarios { close, count_files_containing, wait, write_bytes, write_file }
+import json
+import server/scenarios {
+  close, count_files_containing, kill, start, wait, write_bytes, write_file,
+}
 import ./client { ask, body_of, Caller, fetch, samples_of, send, token, with_server }
 
 with scenarios
@@ -32,6 +35,64 @@ test "a long list comes in pages" {
     second = body_of<Listing<GroupLine>>(ask("GROUPS {first.next else ""}"))
     expect first.items.size == 100 and second.next is none
     expect Set.of((first.items + second.items).map(line => line.group)).size == 101
+  })
+}
+
+fn report_without_dump(number: Int, function: Str, version: Str = "1.0") {
+  _ = Caller { number, version, stack: [function], threads_size: 0, heap_size: 0 }.verdict()
+}
+
+// Reports crashes of this many groups, and of as many versions in the first, which it returns.
+fn report_long_lists(size: Int) -> GroupId {
+  for number in 0..size {
+    report_without_dump(number, "f{number}", "1.{number}")
+    if number > 0 { report_without_dump(size + number, "f0", "1.{number}") }
+  }
+
+  Caller { number: 0, stack: ["f0"] }.group()
+}
+
+// `list` is "GROUPS", "BUILDS group" or "TOP".
+fn ask_for_page(list: Str, cursor: Str?) -> Text {
+  text = cursor else return ask(if list == "TOP" { "TOP \{}" } else { list })
+  ask("{list} {if list == "TOP" { json.object().put("cursor", text).finish() } else { text }}")
+}
+
+// What tells a line of any of those lists from the others.
+data LineKey is Json { group: Text? = none, version: Text? = none }
+
+fn page_of(list: Str, cursor: Str? = none) -> Listing<LineKey> {
+  body_of<Listing<LineKey>>(ask_for_page(list, cursor))
+}
+
+fn Listing.cursor(self) -> Text { @next else panic("there should be another page") }
+
+test "a malformed cursor is refused, and a good one outlasts a restart and more crashes" {
+  with_server(() => {
+    builds = "BUILDS {report_long_lists(250)}"
+    for (list, cursor) in [("GROUPS", "x"), (builds[..], "zz"), ("TOP", "5-"), ("TOP", "1-zz")] {
+      expect ask_for_page(list, cursor) == "ERR bad"
+    }
+
+    for list in ["GROUPS", "TOP", builds[..]] {
+      first = page_of(list)
+      cursor = first.cursor()
+      expect ask_for_page(list, cursor[..cursor.size - 3]) == "ERR bad"
+
+      kill()
+      start([])
+      second = page_of(list, cursor)
+      third = page_of(list, second.cursor())
+      lines = first.items + second.items + third.items
+      expect third.next is none and lines.size == 250 and Set.of(lines).size == 250
+    }
+
+    // The group that a cursor names moves to the top of the list.
+    (first, ranked) = (body_of<Listing<GroupLine>>(ask("GROUPS")), page_of("TOP"))
+    rest = page_of("GROUPS", first.cursor()).items
+    for number in 1_000..1_251 { report_without_dump(number, first.items[99].functions[0]) }
+    expect page_of("GROUPS", first.cursor()).items == rest
+    expect page_of("TOP", ranked.cursor()).items == rest
   })
 }
 
