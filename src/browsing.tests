@@ -96,6 +96,34 @@ test "a malformed cursor is refused, and a good one outlasts a restart and more 
   })
 }
 
+// Each way to cut a cursor short at either end, or to drop, add or spoil one character.
+fn damaged_forms(cursor: Str) -> List<Text> {
+  var forms: List<Text> = ["{cursor}0", "{cursor}-", "{cursor}{cursor}"]
+  for at in 0..cursor.size {
+    (head, tail) = (cursor[..at], cursor[at + 1..])
+    forms.extend([head, tail, head + tail, "{head}F{tail}", "{head}g{tail}", "{head}é{tail}"])
+  }
+
+  forms.filter(form => form != cursor and not form.is_empty())
+}
+
+test "no list gives a page for a cursor that's damaged, or that another list gave" {
+  with_server(() => {
+    expect ask("GROUPS x") == "ERR bad"
+
+    lists: List<Text> = ["GROUPS", "TOP", "BUILDS {report_long_lists(101)}"]
+    one_build = "BUILDS {Caller { number: 0, stack: ["f1"] }.group()}"
+    for list in lists {
+      cursor = page_of(list).cursor()
+      expect page_of(list, cursor).items.size == 1
+      for form in damaged_forms(cursor) { expect ask_for_page(list, form) == "ERR bad" }
+      for other in lists + [one_build] {
+        if other != list { expect ask_for_page(other, cursor) == "ERR bad" }
+      }
+    }
+  })
+}
+
 test "without a developer's token, a caller sees nothing and is disconnected" {
   with_server(() => {
     crash = Caller { number: 1 }
