@@ -36,6 +36,7 @@
     removed.
 18. A crash whose upload ended in `ERR mismatch` is never promised another.
 19. Identical copies of a small section never keep a different one from being wanted.
+20. A malformed cursor never gets a page.
 
 ## Access
 - Anyone who can reach the port may report and upload, and only developers need a token. So a
@@ -74,7 +75,7 @@
 
 ## Ranking
 - A filter is malformed if it has a `null`, a repeated field, or a `cursor` that isn't a count, a
-  `-` and an id, as `next` is.
+  `-` and an id of 32 lower-case hex digits, as `next` is.
 - Each page is ranked afresh, so a group whose count or state changes between pages may be missed.
 
 ## Asking

@@ -65,7 +65,7 @@ A piece that gets `ERR damaged` can be sent again. But `ERR mismatch` means that
 
 `FETCH` checks the whole section against its hash, even from an offset, so resuming far into a large one takes a while to start. If the file has been damaged, the connection closes before the last of the N bytes, and the log says so. `DELETE` that sample, so that another can be asked for.
 
-`GROUPS` and `BUILDS` give 100 `items` at a time, and a cursor in `next` if there are more. src/rejection.stet explains each `ERR` word, and says which ones close the connection. NOTES.md has the rules for grouping, asking and making room.
+`GROUPS` and `BUILDS` give 100 `items` at a time, and a cursor in `next` if there are more. A cursor still works after a restart, and after more crashes. One that's cut short or changed, or that another list gave, gets `ERR bad`. src/rejection.stet explains each `ERR` word, and says which ones close the connection. NOTES.md has the rules for grouping, asking and making room.
 
 ## Lowering an allowance
 If its number is below the places that are taken, `ALLOW` removes just enough of the group's finished samples to fit. They go in the order for making room, in NOTES.md, but none has to be a day old. The reply has their ids in the order that they went, or is `OK {}` if none had to:
@@ -90,7 +90,7 @@ Versions are compared by their *numbers*: the decimal numbers, joined by dots, t
 
     TOP {"version":"2.0","state":"open"}
 
-It lists each group that's in that state and has a matching crash, with the most of those first, and on a tie, the greater id. A line is as in `GROUPS`, but `crashes`, `first_seen` and `last_seen` cover only the matching crashes, and `total` is the group's whole count. A page has 100 `items`. If there are more, add its `next` to the same filter as `cursor`.
+It lists each group that's in that state and has a matching crash, with the most of those first, and on a tie, the greater id. A line is as in `GROUPS`, but `crashes`, `first_seen` and `last_seen` cover only the matching crashes, and `total` is the group's whole count. A page has 100 `items`. If there are more, add its `next` to the same filter as `cursor`. One that isn't a count, a `-` and a group's id gets `ERR bad`.
 
 Each page reads the counts of every group in that state. That takes about half a second for 50,000 groups of four builds each, and reports go on meanwhile.
 

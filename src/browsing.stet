@@ -57,15 +57,30 @@ pub data TopLine is Json { line: format.Flat<GroupLine>, total: Int }
 
 pub data BuildLine is Json { version: Label, platform: Label, tally: format.Flat<Tally> }
 
+// The store answers a cursor that it didn't give for this list with the first page. A good one
+// never leads there, since the row that it names is never removed, and can only move toward the
+// front.
+fn listing_after<T: Owned + Equal>(
+  cursor: Str,
+  page_after: fn(Str, Int) -> store.Page<T>,
+) -> Listing<T> fails Rejection {
+  page = page_after(cursor, page_size)
+  if not cursor.is_empty() and page.items.first() == page_after("", 1).items.first() {
+    fail Rejection.bad
+  }
+
+  Listing { items: page.items, next: page.next }
+}
+
 // Lists the groups, with the most crashes first.
 pub fn list_groups(_developer: Developer, cursor: Str) -> Listing<GroupLine> {
   store.read_state(database.state(), state => {
-    page = state.counts.groups
-      .all_by(it => it.crashes)
-      .reversed()
-      .page(cursor, page_size, (id, group) => group_line(state, id, group, group.tally))
-
-    Listing { items: page.items, next: page.next }
+    listing_after(cursor, (after, limit) => {
+      state.counts.groups
+        .all_by(it => it.crashes)
+        .reversed()
+        .page(after, limit, (id, group) => group_line(state, id, group, group.tally))
+    })
   })
 }
 
@@ -104,11 +119,11 @@ pub fn list_top(_developer: Developer, filter: Filter, after: Rank?) -> Listing<
 pub fn list_builds(_developer: Developer, group: GroupId, cursor: Str) -> Listing<BuildLine> {
   store.read_state(database.state(), state => {
     state.counts.check_has_group(group)
-    page = state.counts.builds.all().under(group).page(cursor, page_size, ((_, build), tally) => {
-      BuildLine { version: build.version, platform: build.platform, tally: format.Flat(tally) }
+    listing_after(cursor, (after, limit) => {
+      state.counts.builds.all().under(group).page(after, limit, ((_, build), tally) => {
+        BuildLine { version: build.version, platform: build.platform, tally: format.Flat(tally) }
+      })
     })
-
-    Listing { items: page.items, next: page.next }
   })
 }
 

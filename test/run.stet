@@ -331,7 +331,7 @@ fn try_large_ranking(port: net.Port) {
     for (filter, crashes) in [
       (`{}`, 4),
       (`{"version":"1.0","state":"open"}`, 2),
-      (`{"version":"1.0","platform":"linux","cursor":"1-1"}`, 1),
+      (`{"version":"1.0","platform":"linux","cursor":"1-10000000000000000000000000000000"}`, 1),
     ] {
       started = Clock.monotonic()
       page = request(edit connection, "TOP {filter}")
