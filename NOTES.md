@@ -1,9 +1,7 @@
 # Notes
 
 ## Open questions
-- Should `ALLOW group 0` remove the group's first complete sample too? The ticket has `ALLOW` remove
-  enough finished samples to fit, but rule 4 lets only `DELETE` take that one. So for now it gets
-  `ERR taken`, and nothing is removed.
+None.
 
 ## Rules that must always hold
 1. Every crash is counted once, whether or not its dump is wanted, and however often it's reported.
@@ -127,7 +125,8 @@
 - A group keeps the allowance that it had at its first promise, until `ALLOW` changes it.
 - `ALLOW` with a number below the places that are taken removes the group's finished samples in the
   order above, until the rest fit. None has to be a day old, and being so doesn't make one go sooner.
-- `ALLOW` gets `ERR taken` if the group's promised samples and its first complete one don't fit.
+- `ALLOW` gets `ERR taken` if the group's promised samples and its first complete one don't fit. Only
+  `DELETE` takes that one, so `ALLOW group 0` is refused while the group has it.
 - When memory is full, an `ALLOW` that removes samples uses the store's small reserve, as `DELETE`
   does. If it removes more than two or so, it may get `ERR busy`, so then lower it in steps.
 - If the disk fails so that an `ALLOW` may or may not have been saved, the connection closes with no

@@ -148,8 +148,9 @@ The proofs take the libraries at their word: the store, files, SHA-256 and the c
 **Asking**
 - **What's lacking.** Until a group has a whole dump of a build, finished or promised, every section is lacking. After that, a section is lacking just if no sample of that build has the same one, and they have too few different ones of its name: fewer than three for a section of up to 1 MiB, and none for a larger one. How many samples have each of those makes no difference.
 - **What's asked for.** A new upload is for all that's lacking, or for just the small sections that are lacking. That's decided when it begins, and not again when it resumes.
-- **A dump with room isn't declined.** A crash that isn't stale, and has no sample or upload, is asked for all that's lacking if its group has a free place, that fits in the free space and `--max-dump-mib`, and the promise can be saved. Falling back to the small sections, removing spare samples to make room, and starting again after an upload ran out, are only tested.
+- **A dump with room isn't declined.** A crash that isn't stale, and has no sample, upload or mismatch, is asked for all that's lacking if its group has a free place, that fits in the free space and `--max-dump-mib`, and the promise can be saved. Falling back to the small sections, removing spare samples to make room, and starting again after an upload ran out, are only tested.
 - **A stale crash** is never promised a new upload. It keeps one that it already had, until that runs out.
+- **A mismatch.** A section with the wrong hash is recorded against its crash, and no other crash, as its upload ends. No change loses that record, or gives such a crash an upload.
 
 **Dumps**
 - **Pieces.** A piece is accepted only if it has the hash that it came with, and only once it has been written at the upload's position in its file, and synced.
@@ -160,7 +161,7 @@ The proofs take the libraries at their word: the store, files, SHA-256 and the c
 - **Signing in** succeeds just if the token is a developer's, and a developer's request is answered only on a connection that has signed in. Other callers reach the store only by `REPORT` and `PIECE`, and can't start a download.
 - **Replies to reports.** What the server decides about a report doesn't depend on the counts of other crashes. Its reply does tell something of the samples and the mark, as NOTES.md says. That callers learn nothing more is only tested, by comparing what servers with different counts and dumps send to one caller. Those tests cover the replies to pieces too, and every refusal but `bad` and `busy`. Nothing checks what a reply's timing gives away.
 
-The rest is only tested. That includes grouping, leaving out handlers and frames' endings, resuming, the order in which samples go, the lists that developers get, and that counts and dumps survive kills, power failures and a full disk. test/run.stet tries the built server with 5,000 callers, a kill partway through a 256 MiB upload, a full archive, too little memory, lowering the largest group's allowance, and a ranking of 50,000 groups.
+The rest is only tested. That includes grouping, leaving out handlers and frames' endings, resuming, the order in which samples go, that a failed search for space isn't repeated, the lists that developers get and their cursors, and that counts and dumps survive kills, power failures and a full disk. test/run.stet tries the built server with 5,000 callers, a kill partway through a 256 MiB upload, a full archive, a bad release with too little memory, lowering the largest group's allowance, and a ranking of 50,000 groups.
 
 ## The code
 | In src/ | |

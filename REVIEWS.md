@@ -1,4 +1,6 @@
 # Reviews
+Bugs 1 to 4 have since been fixed, and a crash is no longer asked again after a mismatch. The owner
+has left the other gaps as they are.
 
 ## 2027-01-07, at dce6020
 
