@@ -26,10 +26,11 @@ pub data Rank is Ordered { crashes: Int, group: GroupId }
 pub fn Rank.cursor(self) -> Text { "{@crashes}-{@group}" }
 
 pub fn Rank.of_cursor(cursor: Str) -> Rank? {
-  (crashes, rest) = cursor.cut('-')
-  group = try rest
-  if group.size != 32 or not summary.is_hex(group) { return none }
-  Rank { crashes: try Size.of(try crashes.parse_digits(10)), group: GroupId(group) }
+  (crashes, group) = cursor.cut('-')
+  Rank {
+    crashes: try Size.of(try crashes.parse_digits(10)),
+    group: try signature.parse_group_id(try group),
+  }
 }
 
 // A group, and the tally of its matching crashes.

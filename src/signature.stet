@@ -58,6 +58,12 @@ pub fn Signature.group(self) -> GroupId {
   GroupId(codec.hex(sha256.sha256(json.encode(@functions))[..16]))
 }
 
+// Returns none unless it's spelled as `Signature.group` would spell it.
+pub fn parse_group_id(text: Str) -> GroupId? {
+  if text.size != 32 or not text.bytes.all(c => c is '0'..='9' | 'a'..='f') { return none }
+  GroupId(text)
+}
+
 // Recognizes a symbol such as "libc.so.6!__GI_raise(int)".
 fn is_handler(symbol: Str) -> Bool {
   (head, rest) = (cut_module(symbol).1 else symbol).cut('(')

@@ -27,7 +27,7 @@ pub data Summary is Json {
   sections: SectionTable = [],
 }
 
-pub fn is_hex(text: Str) -> Bool { text.bytes.all(c => c is '0'..='9' | 'a'..='f') }
+fn is_hex(text: Str) -> Bool { text.bytes.all(c => c is '0'..='9' | 'a'..='f') }
 
 fn has_distinct_names(sections: [Section]) -> Bool {
   Set.of(sections.map(section => copy section.name)).size == sections.size
