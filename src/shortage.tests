@@ -73,10 +73,10 @@ fn want_for(number: Int, function: Str, heap_mib: Int) -> Want {
 }
 
 test "making room fails just once for dumps of like size, however their callers arrive" {
+  (max_tasks, bug_count) = (each(12, 3, 1), each(1, 12))
   with_full_archive(() => {
     since = checkpoint()
     simulate(only: [], () => {
-      (max_tasks, bug_count) = (sim.one_of([12, 3, 1]), sim.one_of([1, 12]))
       wanted = tasks.map_index(12, max_tasks, number => {
         want_for(number, "bad {number % bug_count}", 30 + Sim.below(11))
       })
