@@ -4,23 +4,23 @@ import tasks
 import server/scenarios {
   checkpoint, kill, power_loss, read_file_bytes, set_disk_fault, start, wait,
 }
-import ./client { ask, Caller, fetch, listed_groups, samples_of, send, with_server }
+import ./client {
+  ask, Caller, fetch, finished_samples, listed_groups, samples_of, send, with_server,
+}
 import ./collection { SampleId }
 
 with scenarios
 
 fn crash(number: Int, version: Str = "1.0") -> Caller {
-  Caller { number, version, stack: ["a"], threads_size: 900, heap_size: 2 << 20 }
+  Caller { number, version, stack: ["a"] }.with_large_dump()
 }
 
 const group = crash(0).group()
 
-fn finished() -> List<SampleId> { samples_of(group).finished.map(line => line.sample) }
-
 // Uploads a crash of each version, numbered from 0, and returns their samples.
 fn upload_all(versions: [Str]) -> List<SampleId> {
   for number, version in versions { expect crash(number, version).upload() != :nothing }
-  finished()
+  finished_samples(group)
 }
 
 fn allow(number: Int) -> Text { ask("ALLOW {group} {number}") }
@@ -41,7 +41,9 @@ test "a lower allowance removes just enough samples, which are named, logged and
       == [false, true, true]
 
     for _ in 0..2 {
-      expect samples_of(group).allowance == 1 and finished() == [a] and crash_count() == 3
+      expect samples_of(group).allowance == 1
+        and finished_samples(group) == [a]
+        and crash_count() == 3
       for name in ["threads", "heap"] { expect fetch(group, a, name) == crash(0).bytes_of(name) }
       expect ask("FETCH {group} {b} threads 0") == "ERR missing"
       wait(5s)
@@ -85,7 +87,7 @@ test "a complete sample needn't be a day old to go for ALLOW, but still has to b
     expect allow(2) == removing([b])
     expect listed_groups()[0].representative == d
 
-    expect crash(4, "1.3").verdict().want == :nothing and finished() == [a, d]
+    expect crash(4, "1.3").verdict().want == :nothing and finished_samples(group) == [a, d]
   })
 }
 
@@ -114,7 +116,9 @@ test "an ALLOW that's refused changes nothing" {
     expect allow(0) == "ERR taken"  // Only DELETE takes the first complete sample.
 
     wait(5s)
-    expect finished() == samples and samples.size == 3 and samples_of(group).allowance == 8
+    expect finished_samples(group) == samples
+      and samples.size == 3
+      and samples_of(group).allowance == 8
     expect samples.all(has_file) and not since.was_logged("deleted")
   })
 }
@@ -124,9 +128,9 @@ test "an upload that's under way keeps its place" {
     [a, b] = upload_all(["1.0", "1.0"]) else panic("there should be two samples")
     uploading = crash(2, "2.0")
     expect uploading.verdict().want == :everything
-    expect allow(1) == "ERR taken" and finished() == [a, b]
+    expect allow(1) == "ERR taken" and finished_samples(group) == [a, b]
     expect allow(2) == removing([b])
-    expect uploading.upload() == :everything and finished().size == 2
+    expect uploading.upload() == :everything and finished_samples(group).size == 2
   })
 }
 
@@ -137,7 +141,7 @@ fn small(number: Int) -> Caller { Caller { number, version: "{number}.0", stack:
 
 fn upload_three_small() -> List<SampleId> {
   for number in 0..3 { expect small(number).upload() == :everything }
-  finished()
+  finished_samples(group)
 }
 
 test "two developers and a crash that arrive at once remove each sample once, and no more" {
@@ -155,7 +159,7 @@ test "two developers and a crash that arrive at once remove each sample once, an
     // The crash has a place only if it came first, and then one more sample has to go.
     gone = if want == :everything { 2 } else { 1 }
     expect Set.of([one, other]) == Set.of(["OK \{}", removing(samples[1..1 + gone])])
-    expect finished() == [samples[0]] + samples[1 + gone..]
+    expect finished_samples(group) == [samples[0]] + samples[1 + gone..]
     expect samples_of(group).promised == gone - 1
   })
 }
@@ -176,8 +180,8 @@ test "whatever fails, an ALLOW happens whole or not at all, and its reply says w
     }
 
     expect samples_of(group).allowance == if is_done { 1 } else { 8 }
-    expect finished() == samples[..if is_done { 1 } else { 3 }]
-    expect samples.filter(has_file) == finished()
+    expect finished_samples(group) == samples[..if is_done { 1 } else { 3 }]
+    expect samples.filter(has_file) == finished_samples(group)
   })
 }
 

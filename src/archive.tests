@@ -1,4 +1,5 @@
 import sim
+import ./fixtures
 import ./rule_check { rules_allow }
 import ./signature { Signature }
 import ./state { State }
@@ -302,15 +303,7 @@ fn marked_bench(group_count: Size) -> Bench {
   for group in 0..group_count {
     var collection = Collection(8, "2")
     for (version, is_whole) in [("0", true), ("1", true), ("2", false)] {
-      sample = Sample {
-        id: SampleId("{group}-{version}"),
-        crash: 0.hex(32),
-        build: summary.Build { version: summary.Label(version), platform: "linux" },
-        sections: [],
-        is_whole,
-        asked_at: bench.now,
-      }
-
+      sample = fixtures.sample("{group}-{version}", summary.Label(version), is_whole)
       expect collection.promise(sample)
       collection.finish(sample.id)
     }

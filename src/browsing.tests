@@ -2,7 +2,9 @@ import json
 import server/scenarios {
   close, count_files_containing, kill, start, wait, write_bytes, write_file,
 }
-import ./client { ask, body_of, Caller, fetch, samples_of, send, token, with_server }
+import ./client {
+  ask, body_of, Caller, fetch, finished_samples, samples_of, send, token, with_server,
+}
 
 with scenarios
 
@@ -39,7 +41,7 @@ test "a long list comes in pages" {
 }
 
 fn report_without_dump(number: Int, function: Str, version: Str = "1.0") {
-  _ = Caller { number, version, stack: [function], threads_size: 0, heap_size: 0 }.verdict()
+  _ = Caller { number, version, stack: [function] }.without_dump().verdict()
 }
 
 // Reports crashes of this many groups, and of as many versions in the first, which it returns.
@@ -129,7 +131,7 @@ test "without a developer's token, a caller sees nothing and is disconnected" {
     crash = Caller { number: 1 }
     _ = crash.upload()
     group = crash.group()
-    sample = samples_of(group).finished[0].sample
+    sample = finished_samples(group)[0]
     for line in [
       "AUTH wrong",
       "AUTH",
@@ -175,7 +177,7 @@ test "signing in is for one connection, and uploading a dump gives no right to s
   with_server(() => {
     caller = Caller { number: 1 }
     _ = caller.upload()
-    sample = samples_of(caller.group()).finished[0].sample
+    sample = finished_samples(caller.group())[0]
     fetch_line = "FETCH {caller.group()} {sample} heap 0"
 
     client.sign_in("ann")
@@ -217,7 +219,7 @@ test "a download from a file that was cut short breaks off, and isn't padded" {
   with_server(() => {
     caller = Caller { number: 1 }
     _ = caller.upload()
-    sample = samples_of(caller.group()).finished[0].sample
+    sample = finished_samples(caller.group())[0]
     write_file("data/dumps/{sample}", "short")
 
     client.sign_in("ann")
@@ -233,7 +235,7 @@ test "a developer can free a fixed bug's space and stop its uploads, and its cou
     expect fixed.upload() == :everything and other.upload() == :nothing
     expect ask("ALLOW {group} 0") == "ERR taken"
 
-    sample = samples_of(group).finished[0].sample
+    sample = finished_samples(group)[0]
     expect ask("DELETE {group} {sample}") == "OK \{}"
     expect ask("DELETE {group} {sample}") == "ERR missing"
     expect ask("ALLOW {group} 0") == "OK \{}"

@@ -51,6 +51,10 @@ pub fn samples_of(group: GroupId) -> SampleListing {
   body_of<SampleListing>(ask("SAMPLES {group}"))
 }
 
+pub fn finished_samples(group: GroupId) -> List<SampleId> {
+  samples_of(group).finished.map(line => line.sample)
+}
+
 // Downloads a section, which has to be there.
 pub fn fetch(group: GroupId, sample: SampleId, section: Str, offset: Int = 0) -> List<u8> {
   sign_in("download")
@@ -81,6 +85,18 @@ pub data Caller {
 // The two pieces of a dump that has the default sizes.
 pub const threads = Piece { section: "threads", offset: 0, size: 20 }
 pub const heap = Piece { section: "heap", offset: 0, size: 30 }
+
+// Its heap takes two pieces, and is large enough to be wanted only once for each build.
+pub fn Caller.with_large_dump(self) -> Caller {
+  Caller { ..self, threads_size: 900, heap_size: 2 << 20 }
+}
+
+// The three pieces of that dump.
+pub const large_threads = Piece { section: "threads", offset: 0, size: 900 }
+pub const large_heap_start = Piece { section: "heap", offset: 0, size: 1 << 20 }
+pub const large_heap_end = Piece { ..large_heap_start, offset: 1 << 20 }
+
+pub fn Caller.without_dump(self) -> Caller { Caller { ..self, threads_size: 0, heap_size: 0 } }
 
 pub fn Caller.id(self) -> Text { @number.hex(32) }
 

@@ -1,13 +1,4 @@
-fn sample(id: Str, version: summary.Label = "1.0", is_whole: Bool = true) -> Sample {
-  Sample {
-    id: SampleId(id),
-    crash: 0.hex(32),
-    build: Build { version, platform: "linux" },
-    sections: [],
-    is_whole,
-    asked_at: Moment.epoch(),
-  }
-}
+import ./fixtures { sample }
 
 test "finished and promised samples both take a place, and an abandoned one frees it" {
   var collection = Collection(2)
@@ -69,8 +60,7 @@ test "a promised dump doesn't stand in for the only complete one" {
 test "a newer dump with fewer kinds of section goes before the older one of its build" {
   heap = Section { name: "heap", size: 1, sha256: 0.hex(64) }
   earlier: List<Sample> = if each(true, false) { [sample("first", "0.9")] } else { [] }
-  var collection =
-    with_finished(earlier + [Sample { ..sample("a"), sections: [heap] }, sample("b")])
+  var collection = with_finished(earlier + [sample("a", sections: [heap]), sample("b")])
   expect collection.remove_all_spares(0s) == "b"
 }
 
@@ -98,7 +88,7 @@ test "a stale promise isn't taken back" {
 }
 
 fn sized(id: Str, size: summary.SectionSize, version: summary.Label = "1.0") -> Sample {
-  Sample { ..sample(id, version), sections: [Section { name: "heap", size, sha256: 0.hex(64) }] }
+  sample(id, version, sections: [Section { name: "heap", size, sha256: 0.hex(64) }])
 }
 
 test "the representative has the most bytes of its build's complete samples, however few" {

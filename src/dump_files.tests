@@ -1,6 +1,6 @@
 // Scenes in which something else damages a sample's file, as a bad disk or a restored backup might.
 import server/scenarios { close, read_file_bytes, remove_file, write_bytes, write_file }
-import ./client { Caller, fetch, heap, samples_of, threads, with_server }
+import ./client { Caller, fetch, finished_samples, heap, threads, with_server }
 
 with scenarios
 
@@ -18,7 +18,7 @@ test "an upload whose file was cut short starts again" {
 
     expect caller.send_piece(heap) == "ERR unwanted"
     expect caller.upload() == :everything
-    sample = samples_of(caller.group()).finished[0].sample
+    sample = finished_samples(caller.group())[0]
     expect fetch(caller.group(), sample, "threads") == caller.bytes_of("threads")
   })
 }
@@ -29,7 +29,7 @@ test "a download from a file that was changed breaks off" {
     _ = caller.upload()
     write_file(only_file(), "x".repeat(50))
 
-    sample = samples_of(caller.group()).finished[0].sample
+    sample = finished_samples(caller.group())[0]
     client.sign_in("ann")
     reply = write_bytes("ann", "FETCH {caller.group()} {sample} heap 0\n", 1s)
     expect reply.bytes() == "OK \{\"size\":30}\n" and reply.is_closed()
@@ -55,7 +55,7 @@ fn damage_file(damage: Damage) {
 
 // Returns none unless all the bytes that the reply announced arrive.
 fn try_fetch(caller: Caller, section: Str, offset: Int) -> List<u8>? {
-  sample = samples_of(caller.group()).finished[0].sample
+  sample = finished_samples(caller.group())[0]
   client.sign_in("ann")
   reply = write_bytes("ann", "FETCH {caller.group()} {sample} {section} {offset}\n", 1s).bytes()
   close("ann")

@@ -1,18 +1,11 @@
 // Scenes in which strangers send junk, which the server can't tell from a dump.
 import server/scenarios { kill, start, wait }
-import ./client { ask, Caller, fetch, listed_groups, samples_of, with_server }
+import ./client { ask, Caller, fetch, finished_samples, listed_groups, samples_of, with_server }
 import ./collection { SampleId }
 
 with scenarios
 
-const real = Caller {
-  number: 1,
-  version: "2.0",
-  stack: ["a"],
-  threads_size: 900,
-  heap_size: 2 << 20,
-}
-
+const real = Caller { number: 1, version: "2.0", stack: ["a"] }.with_large_dump()
 const junk = Caller { ..real, number: 2, threads_size: 1, heap_size: 1 }
 
 fn junk_of_version(number: Int) -> Caller {
@@ -31,17 +24,13 @@ fn add_complete(caller: Caller) -> SampleId {
   line.sample
 }
 
-fn finished_samples() -> List<SampleId> {
-  samples_of(real.group()).finished.map(line => line.sample)
-}
-
 test "junk and seven made-up versions don't remove a group's real dump" {
   with_server(() => {
     (kept, _) = (add_complete(real), add_complete(junk))
     for number in 0..7 { expect junk_of_version(number).verdict().want == :everything }
 
     wait(5s)  // A removed sample's file would be gone by now.
-    expect samples_of(real.group()).promised == 7 and finished_samples() == [kept]
+    expect samples_of(real.group()).promised == 7 and finished_samples(real.group()) == [kept]
     for name in ["threads", "heap"] {
       expect fetch(real.group(), kept, name) == real.bytes_of(name)
     }
@@ -52,7 +41,7 @@ test "another group's dump takes the space of the junk, and not of the real dump
   with_server(settings: ["--space-mib", "5"], () => {
     (kept, _) = (add_complete(real), add_complete(junk))
     expect Caller { ..real, number: 3, stack: ["b"], threads_size: 0 }.verdict().want == :everything
-    expect finished_samples() == [kept]
+    expect finished_samples(real.group()) == [kept]
   })
 }
 
@@ -61,7 +50,7 @@ test "a dump that would need the real dump's space is treated like any that does
     samples: List<SampleId> = [add_complete(real), add_complete(junk)]
     verdict = Caller { ..real, number: 3, stack: ["b"], heap_size: 3 << 20 }.verdict()
     expect verdict.want == :sections and verdict.sections == ["threads"]
-    expect finished_samples() == samples
+    expect finished_samples(real.group()) == samples
   })
 }
 
@@ -74,7 +63,7 @@ test "once a developer deletes the first complete sample, the next earliest is k
 
     expect [0, 1, 2].map(number => junk_of_version(number).verdict().want)
       == [:everything, :everything, :nothing]
-    expect finished_samples() == [samples[1]]
+    expect finished_samples(real.group()) == [samples[1]]
   })
 }
 

@@ -1,9 +1,11 @@
 // Scenes in which developers mark a bug as fixed.
 import tasks
 import server/scenarios { kill, power_loss, start, wait }
-import ./client { ask, Caller, fetch, listed_groups, samples_of, send, with_server }
+import ./client {
+  ask, Caller, fetch, finished_samples, large_heap_start, large_threads, listed_groups, samples_of,
+  send, with_server,
+}
 import ./signature { GroupId }
-import ./upload { Piece }
 
 with scenarios
 
@@ -11,8 +13,6 @@ with scenarios
 fn crash(number: Int, version: Str) -> Caller {
   Caller { number, version, stack: ["a"], threads_size: 900, heap_size: 0 }
 }
-
-fn without_dump(caller: Caller) -> Caller { Caller { ..caller, threads_size: 0 } }
 
 const group = crash(0, "1").group()
 
@@ -29,7 +29,7 @@ fn status() -> Text {
 
 test "a marked group is fixed until a crash that should have the fix is counted" {
   with_server(() => {
-    _ = without_dump(crash(1, "2.9")).report()
+    _ = crash(1, "2.9").without_dump().report()
     expect ask("GROUPS").ends_with(`"state":"open"}]}`)
     mark("2.10")
     expect ask("GROUPS").ends_with(`"state":"fixed","fixed_in":"2.10","returns":0}]}`)
@@ -39,7 +39,7 @@ test "a marked group is fixed until a crash that should have the fix is counted"
       == [:nothing, :nothing, :nothing, :everything]
     expect status() == "5 crashes, fixed, 2.10, 0 returns"
 
-    beta = without_dump(Caller { ..crash(6, "v2.10.0-beta"), platform: "windows" })
+    beta = Caller { ..crash(6, "v2.10.0-beta"), platform: "windows" }.without_dump()
     huge = crash(7, "2.100000000000000000000")
     for _ in 0..2 { _ = beta.report() }
     expect huge.verdict().want == :everything
@@ -93,7 +93,7 @@ test "returns that are reported at once, each on two connections, are counted on
 
 test "whatever fails, a return is counted once" {
   with_server(() => {
-    _ = without_dump(crash(1, "1.0")).report()
+    _ = crash(1, "1.0").without_dump().report()
     mark("2.0")
     _ = simulate(() => crash(2, "2.0").report())
 
@@ -106,16 +106,15 @@ test "whatever fails, a return is counted once" {
 
 // ## Stale crashes
 
-const large = Caller { ..crash(1, "1.0"), heap_size: 2 << 20 }
-const first_piece = Piece { section: "threads", offset: 0, size: 900 }
+const large = crash(1, "1.0").with_large_dump()
 
 test "an upload that was promised before the mark goes on, and a new stale crash gets none" {
   with_server(() => {
     _ = large.report()
-    expect large.send_piece(first_piece).starts_with("OK")
+    expect large.send_piece(large_threads).starts_with("OK")
     mark("2.0")
 
-    expect large.verdict().next == Piece { section: "heap", offset: 0, size: 1 << 20 }
+    expect large.verdict().next == large_heap_start
     expect large.upload() == :everything
     [line] = samples_of(group).finished else panic("there should be one sample")
     for name in ["threads", "heap"] {
@@ -140,7 +139,7 @@ test "a stale crash's upload doesn't start again once it has run out" {
 
 test "a stale crash that races the mark keeps the answer that it got first" {
   with_server(() => {
-    _ = without_dump(crash(9, "1.0")).report()
+    _ = crash(9, "1.0").without_dump().report()
     stale = crash(1, "1.0")
     (_, first_want, _) = simulate(only: [], () => {
       tasks.all(() => mark("2.0"), () => stale.verdict().want, () => crash(2, "2.0").verdict())
@@ -177,7 +176,7 @@ test "stale samples give their places to later versions, however young they are"
 
 test "a group that's marked before it has a sample still takes them, and gives up stale ones" {
   with_server(settings: ["--allowance", "2"], () => {
-    _ = without_dump(crash(0, "1.0")).report()
+    _ = crash(0, "1.0").without_dump().report()
     mark("2.0")
     if each(true, false) { expect ask("ALLOW {group} 2") == "OK \{}" }
     for number in 1..3 { expect crash(number, "2.{number}").upload() == :everything }
@@ -190,7 +189,7 @@ test "a group that's marked before it has a sample still takes them, and gives u
 
 test "a mark doesn't settle a group's allowance" {
   with_server(() => {
-    _ = without_dump(crash(0, "1.0")).report()
+    _ = crash(0, "1.0").without_dump().report()
     mark("2.0")
     kill()
     start(["--listen", "127.0.0.1:8090", "--allowance", "3"])
@@ -207,7 +206,7 @@ test "space comes from a fixed bug's stale samples, before another group's spare
     }
 
     expect ask("FIXED {b.group()} 2.0") == "OK \{}"
-    kept = samples_of(group).finished.map(line => line.sample)
+    kept = finished_samples(group)
     if each(true, false) {
       kill()
       start([])
@@ -217,7 +216,7 @@ test "space comes from a fixed bug's stale samples, before another group's spare
     expect finished_versions(b.group()) == ["1.0"] and finished_versions().size == 3
 
     expect Caller { ..b, number: 6, stack: ["d"] }.verdict().want == :everything
-    expect samples_of(group).finished.map(line => line.sample) == [kept[0], kept[2]]
+    expect finished_samples(group) == [kept[0], kept[2]]
     expect finished_versions(b.group()) == ["1.0"]
   })
 }

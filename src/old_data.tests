@@ -5,7 +5,10 @@ import server/saved_state
 import server/saved_state_disk
 import server/scenarios { kill, start, wait }
 import ./archive { Policy }
-import ./client { ask, Caller, fetch, listed_groups, samples_of, with_program }
+import ./client {
+  ask, Caller, fetch, large_heap_end, large_heap_start, large_threads, listed_groups, samples_of,
+  with_program,
+}
 import ./counts { Crash }
 import ./crash_paths { abort_path }
 import ./main
@@ -13,7 +16,6 @@ import ./shortage { Search }
 import ./signature { GroupId, Signature }
 import ./state { database }
 import ./summary { Summary }
-import ./upload { Piece }
 
 with scenarios
 
@@ -70,13 +72,11 @@ test "two bugs that were counted in one group stay there, and new crashes of the
   second = Caller { ..first, number: 2, stack: abort_path + ["draw_glyph", "paint", "main"] }
   group = GroupId("eb9400088613fda205f31139f40a2575")  // The id that a real old server gave them.
   with_old_reports([first, second], () => {
-    piece = Piece { section: "heap", offset: 0, size: 1 << 20 }
-    last = Piece { ..piece, offset: 1 << 20 }
-    expect first.send_piece(piece).starts_with("OK")
+    expect first.send_piece(large_heap_start).starts_with("OK")
 
     resumed = first.verdict()
-    expect resumed.group == group and not resumed.is_new and resumed.next == last
-    expect first.send_piece(last) == `OK {"is_done":true}`
+    expect resumed.group == group and not resumed.is_new and resumed.next == large_heap_end
+    expect first.send_piece(large_heap_end) == `OK {"is_done":true}`
     [finished] = samples_of(group).finished else panic("there should be one sample")
     expect fetch(group, finished.sample, "heap") == first.bytes_of("heap")
 
@@ -91,16 +91,16 @@ test "two bugs that were counted in one group stay there, and new crashes of the
 
 test "a crash that was named with its offset finishes its upload there, and new ones go elsewhere" {
   stack: List<Text> = ["draw + 120"]
-  caller = Caller { number: 1, version: "2.0", stack, threads_size: 900, heap_size: 2 << 20 }
+  caller = Caller { number: 1, version: "2.0", stack }.with_large_dump()
   group = old_signature(caller).group()
   with_old_reports([caller], () => {
-    expect caller.send_piece(Piece { section: "threads", offset: 0, size: 900 }).starts_with("OK")
+    expect caller.send_piece(large_threads).starts_with("OK")
     kill()
     start([])
 
     resumed = caller.verdict()
     expect resumed.group == group and not resumed.is_new
-    expect resumed.next == Piece { section: "heap", offset: 0, size: 1 << 20 }
+    expect resumed.next == large_heap_start
     expect caller.upload() == :everything
     [finished] = samples_of(group).finished else panic("there should be one sample")
     expect fetch(group, finished.sample, "heap") == caller.bytes_of("heap")

@@ -63,7 +63,7 @@ test "a long ranking comes in pages, and a tie goes to the greater id" with scen
   with_server(() => {
     group_count = each(100, 250)
     callers = List.filled_by(group_count, number => {
-      Caller { number, version: "2.0 beta", stack: ["f{number}"], threads_size: 0, heap_size: 0 }
+      Caller { number, version: "2.0 beta", stack: ["f{number}"] }.without_dump()
     })
 
     for caller in callers { _ = caller.report() }

@@ -3,7 +3,10 @@ import server/scenarios {
   close, count_files_containing, kill, move_clock, power_loss, start, wait, write_bytes,
 }
 import ./browsing { SampleListing }
-import ./client { ask, Caller, fetch, heap, listed_groups, samples_of, send, threads, with_server }
+import ./client {
+  ask, Caller, fetch, finished_samples, heap, large_heap_end, large_heap_start, large_threads,
+  listed_groups, samples_of, send, threads, with_server,
+}
 import ./crash_paths { abort_path, assert_path, mac_path, throw_path }
 
 with scenarios
@@ -26,10 +29,10 @@ test "a build's first crash is asked for everything, the next few for a section,
 
 test "two copies of a small section that are the same count as one of its three" {
   with_server(() => {
-    first = Caller { number: 1, threads_size: 900, heap_size: 2 << 20 }
+    first = Caller { number: 1 }.with_large_dump()
     expect first.upload() == :everything and Caller { ..first, number: 2 }.upload() == :sections
     group = first.group()
-    expect ask("DELETE {group} {samples_of(group).finished[0].sample}") == "OK \{}"
+    expect ask("DELETE {group} {finished_samples(group)[0]}") == "OK \{}"
 
     wanted = [(3, 2), (4, 4), (5, 5), (6, 6)].map(((number, threads_like)) => {
       Caller { ..first, number, threads_like }.upload()
@@ -118,7 +121,7 @@ test "a bug in a module whose name ends in 'operator' has one group, whatever it
     wanted = List.filled_by(20, number => {
       frames: List<Text> = ["0x7f00{number.hex(4)}", "reconcile", "main"]
       stack = frames.map(frame => "db-operator!{frame}")
-      Caller { number, stack, threads_size: 900, heap_size: 2 << 20 }.upload()
+      Caller { number, stack }.with_large_dump().upload()
     })
 
     expect wanted[..3] == [:everything, :sections, :sections]
@@ -130,7 +133,7 @@ test "a bug in a module whose name ends in 'operator' has one group, whatever it
 
 test "a crash with nothing to upload is counted, and takes no place" {
   with_server(() => {
-    expect Caller { number: 1, threads_size: 0, heap_size: 0 }.verdict().want == :nothing
+    expect Caller { number: 1 }.without_dump().verdict().want == :nothing
     verdict = Caller { number: 2, heap_size: 0 }.verdict()
     expect verdict.want == :everything and verdict.sections == ["threads"]
     expect ask("GROUPS").contains(`"crashes":2`)
@@ -209,23 +212,22 @@ test "a section that isn't the one described ends its upload, and frees the plac
 
 test "a crash whose dump didn't match is never asked again, so a good crash's dump arrives" {
   with_server(() => {
-    damaged = Caller { number: 1, threads_size: 900, heap_size: 2 << 20 }
-    (first, group) = (Piece { ..threads, size: 900 }, damaged.group())
+    damaged = Caller { number: 1 }.with_large_dump()
+    group = damaged.group()
     expect damaged.verdict().want == :everything
-    for piece in [first, Piece { ..heap, size: 1 << 20 }] {
+    for piece in [large_threads, large_heap_start] {
       expect damaged.send_piece(piece).starts_with("OK")
     }
 
-    last = Piece { ..heap, offset: 1 << 20, size: 1 << 20 }
-    var bytes = damaged.bytes_in(last)
+    var bytes = damaged.bytes_in(large_heap_end)
     bytes[9] ^= 1
-    expect send("damaged", damaged.piece_line(last, bytes), bytes) == "ERR mismatch"
+    expect send("damaged", damaged.piece_line(large_heap_end, bytes), bytes) == "ERR mismatch"
 
     declined = Verdict { group, is_new: false, want: :nothing }
-    expect damaged.verdict() == declined and damaged.send_piece(first) == "ERR unwanted"
+    expect damaged.verdict() == declined and damaged.send_piece(large_threads) == "ERR unwanted"
     kill()
     start([])
-    expect damaged.verdict() == declined and damaged.send_piece(first) == "ERR unwanted"
+    expect damaged.verdict() == declined and damaged.send_piece(large_threads) == "ERR unwanted"
 
     expect Caller { ..damaged, number: 2 }.upload() == :everything
     SampleListing { promised, finished, .. } = samples_of(group)

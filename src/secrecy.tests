@@ -1,7 +1,7 @@
 // What a caller without a token can learn. `two_worlds` doesn't compare raw connections, so these
 // run the same caller against servers with different secrets, and compare all that it's sent.
 import server/scenarios
-import ./client { ask, Caller, heap, samples_of, send, threads, with_server }
+import ./client { ask, Caller, finished_samples, heap, send, threads, with_server }
 
 with scenarios
 
@@ -9,7 +9,7 @@ with scenarios
 fn outsider_replies(known: Caller, sample: Str) -> List<Text> {
   partial = Caller { number: 1, heap_size: (1 << 20) + 1 }
   whole = Caller { number: 2, version: "2.0" }
-  declined = Caller { number: 3, threads_size: 0, heap_size: 0 }
+  declined = Caller { number: 3 }.without_dump()
   (lying, other_bug) = (Caller { number: 4, version: "3.0" }, Caller { number: 5, stack: ["save"] })
   (group, junk) = (known.group(), "x".repeat(20))
   [
@@ -42,11 +42,9 @@ fn replies_in_world(owner: Caller, others: [Caller] = []) -> List<Text> {
   var replies = List<Text>()
   with_server(() => {
     expect owner.upload() == :everything
-    for other in others {
-      expect Caller { ..other, threads_size: 0, heap_size: 0 }.verdict().is_new
-    }
+    for other in others { expect other.without_dump().verdict().is_new }
 
-    sample = samples_of(owner.group()).finished[0].sample
+    sample = finished_samples(owner.group())[0]
     replies = outsider_replies(owner, "{sample}")
   })
 
@@ -100,7 +98,7 @@ test "no reply to an outsider depends on whether its group's bug has returned" {
       _ = usual_owner.upload()
       expect ask("FIXED {usual_owner.group()} 4.0") == "OK \{}"
       for n in 0..return_count {
-        _ = Caller { number: 2_000 + n, version: "4.0", threads_size: 0, heap_size: 0 }.verdict()
+        _ = Caller { number: 2_000 + n, version: "4.0" }.without_dump().verdict()
       }
 
       seen = [(1, "1.0"), (2, "nightly"), (3, "4.0")].map(((number, version)) => {

@@ -2,7 +2,7 @@ import server/rules
 import server/saved_state
 import server/saved_state_disk
 import server/scenarios { checkpoint, kill, start, wait }
-import ./client { Caller, fetch, heap, samples_of, threads, with_program }
+import ./client { Caller, fetch, finished_samples, heap, threads, with_program }
 import ./main
 
 with scenarios
@@ -41,7 +41,7 @@ test "a listed sample's file stays, finished or not, even if a change asks for i
     expect halfway.send_piece(heap).starts_with("OK")
 
     for index, caller in [finished, halfway] {
-      sample = samples_of(caller.group()).finished[index].sample
+      sample = finished_samples(caller.group())[index]
       expect fetch(caller.group(), sample, "threads") == caller.bytes_of("threads")
     }
   })

@@ -1,3 +1,5 @@
+import ./fixtures { sample }
+
 // Two sections have the same bytes if they have the same `contents`.
 fn section(name: summary.SectionName, size: summary.SectionSize, contents: Int) -> Section {
   Section { name, size, sha256: contents.hex(64) }
@@ -7,32 +9,21 @@ fn dump(contents: Int) -> List<Section> {
   [section("threads", 1 << 20, contents), section("heap", (1 << 20) + 1, contents)]
 }
 
-fn sample(sections: [Section], is_whole: Bool) -> Sample {
-  Sample {
-    id: collection.SampleId("id"),
-    crash: 0.hex(32),
-    build: summary.Build { version: "1.0", platform: "linux" },
-    sections,
-    is_whole,
-    asked_at: Moment.epoch(),
-  }
-}
-
 test "everything is lacking until there's a whole dump" {
   expect lacking([], dump(1)) == dump(1)
-  expect lacking([sample(dump(1)[..1], false)], dump(1)) == dump(1)
+  expect lacking([sample("partial", is_whole: false, sections: dump(1)[..1])], dump(1)) == dump(1)
 }
 
 test "a dump that's here already isn't wanted" {
-  expect lacking([sample(dump(1), true)], dump(1)).is_empty()
+  expect lacking([sample("whole", sections: dump(1))], dump(1)).is_empty()
 }
 
 test "a large section is wanted once, and a small one three times" {
-  var samples: List<Sample> = [sample(dump(1), true)]
+  var samples: List<Sample> = [sample("whole", sections: dump(1))]
   for contents in 2..=3 {
     threads = dump(contents)[0]
     expect lacking(samples, dump(contents)) == [threads]
-    samples.push(sample([threads], false))
+    samples.push(sample("partial", is_whole: false, sections: [threads]))
   }
 
   expect lacking(samples, dump(4)).is_empty()
@@ -40,5 +31,5 @@ test "a large section is wanted once, and a small one three times" {
 
 test "a kind of section that no sample has is wanted, however large it is" {
   gpu = section("gpu", 1 << 30, 1)
-  expect lacking([sample(dump(1), true)], dump(1) + [gpu]) == [gpu]
+  expect lacking([sample("whole", sections: dump(1))], dump(1) + [gpu]) == [gpu]
 }
