@@ -3,12 +3,12 @@ import codec
 import json
 import sha256
 import server/scenarios { close, write_bytes, write_bytes_until }
+import /test/support/wire { Section }
 import ./browsing { GroupLine, Listing, SampleListing, TopLine }
 import ./collection { SampleId }
 import ./main
 import ./reporting { Receipt, Verdict, Want }
 import ./signature { GroupId, Signature }
-import ./summary { Section }
 import ./upload { Piece }
 
 pub const token = "0123456789abcdef0123456789abcdef"
@@ -117,13 +117,7 @@ pub fn Caller.report_line(self) -> Text {
     Section { name, size: bytes.size, sha256: hash_of(bytes) }
   })
 
-  summary = json.object()
-    .put("crash", @id())
-    .put("version", @version)
-    .put("platform", @platform)
-    .put("stack", @stack)
-    .put("sections", sections)
-  "REPORT {summary.finish()}"
+  wire.report_line(@number, @stack, sections, @version, @platform)
 }
 
 pub fn Caller.report(self) -> Text { send(@id(), @report_line()) }

@@ -1,3 +1,5 @@
+import /test/support/wire { report_line, unsent_section }
+
 type Command =
   | report
   | piece
@@ -20,15 +22,7 @@ test "any line is parsed or rejected" (command: Command, words: List<Text>) {
 }
 
 fn report_of(sections: [(Str, Int)]) -> Text {
-  table_json = sections.map(((name, size)) => {
-    json.object().put("name", name).put("size", size).put("sha256", 0.hex(64)).finish()
-  })
-
-  `REPORT {"crash":"`
-    + 0.hex(32)
-    + `","version":"1","platform":"p","stack":[],"sections":[`
-    + table_json.join(",")
-    + "]}"
+  report_line(0, [], sections.map(((name, size)) => unsent_section(name, size)))
 }
 
 test "a section table has its limits" {

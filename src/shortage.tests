@@ -1,6 +1,5 @@
 // Scenes in which a search finds room, but its plan can't be saved. A scene has no limit on memory,
 // so a small limit on one change's size stands in for it.
-import json
 import sim
 import tasks
 import server/config
@@ -8,12 +7,12 @@ import server/listener
 import server/saved_state
 import server/saved_state_disk
 import server/scenarios { checkpoint }
+import /test/support/wire { report_line, unsent_section }
 import ./archive { Policy }
 import ./client { body_of, Caller, listed_groups, send, with_program }
 import ./dump_files { DumpFiles }
 import ./reporting { Verdict, Want }
 import ./state { database }
-import ./summary { Section }
 import ./talk
 
 with scenarios
@@ -61,13 +60,8 @@ fn with_full_archive(scene: fn()) {
 }
 
 fn want_for(number: Int, function: Str, heap_mib: Int) -> Want {
-  summary = json.object()
-    .put("crash", number.hex(32))
-    .put("version", "1.0")
-    .put("platform", "linux")
-    .put("stack", [function])
-    .put("sections", [Section { name: "heap", size: heap_mib * mib, sha256: 0.hex(64) }])
-  verdict = body_of<Verdict>(send("{number}", "REPORT {summary.finish()}"))
+  line = report_line(number, [function], [unsent_section("heap", heap_mib * mib)])
+  verdict = body_of<Verdict>(send("{number}", line))
   expect verdict.is_new
   verdict.want
 }

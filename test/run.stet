@@ -11,12 +11,11 @@ import settings
 import sha256
 import tasks
 import server/listener { Connection }
+import ./support/wire { report_line, Section, unsent_section }
 
 const mib = 1 << 20
 const caller_count = 5_000
 const token: Literal = "0123456789abcdef0123456789abcdef"
-
-data Section is json.Json { name: Text, size: Int, sha256: Text }
 
 fn check(holds: Bool, what: Str) {
   if not holds { panic("expected that {what}") }
@@ -51,17 +50,6 @@ fn request(edit connection: Connection, line: Str, body: [u8] = []) -> json.Doc 
   connection.send(concat(["{line}\n", body]))
   reply = connection.read_line(16 * mib).utf8_lossy()
   json.parse(reply.strip_prefix("OK ") else panic("unexpected reply: {reply}"))
-}
-
-fn report_line(number: Int, stack: [Text], sections: List<Section>, version: Str) -> Text {
-  summary = json.object()
-    .put("crash", number.hex(32))
-    .put("version", version)
-    .put("platform", "linux")
-    .put("stack", stack)
-    .put("sections", sections)
-    .finish()
-  "REPORT {summary}"
 }
 
 fn report(
@@ -107,9 +95,7 @@ fn check_what_a_developer_gets(edit connection: Connection, heap_mib: Int) {
 }
 
 // The most sections, with the longest names.
-fn largest_table() -> List<Section> {
-  List.filled_by(256, i => Section { name: i.hex(64), size: 1, sha256: 0.hex(64) })
-}
+fn largest_table() -> List<Section> { List.filled_by(256, i => unsent_section(i.hex(64), 1)) }
 
 fn check_largest_summary(port: net.Port) {
   verdict = report(port, caller_count, List.filled(53_000, "f"), largest_table())
@@ -147,7 +133,7 @@ fn try_making_too_much_room(port: net.Port) {
   _ = tasks.map_index(group_count, max_tasks: 8, group => fill_group(port, group))
 
   // This dump needs every group's spare sample.
-  dump: List<Section> = [Section { name: "heap", size: group_count * mib, sha256: 0.hex(64) }]
+  dump: List<Section> = [unsent_section("heap", group_count * mib)]
   check_counted_and_declined(port, group_count * 8, dump)
 
   // If each of these had the archive searched, they would take a minute.
@@ -183,7 +169,7 @@ fn fill_stale_group(port: net.Port, group: Int) {
 }
 
 fn want_for_heap(port: net.Port, number: Int, function: Text, heap_mib: Int) -> Text {
-  dump: List<Section> = [Section { name: "heap", size: heap_mib * mib, sha256: 0.hex(64) }]
+  dump: List<Section> = [unsent_section("heap", heap_mib * mib)]
   copy report(port, number, [function], dump).at("want").text()
 }
 
@@ -307,13 +293,9 @@ fn report_four_builds(port: net.Port, first: Int, step: Int, group_count: Int) {
   with_connection(port, connection => {
     for group in first..group_count by step {
       for build in 0..4 {
-        summary = json.object()
-          .put("crash", (group * 4 + build).hex(32))
-          .put("version", "{build / 2}.0")
-          .put("platform", ["linux", "windows"][build % 2])
-          .put("stack", ["f{group}"])
-          .finish()
-        _ = request(edit connection, "REPORT {summary}")
+        (version, platform) = ("{build / 2}.0", ["linux", "windows"][build % 2])
+        line = report_line(group * 4 + build, ["f{group}"], none, version, platform)
+        _ = request(edit connection, line)
       }
     }
   })
