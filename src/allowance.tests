@@ -134,6 +134,24 @@ test "an upload that's under way keeps its place" {
   })
 }
 
+test "a restart with less space and a lower allowance removes nothing until room is needed" {
+  with_server(() => {
+    samples = upload_all(["1.0", "1.0", "1.0"])
+    kill()
+    start(["--listen", "127.0.0.1:8090", "--space-mib", "4", "--allowance", "2"])
+    expect samples_of(group).allowance == 8
+
+    too_large = Caller { number: 3, stack: ["b"], threads_size: 0, heap_size: 2 << 20 }
+    expect too_large.verdict().want == :nothing
+    wait(5s)
+    expect finished_samples(group) == samples and samples.size == 3 and samples.all(has_file)
+
+    fitting = Caller { ..too_large, number: 4, heap_size: 1 << 20 }
+    expect fitting.verdict().want == :everything and finished_samples(group) == samples[..1]
+    expect samples_of(fitting.group()).allowance == 2
+  })
+}
+
 // ## Races and failures
 
 // Its dump is cheap enough for a scene that runs many times.

@@ -80,6 +80,7 @@ pub data Caller {
   threads_size: Size = 20,
   heap_size: Size = 30,
   threads_like: Int? = none,  // The number of another crash, whose threads have the same bytes.
+  heap_like: Int? = none,     // The same for its heap.
 }
 
 // The two pieces of a dump that has the default sizes.
@@ -104,20 +105,22 @@ pub fn Caller.group(self) -> GroupId { Signature.of_stack(@stack).group() }
 
 pub fn Caller.bytes_of(self, section: Str) -> List<u8> {
   size = if section == "heap" { @heap_size } else { @threads_size }
-  owner = if section == "heap" { @number } else { @threads_like else @number }
+  owner = (if section == "heap" { @heap_like } else { @threads_like }) else @number
   pattern = "<{section} of {owner}>"
   copy pattern.repeat(size / pattern.size + 1).bytes[..size]
 }
 
 pub fn hash_of(bytes: [u8]) -> Text { codec.hex(sha256.sha256(bytes)) }
 
-pub fn Caller.report_line(self) -> Text {
-  sections = ["threads", "heap"].map(name => {
+pub fn Caller.sections(self) -> List<Section> {
+  ["threads", "heap"].map(name => {
     bytes = @bytes_of(name)
     Section { name, size: bytes.size, sha256: hash_of(bytes) }
   })
+}
 
-  wire.report_line(@number, @stack, sections, @version, @platform)
+pub fn Caller.report_line(self) -> Text {
+  wire.report_line(@number, @stack, @sections(), @version, @platform)
 }
 
 pub fn Caller.report(self) -> Text { send(@id(), @report_line()) }
@@ -134,6 +137,13 @@ pub fn Caller.piece_line(self, piece: Piece, bytes: [u8]) -> Text {
 
 pub fn Caller.send_piece(self, piece: Piece) -> Text {
   bytes = @bytes_in(piece)
+  send(@id(), @piece_line(piece, bytes), bytes)
+}
+
+// Sends a piece with one byte changed, under the hash of what's really sent.
+pub fn Caller.send_changed_piece(self, piece: Piece) -> Text {
+  var bytes = @bytes_in(piece)
+  bytes[9] ^= 1
   send(@id(), @piece_line(piece, bytes), bytes)
 }
 

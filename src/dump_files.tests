@@ -1,6 +1,11 @@
 // Scenes in which something else damages a sample's file, as a bad disk or a restored backup might.
 import server/scenarios { close, read_file_bytes, remove_file, write_bytes, write_file }
-import ./client { Caller, fetch, finished_samples, heap, threads, with_server }
+import /test/support/wire
+import ./client {
+  ask, body_of, Caller, fetch, finished_samples, hash_of, heap, large_heap_end, large_heap_start,
+  large_threads, samples_of, send, threads, with_server,
+}
+import ./reporting { Verdict }
 
 with scenarios
 
@@ -33,6 +38,40 @@ test "a download from a file that was changed breaks off" {
     client.sign_in("ann")
     reply = write_bytes("ann", "FETCH {caller.group()} {sample} heap 0\n", 1s)
     expect reply.bytes() == "OK \{\"size\":30}\n" and reply.is_closed()
+  })
+}
+
+test "an empty section is never asked for, listed or fetched" {
+  with_server(() => {
+    caller = Caller { number: 1, stack: ["a"] }.with_large_dump()
+    sections = caller.sections() + [wire.Section { name: "empty", size: 0, sha256: hash_of("") }]
+    verdict = body_of<Verdict>(send("caller", wire.report_line(1, caller.stack, sections)))
+    expect verdict.want == :everything and verdict.sections == ["threads", "heap"]
+    for piece in [large_threads, large_heap_start, large_heap_end] {
+      expect caller.send_piece(piece).starts_with("OK")
+    }
+
+    [line] = samples_of(verdict.group).finished else panic("there should be one sample")
+    expect line.is_complete and line.sections.map(section => section.name) == ["threads", "heap"]
+    expect ask("FETCH {verdict.group} {line.sample} empty 0") == "ERR missing"
+  })
+}
+
+test "a sample whose file is gone stays listed, and isn't replaced until it's deleted" {
+  with_server(() => {
+    first = Caller { number: 1, stack: ["a"] }.with_large_dump()
+    (second, group) = (Caller { ..first, number: 2, threads_like: 1 }, first.group())
+    expect first.upload() == :everything
+    sample = finished_samples(group)[0]
+    remove_file(only_file())
+
+    client.sign_in("ann")
+    reply = write_bytes("ann", "FETCH {group} {sample} heap 0\n", 1s)
+    expect reply.bytes() == "ERR busy\n" and reply.is_closed()
+    expect finished_samples(group) == [sample] and second.verdict().want == :nothing
+
+    expect ask("DELETE {group} {sample}") == "OK \{}"
+    expect second.verdict().want == :everything
   })
 }
 

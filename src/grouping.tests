@@ -94,3 +94,35 @@ test "a bug in a module whose name ends in 'operator' has one group, whatever it
     expect listed_groups().size == 1
   })
 }
+
+test "a name is cut to 256 bytes, between two characters" {
+  with_server(() => {
+    (longest, shorter) = ("x".repeat(256), "x".repeat(255))
+    expect_listed(verdict_for(1, ["{longest}a", "{longest}b"]).group, [longest], 1)
+    expect_listed(verdict_for(2, ["{shorter}é"]).group, [shorter], 1)
+  })
+}
+
+test "a frame with only a module and an offset is named for its module" {
+  with_server(() => {
+    verdict = verdict_for(1, ["app.exe+0x1a2b", "app.exe+0x77f0", "kernel32.dll+0x17034"])
+    expect_listed(verdict.group, ["app.exe", "kernel32.dll"], 1)
+  })
+}
+
+test "glibc's and gdb's frames keep their addresses" {
+  with_server(() => {
+    stack: List<Text> = ["./app(draw+0x1f) [0x55d0c0a4]", "0x00007f12 in draw ()"]
+    expect_listed(verdict_for(1, stack).group, stack, 1)
+  })
+}
+
+test "a module that ends in 'operator' can stay in a name, but never hides a handler" {
+  with_server(() => {
+    anonymous: List<Text> = ["db-operator!(anonymous namespace)::run"]
+    expect_listed(verdict_for(1, anonymous).group, anonymous, 1)
+
+    verdict = verdict_for(2, ["db-operator!~View()", "db-operator! abort", "abort!"])
+    expect_listed(verdict.group, ["db-operator!~View()", "abort!"], 1)
+  })
+}

@@ -52,6 +52,48 @@ test "a line that can't be parsed closes the connection, and the lines after it 
   })
 }
 
+// The caller's report, with spaces inside its JSON to make it this long.
+fn padded_report(caller: Caller, size: Int) -> Text {
+  line = caller.report_line()
+  line.replace("REPORT \{", "REPORT \{{" ".repeat(size - line.size)}")
+}
+
+test "a line may have 256 KiB, and a longer one closes the connection and isn't counted" {
+  with_server(() => {
+    expect send("longest", padded_report(Caller { number: 1 }, 262_144)).starts_with("OK")
+
+    refused = Caller { number: 2 }
+    reply = write_bytes("too long", "{padded_report(refused, 262_145)}\n", 1s)
+    expect reply.bytes() == "ERR bad\n" and reply.is_closed()
+    expect ask("GROUPS").contains(`"crashes":1,`) and refused.verdict().is_new
+  })
+}
+
+test "a line that isn't UTF-8 is an unknown command" {
+  with_server(() => {
+    reply = write_bytes("caller", concat(["REPORT ", [0xFF], "\n"]), 1s)
+    expect reply.bytes() == "ERR unknown\n" and reply.is_closed()
+  })
+}
+
+test "requests may be sent at once, and may end in CRLF" {
+  with_server(() => {
+    reply = write_bytes("ann", "AUTH {client.token}\r\nGROUPS\r\n", 1s)
+    expect reply.bytes() == "OK \{}\nOK \{\"items\":[]}\n"
+  })
+}
+
+test "a developer's word may have 1,024 bytes, and a longer one closes the connection" {
+  with_server(() => {
+    client.sign_in("ann")
+    longest = write_bytes("ann", "SAMPLES {"x".repeat(1_024)}\n", 1s)
+    expect longest.bytes() == "ERR missing\n" and not longest.is_closed()
+
+    too_long = write_bytes("ann", "SAMPLES {"x".repeat(1_025)}\n", 1s)
+    expect too_long.bytes() == "ERR bad\n" and too_long.is_closed()
+  })
+}
+
 // Expects that the caller's group has just one sample, which is this caller's whole dump.
 fn expect_complete_sample_of(caller: Caller) {
   [line] = samples_of(caller.group()).finished else panic("there should be one sample")

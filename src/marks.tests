@@ -1,6 +1,6 @@
 // Scenes in which developers mark a bug as fixed.
 import tasks
-import server/scenarios { kill, power_loss, start, wait }
+import server/scenarios { kill, power_loss, start, start_build, wait }
 import ./client {
   ask, Caller, fetch, finished_samples, large_heap_start, large_threads, listed_groups, samples_of,
   send, with_server,
@@ -58,6 +58,19 @@ test "a marked group is fixed until a crash that should have the fix is counted"
     expect status() == "7 crashes, open"
     again = earlier[1].verdict()
     expect not again.is_new and again.want == :everything
+  })
+}
+
+test "a commit's hash that starts with a digit is read as a version's number" {
+  with_server(() => {
+    _ = crash(1, "1.0").without_dump().report()
+    mark("2.1")
+    expect crash(2, "1c9e4f2").with_large_dump().verdict().want == :nothing
+    expect crash(3, "c9e4f21").with_large_dump().verdict().want == :everything
+    expect status() == "3 crashes, fixed, 2.1, 0 returns"
+
+    expect crash(4, "7f3c2ab").with_large_dump().verdict().want == :everything
+    expect status() == "4 crashes, returned, 2.1, 1 returns"
   })
 }
 
@@ -218,5 +231,34 @@ test "space comes from a fixed bug's stale samples, before another group's spare
     expect Caller { ..b, number: 6, stack: ["d"] }.verdict().want == :everything
     expect finished_samples(group) == [kept[0], kept[2]]
     expect finished_versions(b.group()) == ["1.0"]
+  })
+}
+
+test "a mark, an allowance, a mismatch and an upload all carry over to the next build" {
+  with_server(() => {
+    (first, stale) = (large, Caller { ..large, number: 2, version: "1.1" })
+    damaged = Caller { ..large, number: 3, version: "2.0" }
+    halfway = Caller { ..damaged, number: 4 }
+    for caller in [first, stale] { expect caller.upload() == :everything }
+    mark("2.0")
+    expect ask("ALLOW {group} 3") == "OK \{}"
+    _ = damaged.report()
+    expect damaged.send_changed_piece(large_threads) == "ERR mismatch"
+    _ = halfway.report()
+    expect halfway.send_piece(large_threads).starts_with("OK")
+
+    lists: List<Text> = ["GROUPS", "TOP \{}", "BUILDS {group}", "SAMPLES {group}"]
+    before = lists.map(line => ask(line))
+    kill()
+    start_build(1, [])
+    expect lists.map(line => ask(line)) == before
+
+    expect damaged.verdict().want == :nothing
+    expect halfway.verdict().next == large_heap_start and halfway.upload() == :everything
+    expect status() == "4 crashes, returned, 2.0, 2 returns"
+    expect fetch(group, finished_samples(group)[0], "heap") == first.bytes_of("heap")
+
+    later = Caller { ..large, number: 5, version: "2.1" }
+    expect later.verdict().want == :everything and finished_versions() == ["1.0", "2.0"]
   })
 }

@@ -130,9 +130,7 @@ test "a crash whose dump didn't match is never asked again, so a good crash's du
       expect damaged.send_piece(piece).starts_with("OK")
     }
 
-    var bytes = damaged.bytes_in(large_heap_end)
-    bytes[9] ^= 1
-    expect send("damaged", damaged.piece_line(large_heap_end, bytes), bytes) == "ERR mismatch"
+    expect damaged.send_changed_piece(large_heap_end) == "ERR mismatch"
 
     declined = Verdict { group, is_new: false, want: :nothing }
     expect damaged.verdict() == declined and damaged.send_piece(large_threads) == "ERR unwanted"
@@ -148,6 +146,25 @@ test "a crash whose dump didn't match is never asked again, so a good crash's du
 
     expect ask("DELETE {group} {finished[0].sample}") == "OK \{}"
     expect damaged.verdict() == declined
+  })
+}
+
+test "a mismatch outlasts a mark and a new allowance, and is held against just that crash's id" {
+  with_server(() => {
+    first = Caller { number: 1, stack: ["a"] }.with_large_dump()
+    (damaged, group) = (Caller { ..first, number: 2 }, first.group())
+    expect first.upload() == :everything and damaged.verdict().sections == ["threads"]
+    expect damaged.send_changed_piece(large_threads) == "ERR mismatch"
+    for line in ["FIXED {group} 1", "REOPEN {group}", "ALLOW {group} 32"] {
+      expect ask(line) == "OK \{}"
+    }
+
+    expect damaged.verdict().want == :nothing
+    expect Caller { ..damaged, version: "2.0" }.report() == "ERR conflict"
+
+    twin = Caller { ..damaged, number: 3, threads_like: 2, heap_like: 2 }
+    expect twin.verdict().sections == ["threads"] and twin.upload() == :sections
+    expect listed_groups()[0].tally.value.crashes == 3 and finished_samples(group).size == 2
   })
 }
 
