@@ -161,7 +161,7 @@ The proofs take the libraries at their word: the store, files, SHA-256 and the c
 - **Signing in** succeeds just if the token is a developer's, and a developer's request is answered only on a connection that has signed in. Other callers reach the store only by `REPORT` and `PIECE`, and can't start a download.
 - **Replies to reports.** What the server decides about a report doesn't depend on the counts of other crashes. Its reply does tell something of the samples and the mark, as NOTES.md says. That callers learn nothing more is only tested, by comparing what servers with different counts and dumps send to one caller. Those tests cover the replies to pieces too, and every refusal but `bad` and `busy`. Nothing checks what a reply's timing gives away.
 
-The rest is only tested. That includes grouping, leaving out handlers and frames' endings, resuming, the order in which samples go, that a failed search for space isn't repeated, the lists that developers get and their cursors, and that counts and dumps survive kills, power failures and a full disk. test/run.stet tries the built server with 5,000 callers, a kill partway through a 256 MiB upload, a full archive, a bad release with too little memory, lowering the largest group's allowance, and a ranking of 50,000 groups.
+The rest is only tested. That includes grouping, leaving out handlers and frames' endings, resuming, the order in which samples go, that a failed search for space isn't repeated, the lists that developers get and their cursors, and that counts and dumps survive kills, power failures and a full disk. The scripts in test/ try the built server with 5,000 callers, a kill partway through a 256 MiB upload, a full archive, a bad release with too little memory, lowering the largest group's allowance, and a ranking of 50,000 groups.
 
 ## The code
 | In src/ | |
