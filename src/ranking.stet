@@ -29,7 +29,7 @@ pub fn Rank.of_cursor(cursor: Str) -> Rank? {
   (crashes, group) = cursor.cut('-')
   Rank {
     crashes: try Size.of(try crashes.parse_digits(10)),
-    group: try signature.parse_group_id(try group),
+    group: try signature.parse_id_in_cursor(try group),
   }
 }
 

@@ -43,9 +43,9 @@ pub fn Signature.of_stack(stack: [Text]) -> Signature {
   var functions = List<Text>()
   for frame in stack {
     if functions.size == max_functions { break }
-    symbol = without_notes_and_offset(frame)
-    name = function_name(symbol).first_bytes(max_name_size)
-    if name.is_empty() or is_address(name) or is_handler(symbol) { continue }
+    symbol = Symbol.of_frame(frame)
+    name = symbol.function_name().first_bytes(max_name_size)
+    if name.is_empty() or is_address(name) or symbol.is_handler() { continue }
 
     // A function counts once, so that the depth of a recursion doesn't matter.
     functions.push_unique(name)
@@ -58,15 +58,28 @@ pub fn Signature.group(self) -> GroupId {
   GroupId(codec.hex(sha256.sha256(json.encode(@functions))[..16]))
 }
 
-// Returns none unless it's spelled as `Signature.group` would spell it.
-pub fn parse_group_id(text: Str) -> GroupId? {
+// Returns none unless it's spelled as `Signature.group` would spell it. Only a cursor's id needs
+// this, since any other is looked up, and is then just missing. It doesn't call summary's `is_hex`,
+// because making that public counts as a change to the saved types whose rules use it.
+pub fn parse_id_in_cursor(text: Str) -> GroupId? {
   if text.size != 32 or not text.bytes.all(c => c is '0'..='9' | 'a'..='f') { return none }
   GroupId(text)
 }
 
-// Recognizes a symbol such as "libc.so.6!__GI_raise(int)".
-fn is_handler(symbol: Str) -> Bool {
-  (head, rest) = (cut_module(symbol).1 else symbol).cut('(')
+// A frame without its offset and clone notes, cut where a module's name may end.
+type Symbol { whole: Str, module_name: Str, after_module: Str? }
+
+fn Symbol.of_frame(frame: Str) -> Symbol {
+  whole = without_notes_and_offset(frame)
+  (module_name, after_module) = cut_module(whole)
+  Symbol { whole, module_name, after_module }
+}
+
+// Recognizes a symbol such as "libc.so.6!__GI_raise(int)". Unlike `function_name`, this always
+// takes the cut for a module's end, since no spelling may let a handler change a crash's group. So
+// "db-operator! abort" is a handler.
+fn Symbol.is_handler(self) -> Bool {
+  (head, rest) = (@after_module else @whole).cut('(')
 
   // An offset may also come before the '(', as in "abort+0x1f (libc)".
   name = if rest is none { head.trim() } else { without_notes_and_offset(head) }
@@ -74,14 +87,13 @@ fn is_handler(symbol: Str) -> Bool {
 }
 
 // Takes "draw" from a symbol such as "app.exe!draw.isra.0".
-fn function_name(symbol: Str) -> Str {
-  (module_name, rest) = cut_module(symbol)
-  name = without_clone_suffixes(rest else "")
+fn Symbol.function_name(self) -> Str {
+  name = without_clone_suffixes(@after_module else "")
 
   // The '!' belongs to the name in "Point::operator!=" and in "save!", but not in
   // "db-operator!main".
-  if name.is_empty() or (module_name.ends_with("operator") and not starts_with_word(name)) {
-    without_clone_suffixes(symbol)
+  if name.is_empty() or (@module_name.ends_with("operator") and not starts_with_word(name)) {
+    without_clone_suffixes(@whole)
   } else {
     name
   }
