@@ -85,7 +85,7 @@ pub fn Archive.offer(
   edit search: Search,
 ) -> Upload? {
   // **The first complete sample.** Unlike the rule in `State.rules`, this has no exception.
-  claim @has_first_samples_of(old self)
+  claim @has_every_first_sample_of(old self)
 
   // **The space.** A promise leaves the samples within it, and a declined dump adds nothing.
   claim @used <= max(old @used, policy.space)
@@ -263,7 +263,7 @@ spec fn Archive.has_space_for(self, policy: Policy, sections: [Section]) -> Bool
 }
 
 spec fn Archive.is_sound(self, plan: Plan, policy: Policy, group: GroupId) -> Bool {
-  @keeps_first_samples_in(plan.changed)
+  @would_remove_no_first_sample(plan.changed)
     and @adds_one_promise(plan.changed, group)
     and @has_other_groups(plan.changed, group)
     and @adds_only(plan.changed, group, plan.sample)
@@ -279,13 +279,13 @@ spec fn Archive.first_in(self, group: GroupId) -> Sample? {
 }
 
 // Whether every group that had a first complete sample still has the same one.
-pub spec fn Archive.has_first_samples_of(self, before: Archive) -> Bool {
+pub spec fn Archive.has_every_first_sample_of(self, before: Archive) -> Bool {
   every group: GroupId {
     if before.first_in(group) is some(first) { @first_in(group) == first }
   }
 }
 
-spec fn Archive.keeps_first_samples_in(self, changed: Map<GroupId, Collection>) -> Bool {
+spec fn Archive.would_remove_no_first_sample(self, changed: Map<GroupId, Collection>) -> Bool {
   every group, collection in changed {
     if @first_in(group) is some(first) { collection.first_complete() == first }
   }
@@ -368,7 +368,7 @@ fn Archive.plan_room(
     // A group may come up in both rounds, and counts toward the limits once.
     var asked = Set<GroupId>(), gave = Set<GroupId>(), changed_sections = 0
     for row in @collections.all_by(it => it.round_and_spare).reversed() {
-      invariant @keeps_first_samples_in(changed)
+      invariant @would_remove_no_first_sample(changed)
       invariant @adds_one_promise(changed, group) and @has_other_groups(changed, group)
       invariant @adds_only(changed, group, sample)
       invariant excess == @used + @growth(changed) - policy.space
@@ -474,7 +474,7 @@ pub fn Archive.record(
   sample: SampleId,
   progress: Progress,
 ) fails Rejection {
-  claim @has_first_samples_of(old self)
+  claim @has_every_first_sample_of(old self)
   claim @used <= old @used
   claim before Archive.finish(_, finished) { progress is :finished and finished == crash }
 
@@ -505,7 +505,7 @@ fn Archive.finish(edit self, crash: CrashId) {
 
 // Ends a crash's upload, and frees its place.
 pub fn Archive.abandon(edit self, edit tx: Tx, crash: CrashId) {
-  claim @has_first_samples_of(old self)
+  claim @has_every_first_sample_of(old self)
   claim @used < old @used and @space_adds_up_exactly(old self)
   claim @uploads.differs_only_at(old @uploads, crash) and @uploads.row(crash) is none
   claim identical(@mismatches, old @mismatches)
@@ -561,7 +561,7 @@ pub fn Archive.set_allowance(
   allowance: Allowance,
   fixed_in: FixVersion?,
 ) -> List<Sample> fails Rejection {
-  claim @has_first_samples_of(old self)
+  claim @has_every_first_sample_of(old self)
   claim @used == old @used - if succeeds { result.sum(sample => sample.exact_charge()) } else { 0 }
 
   // **Lowering.** It changes no other group and no upload, and nothing at all if it's refused.
@@ -679,10 +679,12 @@ pub spec fn Archive.space_adds_up_exactly(self, before: Archive) -> Bool {
     == @used - before.used
 }
 
-pub inline fn Archive.keeps_first_samples_of(self, before: Archive) -> Bool {
+// A store's rule sees developers' changes too, so unlike `has_every_first_sample_of`, this lets a
+// group lose its first complete sample if one of its samples was deleted.
+pub inline fn Archive.lost_first_samples_only_by_deletion(self, before: Archive) -> Bool {
   @collections.all_changes(before.collections, (_, was, now) => {
     earlier = was else return true
     later = now else return earlier.first_complete() is none
-    later.keeps_first_of(earlier) or later.deletions > earlier.deletions
+    later.has_same_first_sample_as(earlier) or later.deletions > earlier.deletions
   })
 }

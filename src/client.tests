@@ -7,7 +7,7 @@ import /test/support/wire { Section }
 import ./browsing { GroupLine, Listing, SampleListing, TopLine }
 import ./collection { SampleId }
 import ./main
-import ./reporting { Receipt, Verdict, Want }
+import ./reporting { PieceReply, Verdict, Want }
 import ./signature { GroupId, Signature }
 import ./upload { Piece }
 
@@ -151,6 +151,6 @@ pub fn Caller.send_changed_piece(self, piece: Piece) -> Text {
 pub fn Caller.upload(self) -> Want {
   verdict = @verdict()
   var next = verdict.next
-  while next is some(piece) { next = body_of<Receipt>(@send_piece(piece)).next }
+  while next is some(piece) { next = body_of<PieceReply>(@send_piece(piece)).next }
   verdict.want
 }

@@ -61,7 +61,7 @@ pub type Collection {
   claim @finished.size + @promised.size <= @allowance
 
   // **The first complete sample.** It's lost only if a developer deletes it.
-  claim every method except [delete] { @keeps_first_of(old self) }
+  claim every method except [delete] { @has_same_first_sample_as(old self) }
 
   // `State.rules` takes a rise in this for a deletion, so nothing else may move it.
   claim every method except [delete] { @deletions == old @deletions }
@@ -116,7 +116,7 @@ pub fn Collection.first_complete(self) -> read Sample? {
 }
 
 // Whether the sample that was the first complete one still is, if there was one.
-pub fn Collection.keeps_first_of(self, before: Collection) -> Bool {
+pub fn Collection.has_same_first_sample_as(self, before: Collection) -> Bool {
   before.first_complete() is none or @first_complete() == before.first_complete()
 }
 
@@ -203,7 +203,7 @@ pub fn Collection.abandon(edit self, id: SampleId) -> Sample {
 // them have to stay. If there's no `now`, no sample waits for `min_stay`.
 pub fn Collection.remove_spare(edit self, now: Moment?) -> Sample? {
   // **Making room.** It never removes the first complete sample, or takes back a promise.
-  claim @keeps_first_of(old self)
+  claim @has_same_first_sample_as(old self)
   claim @promised == old @promised and @allowance == old @allowance
   claim @keeps_order_of(old self)
 

@@ -26,6 +26,7 @@ pub fn Crash.new(summary: Summary) -> Crash {
   }
 }
 
+// The record that a crash has been counted.
 data Receipt { fingerprint: [u8; 32], group: GroupId, build: Build }
 
 pub data Tally is Json { crashes: Int, first_seen: Moment, last_seen: Moment }

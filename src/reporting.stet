@@ -173,7 +173,7 @@ fn asking_for(wanted: Upload?, declined: Verdict) -> Verdict {
   }
 }
 
-pub data Receipt is Json { is_done: Bool, next: Piece? = none }
+pub data PieceReply is Json { is_done: Bool, next: Piece? = none }
 
 // Checks a piece, and adds it to its upload.
 pub fn receive_piece(
@@ -181,7 +181,7 @@ pub fn receive_piece(
   files: DumpFiles,
   header: PieceHeader,
   bytes: [u8],
-) -> Receipt {
+) -> PieceReply {
   // **Checked pieces.** Only the caller's bytes are written, and success means they're on disk.
   claim before DumpFiles.write(_, _, _, written) { written == bytes }
   claim before DumpFiles.write { running_hash.hex_hash_of(bytes) == header.sha256 }
@@ -191,8 +191,8 @@ pub fn receive_piece(
   progress = dump_files.with_lock(header.crash, () => save_piece(policy, files, header, bytes))
     else fail Rejection.busy
   match progress {
-    :unfinished(upload) => Receipt { is_done: false, next: upload.next_piece() }
-    :finished => Receipt { is_done: true }
+    :unfinished(upload) => PieceReply { is_done: false, next: upload.next_piece() }
+    :finished => PieceReply { is_done: true }
     :mismatched => fail Rejection.mismatch
   }
 }

@@ -36,7 +36,7 @@ pub State is saved_state.Stored {
 
     keeps_first_samples = tx.keeps_rule(
       "only a developer removes a group's first complete sample",
-      after.archive.keeps_first_samples_of(before.archive),
+      after.archive.lost_first_samples_only_by_deletion(before.archive),
     )
     proved require keeps_first_samples
 
