@@ -127,24 +127,14 @@ pub spec fn Counts.counted_once(self, before: Counts, crash: Crash) -> Bool {
 
 // Counts a crash unless it has been counted already, and returns whether it was new.
 pub fn Counts.add(edit self, crash: Crash, now: Moment) -> Bool fails Rejection {
-  // **Counted once.** A new id adds one to its group's count and its build's, and a known one
-  // changes nothing.
-  claim succeeds
-    == (old @receipts.row(crash.id) is none
-      or old @receipts.row(crash.id)?.fingerprint == crash.fingerprint)
+  // **Counted once.** A new id adds one to its group's count and its build's, and to the returns
+  // just if it should have had the fix. A known one changes nothing.
+  claim succeeds == not (old self).conflicts_with(crash)
   claim if succeeds {
-    result == (old @receipts.row(crash.id) is none) and @receipts.row(crash.id) is not none
-  }
-
-  claim if succeeds and result {
-    @in_group(crash.group) == (old self).in_group(crash.group) + 1
-      and @in_build(crash.group, crash.build) == (old self).in_build(crash.group, crash.build) + 1
+    @counted_once(old self, crash) and result == ((old self).counted_in(crash.id) is none)
   } else {
     identical(self, old self)
   }
-
-  // **Returns.** A new id adds one to them just if it should have had the fix.
-  claim if succeeds and result { @adds_any_return(old self, crash) }
 
   Crash { id, fingerprint, signature, group, build } = crash
   if @receipts.get(id) is some(earlier) {

@@ -68,10 +68,6 @@ pub fn lacking(samples: [Sample], dump: [Section]) -> List<Section> {
 
 // Returns what's still worth having when there's no room for all that's lacking.
 pub fn lacking_small(samples: [Sample], dump: [Section]) -> List<Section> {
-  claim every section in result {
-    dump.has(section) and every sample in samples { not sample.sections.has(section) }
-  }
-
   claim result
     == dump.filter(section => section.size <= 1_048_576 and is_worth_having(samples, section))
 
