@@ -1,7 +1,7 @@
 // Every group's samples, and the uploads that are under way.
 import server/saved_state { Tx }
 import server/store
-import ./collection { Allowance, Collection, Sample, SampleId }
+import ./collection { Allowance, Collection, MinStay, Sample, SampleId }
 import ./counts { Counts, Crash }
 import ./dump_files
 import ./rejection { Rejection }
@@ -356,7 +356,10 @@ fn Archive.plan_room(
   now = sample.asked_at
   var own = @collections.get(group) else Collection(policy.allowance, fixed_in)
   var removed = List<Sample>()
-  if own.free_places() == 0 and may_remove { removed.push(try own.remove_spare(now)) }
+  if own.free_places() == 0 and may_remove {
+    removed.push(try own.remove_spare(MinStay.applies(now)))
+  }
+
   if not own.promise(sample) { return none }
 
   var changed = Map.of_pairs([(group, own)])
@@ -388,7 +391,7 @@ fn Archive.plan_room(
 
       while excess > 0
           and (takes_any or donor.has_stale_spare())
-          and donor.remove_spare(now) is some(spare) {
+          and donor.remove_spare(MinStay.applies(now)) is some(spare) {
         invariant if @first_in(id) is some(first) { donor.first_complete() == first }
         invariant @adds_one_promise(changed, group) and @has_other_groups(changed, group)
         invariant donor.promised.size == @promises_in(id) + if id == group { 1 } else { 0 }

@@ -9,6 +9,16 @@ pub type Allowance = Int where 0 <= it <= 32
 // places, each would keep pushing out another, and the huge uploads would never stop.
 const min_stay = 24h
 
+// A report has to wait for that, and a developer's ALLOW doesn't.
+pub type MinStay = applies(now: Moment) | waived
+
+fn MinStay.is_over_for(self, sample: Sample) -> Bool {
+  match self {
+    :applies(now) => now >= sample.asked_at + min_stay
+    :waived => true
+  }
+}
+
 pub type SampleId = distinct Text
 
 // Some or all of the sections of one crash's dump.
@@ -200,8 +210,8 @@ pub fn Collection.abandon(edit self, id: SampleId) -> Sample {
 }
 
 // Makes room, by removing the finished sample that will be missed least. Returns none if all of
-// them have to stay. If there's no `now`, no sample waits for `min_stay`.
-pub fn Collection.remove_spare(edit self, now: Moment?) -> Sample? {
+// them have to stay.
+pub fn Collection.remove_spare(edit self, stay: MinStay) -> Sample? {
   // **Making room.** It never removes the first complete sample, or takes back a promise.
   claim @has_same_first_sample_as(old self)
   claim @promised == old @promised and @allowance == old @allowance
@@ -216,7 +226,7 @@ pub fn Collection.remove_spare(edit self, now: Moment?) -> Sample? {
   claim @exact_charge() == (old self).exact_charge() - (result?.exact_charge() else 0)
 
   // With no waiting, only the first complete sample has to stay.
-  claim if now is none and result is none {
+  claim if stay is :waived and result is none {
     @finished.size == if @first_complete() is none { 0 } else { 1 }
   }
 
@@ -228,7 +238,7 @@ pub fn Collection.remove_spare(edit self, now: Moment?) -> Sample? {
     }
   }
 
-  @finished.remove(try @find_spare(now))
+  @finished.remove(try @find_spare(stay))
 }
 
 // Whether this finished sample is stale, and isn't the first complete one.
@@ -252,7 +262,7 @@ fn Collection.find_stale_spare(self) -> Size? {
   none
 }
 
-fn Collection.find_spare(self, now: Moment?) -> Size? {
+fn Collection.find_spare(self, stay: MinStay) -> Size? {
   if @find_stale_spare() is some(stale) { return stale }
   if @finished.find_where(sample => not sample.is_whole) is some(partial) { return partial }
   if @finished.size < 2 { return none }
@@ -260,7 +270,7 @@ fn Collection.find_spare(self, now: Moment?) -> Size? {
   // There are several and they're all complete, so all but the first may go.
   later = @finished[1..]
   at = try (later.find_where(sample => @finished.count(other => other.covers(sample)) > 1)
-    else later.find_where(sample => now is not some(time) or time >= sample.asked_at + min_stay))
+    else later.find_where(sample => stay.is_over_for(sample)))
   at + 1
 }
 
@@ -306,7 +316,7 @@ pub fn Collection.set_allowance(edit self, allowance: Allowance) -> List<Sample>
   while @finished.size + @promised.size > allowance {
     invariant is_permutation(@finished + removed, old @finished)
 
-    spare = @remove_spare(none)
+    spare = @remove_spare(MinStay.waived)
     prove spare is not none  // So the panic can't happen.
     removed.push(spare else panic("all but the first complete sample are spare"))
   }

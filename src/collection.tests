@@ -26,7 +26,10 @@ fn with_finished(samples: [Sample]) -> Collection {
 // Makes all the room that it can, and returns the ids that went, in order.
 fn Collection.remove_all_spares(edit self, age: Duration) -> Text {
   var removed = ""
-  while @remove_spare(Moment.epoch() + age) is some(spare) { removed.add("{spare.id}") }
+  while @remove_spare(MinStay.applies(Moment.epoch() + age)) is some(spare) {
+    removed.add("{spare.id}")
+  }
+
   removed
 }
 
