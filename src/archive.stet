@@ -68,9 +68,16 @@ pub Archive is store.Tables
 
 pub fn Archive.new() -> Archive { Archive {} }
 
-// A group's collection is saved only once it has something to record.
-pub fn Archive.collection_for(self, policy: Policy, group: GroupId) -> Collection {
-  @collections.get(group) else Collection(policy.allowance)
+// Returns a group's collection, which is safe to change and save. One is saved only once it has
+// something to record, so until then it's made here, with this allowance and the fix that's in the
+// group's mark. From then on it has its own.
+pub fn Archive.collection_for(
+  self,
+  group: GroupId,
+  allowance: Allowance,
+  fixed_in: FixVersion?,
+) -> Collection {
+  @collections.get(group) else Collection(allowance, fixed_in)
 }
 
 // Decides what to take of a crash's dump, and promises that a place. Returns the crash's upload,
@@ -147,8 +154,11 @@ pub fn Archive.offer(
   // The space adds up so far, and `save_all` keeps it so. The proof is slow without this step.
   prove @space_adds_up_exactly(old self)
 
+  if version.is_stale(crash.build.version, fixed_in) or @mismatches.has(crash.id) { return none }
+
+  collection = @collection_for(crash.group, policy.allowance, fixed_in)
   var shortage = @shortage
-  chosen = @choose(edit tx, policy, crash, dump, fixed_in, edit shortage, edit search)
+  chosen = @choose(edit tx, policy, crash, dump, collection, edit shortage, edit search)
   if shortage != @shortage { @shortage = shortage }
 
   plan = try chosen
@@ -170,10 +180,11 @@ fn Archive.choose(
   policy: Policy,
   crash: Crash,
   dump: [Section],
-  fixed_in: FixVersion?,
+  collection: Collection,
   edit shortage: Shortage?,
   edit search: Search,
 ) -> Plan? {
+  proved require @is_collection_of(crash.group, policy, collection)
   claim if result is some(plan) {
     plan.sample.crash == crash.id and @is_sound(plan, policy, crash.group)
   }
@@ -184,16 +195,11 @@ fn Archive.choose(
       and plan.sample.is_whole == (plan.sample.sections == dump)
   }
 
-  claim if version.is_stale(crash.build.version, fixed_in) or @has_mismatch(crash.id) {
-    result is none
-  } else if @is_welcome(policy, crash, dump) {
+  claim if @is_welcome(policy, crash, dump) {
     result is some(plan)
       and plan.sample.sections == wants.lacking(@samples_like(policy, crash), dump)
   }
 
-  if version.is_stale(crash.build.version, fixed_in) or @mismatches.has(crash.id) { return none }
-
-  collection = @collection_for(policy, crash.group)
   if collection.finished.any(sample => sample.crash == crash.id) { return none }
 
   // Only a build's first whole dump is worth removing other samples for.
@@ -213,7 +219,8 @@ fn Archive.choose(
       asked_at: tx.now,
     }
 
-    plan = @plan_room(policy, crash.group, fixed_in, sample, may_remove, edit shortage, edit search)
+    plan =
+      @plan_room(policy, crash.group, collection, sample, may_remove, edit shortage, edit search)
     if plan is not none { return plan }
   }
 
@@ -221,7 +228,17 @@ fn Archive.choose(
 }
 
 spec fn Archive.row_for(self, policy: Policy, group: GroupId) -> Collection {
-  @collections.row(group) else Collection(policy.allowance)
+  @collections.row(group) else Collection(policy.allowance, none)
+}
+
+// Whether this is the group's collection, or else a new one for a group that has none.
+spec fn Archive.is_collection_of(
+  self,
+  group: GroupId,
+  policy: Policy,
+  collection: Collection,
+) -> Bool {
+  collection == (@collections.row(group) else Collection(policy.allowance, collection.fixed_in))
 }
 
 // The samples, finished or promised, that a crash's group has of its build.
@@ -340,12 +357,13 @@ fn Archive.plan_room(
   self,
   policy: Policy,
   group: GroupId,
-  fixed_in: FixVersion?,
+  collection: Collection,
   sample: Sample,
   may_remove: Bool,
   edit shortage: Shortage?,
   edit search: Search,
 ) -> Plan? {
+  proved require @is_collection_of(group, policy, collection)
   claim if result is some(plan) { plan.sample == sample and @is_sound(plan, policy, group) }
   claim if @row_for(policy, group).free_places() > 0 and @has_space_for(policy, sample.sections) {
     result is not none
@@ -354,7 +372,7 @@ fn Archive.plan_room(
   if sample.size() > min(policy.max_dump, policy.space) { return none }
 
   now = sample.asked_at
-  var own = @collections.get(group) else Collection(policy.allowance, fixed_in)
+  var own = collection
   var removed = List<Sample>()
   if own.free_places() == 0 and may_remove {
     removed.push(try own.remove_spare(MinStay.applies(now)))
@@ -380,7 +398,7 @@ fn Archive.plan_room(
       _ = asked.add(id)
       if asked.size > max_donors { break }
 
-      var donor = changed.get(id) else @collection_for(policy, id)
+      var donor = changed.get(id) else @collections.get(id) else panic("it's in the index")
       (section_count, removed_before) = (donor.section_count(), removed.size)
       if search is :short
           and (asked.size > max_short_donors
@@ -573,7 +591,7 @@ pub fn Archive.set_allowance(
 
   // What's returned is just what the group has lost, and that's as little as fits the allowance.
   claim if succeeds {
-    was = old @collections.row(group) else Collection(allowance)
+    was = old @collections.row(group) else Collection(allowance, fixed_in)
     @collections.row(group) is some(now)
       and now.allowance == allowance
       and now.promised == was.promised
@@ -581,7 +599,7 @@ pub fn Archive.set_allowance(
       and result.size == max(was.finished.size + was.promised.size - allowance, 0)
   }
 
-  var collection = @collections.get(group) else Collection(allowance, fixed_in)
+  var collection = @collection_for(group, allowance, fixed_in)
   removed = collection.set_allowance(allowance) else fail Rejection.taken
   for sample in removed { dump_files.remove_later(edit tx, sample) }
   @save(group, collection)

@@ -189,7 +189,7 @@ test "the rules refuse a lost complete sample, a promise with no upload, and mis
 
   var after = copy bench.archive
   match each(0..3) {
-    0 => after.save(GroupId("a"), Collection(8))
+    0 => after.save(GroupId("a"), Collection(8, none))
     1 => after.uploads.remove(crash)
     else => after.used += 1
   }
@@ -203,7 +203,7 @@ test "the rules refuse to lose a first complete sample, even if another stays" {
 
   kept = each(0, 1)
   sample = bench.all_samples()[kept]
-  var after = copy bench.archive, collection = Collection(8)
+  var after = copy bench.archive, collection = Collection(8, none)
   expect collection.promise(sample)
   collection.finish(sample.id)
   after.save(GroupId("a"), collection)
@@ -215,7 +215,7 @@ test "the rules refuse a sample in a group that isn't listed" {
   _ = bench.add("a", "1", 2)
 
   var after = copy bench.archive
-  after.save(GroupId("unlisted"), after.collection_for(bench.policy, GroupId("a")))
+  after.save(GroupId("unlisted"), after.collection_for(GroupId("a"), 8, none))
   expect not bench.allows(bench.archive, after)
 }
 

@@ -142,7 +142,7 @@ pub data SampleListing is Json { allowance: Allowance, promised: Int, finished: 
 pub fn list_samples(_developer: Developer, policy: Policy, group: GroupId) -> SampleListing {
   collection = store.read_state(database.state(), state => {
     state.counts.check_has_group(group)
-    state.archive.collection_for(policy, group)
+    state.archive.collection_for(group, policy.allowance, state.counts.fixed_in(group))
   })
 
   SampleListing {

@@ -87,7 +87,7 @@ pub type Collection {
 
 pub Collection is store.Row
 
-pub fn Collection.new(allowance: Allowance, fixed_in: FixVersion? = none) -> Collection {
+pub fn Collection.new(allowance: Allowance, fixed_in: FixVersion?) -> Collection {
   Collection { allowance, fixed_in }
 }
 

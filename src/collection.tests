@@ -1,7 +1,7 @@
 import ./fixtures { sample }
 
 test "finished and promised samples both take a place, and an abandoned one frees it" {
-  var collection = Collection(2)
+  var collection = Collection(2, none)
   expect collection.promise(sample("a")) and collection.promise(sample("b"))
   expect not collection.promise(sample("c"))
 
@@ -14,7 +14,7 @@ test "finished and promised samples both take a place, and an abandoned one free
 }
 
 fn with_finished(samples: [Sample]) -> Collection {
-  var collection = Collection(8)
+  var collection = Collection(8, none)
   for sample in samples {
     expect collection.promise(sample)
     collection.finish(sample.id)
