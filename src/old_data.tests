@@ -4,7 +4,7 @@ import server/rules
 import server/saved_state
 import server/saved_state_disk
 import server/scenarios { kill, start, wait }
-import ./archive { Policy }
+import ./archive { Policy, Search }
 import ./client {
   ask, Caller, fetch, large_heap_end, large_heap_start, large_threads, listed_groups, samples_of,
   with_program,
@@ -12,7 +12,6 @@ import ./client {
 import ./counts { Crash }
 import ./crash_paths { abort_path }
 import ./main
-import ./shortage { Search }
 import ./signature { GroupId, Signature }
 import ./state { database }
 import ./summary { Summary }

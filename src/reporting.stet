@@ -7,13 +7,12 @@ import tasks
 import server/rules
 import server/saved_state { Tx }
 import server/slots
-import ./archive { Archive, Policy }
+import ./archive { Archive, Policy, Search }
 import ./counts { Counts, Crash }
 import ./dump_files { DumpFiles }
 import ./protocol { PieceHeader }
 import ./rejection { Rejection }
 import ./running_hash
-import ./shortage { Search }
 import ./signature { GroupId }
 import ./state { database, State }
 import ./summary { Section, SectionName, Summary }
