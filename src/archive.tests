@@ -6,19 +6,6 @@ import ./state { State }
 
 const mib = 1 << 20
 
-// Offers a dump, with as long a search for space as it needs.
-fn Archive.offer_in_full(
-  edit self,
-  edit tx: Tx,
-  policy: Policy,
-  crash: Crash,
-  dump: [Section],
-  fixed_in: FixVersion?,
-) -> Upload? {
-  var search = Search.long
-  @offer(edit tx, policy, crash, dump, fixed_in, edit search)
-}
-
 // An archive with a clock, for which a sample's bytes needn't exist.
 type Bench {
   policy: Policy,
@@ -87,7 +74,7 @@ fn Bench.offer(
   policy = copy @policy
   fixed_in = @counts.fixed_in(crash.group)
   upload = @change(
-    (archive, tx) => archive.offer_in_full(edit tx, policy, crash, dump, fixed_in)
+    (archive, tx) => archive.offer(edit tx, policy, crash, dump, fixed_in, Search.long)
   ) else {
     // With no store to commit to, the rules read every counted crash again at each change. The
     // archive has nothing of a declined one, so the bench forgets it, to keep long histories cheap.
@@ -227,12 +214,13 @@ test "the rules refuse an upload to any group but its crash's" {
   group = each("a", "b")
   var after = copy bench.archive, tx = saved_state.fake_tx("", bench.now + 1ms)
   dump = [Section { name: "heap", size: 9, sha256: 0.hex(64) }]
-  _ = after.offer_in_full(
+  _ = after.offer(
     edit tx,
     bench.policy,
     Crash { ..crash, group: GroupId(group) },
     dump,
     none,
+    Search.long,
   )
   expect bench.allows(bench.archive, after) == (group == "b")
 }
@@ -320,7 +308,26 @@ test "both rounds of a search share its 1,000 groups, and a group counts once" {
   var bench = marked_bench(group_count), tx = saved_state.fake_tx("", Moment.epoch())
   crash = bench.count_crash("new", "1")
   dump = [Section { name: "heap", size: dump_mib * mib, sha256: 0.hex(64) }]
-  expect (bench.archive.offer_in_full(edit tx, bench.policy, crash, dump, none) is not none) == fits
+  expect (bench.archive.offer(edit tx, bench.policy, crash, dump, none, Search.long) is not none)
+    == fits
+}
+
+test "a short search is put off if it needs more than eight groups" {
+  var bench = marked_bench(20), tx = saved_state.fake_tx("", Moment.epoch())
+  crash = bench.count_crash("new", "1")
+  heap = Section { name: "heap", size: 9 * mib, sha256: 0.hex(64) }
+  expect bench.archive.offer(
+    edit tx,
+    bench.policy,
+    crash,
+    [heap],
+    none,
+    Search.short,
+  ) fails NeedsLongSearch { needed: 9_437_184 }
+
+  smaller = Section { ..heap, size: 8 * mib }
+  expect bench.archive.offer(edit tx, bench.policy, crash, [smaller], none, Search.short)?.is_whole
+    == true
 }
 
 // ## The cost of declining
@@ -343,7 +350,7 @@ fn Bench.cost_of_declining(edit self, group: Str, dump_mib: Size) -> Int {
   @now += 1ms
   var tx = saved_state.fake_tx("", @now), is_declined = false
   cost = sim.bytes_allocated(() => {
-    is_declined = @archive.offer_in_full(edit tx, @policy, crash, dump, none) is none
+    is_declined = @archive.offer(edit tx, @policy, crash, dump, none, Search.long) is none
   })
 
   expect is_declined
@@ -504,12 +511,13 @@ fn Bench.asks_again(self, group: GroupId, sample: Sample) -> List<Section>? {
   }
 
   var archive = copy @archive, tx = saved_state.fake_tx("", @now + 1ms)
-  archive.offer_in_full(
+  archive.offer(
     edit tx,
     @policy,
     crash,
     sample.sections,
     @counts.fixed_in(group),
+    Search.long,
   )?.remaining
 }
 

@@ -10,14 +10,16 @@ pub fn Archive.offer(
   crash: Crash,
   dump: [Section],
   fixed_in: FixVersion?,
-  edit search: Search,
-) -> Upload? {
+  search: Search,
+) -> Upload? fails NeedsLongSearch {
+  claim if fails { search is :short }
+
   // **The first complete sample.** Unlike the rule in `State.rules`, this has no exception.
   claim @has_every_first_sample_of(old self)
 
   // **The space.** A promise leaves the samples within it, and a declined dump adds nothing.
   claim @used <= max(old @used, policy.space)
-  claim if result is none { @used <= old @used }
+  claim if fails or result is none { @used <= old @used }
   claim @space_adds_up_exactly(old self)
 
   // **Stale and mismatched crashes.** One gets an upload that it had, if that's still in time, and
@@ -25,23 +27,26 @@ pub fn Archive.offer(
   claim identical(@mismatches, old @mismatches)
   claim if version.is_stale(crash.build.version, fixed_in) or (old self).has_mismatch(crash.id) {
     if old @uploads.row(crash.id) is some(begun) and not begun.is_overdue(old tx.now) {
-      result == begun
+      succeeds and result == begun
     } else {
-      result is none
+      succeeds and result is none
     }
   }
 
   // **Asking.** Any other's new upload is for what's lacking, and isn't declined if there's room.
   claim if old @uploads.row(crash.id) is none
       and not version.is_stale(crash.build.version, fixed_in) {
-    (if result is some(upload) { (old self).is_wanted(policy, crash, dump, upload.remaining) })
+    (if succeeds and result is some(upload) {
+      (old self).is_wanted(policy, crash, dump, upload.remaining)
+    })
       and if (old self).is_welcome(policy, crash, dump) {
-        result?.remaining == wants.lacking((old self).samples_like(policy, crash), dump)
+        succeeds
+          and result?.remaining == wants.lacking((old self).samples_like(policy, crash), dump)
       }
   }
 
   // The upload is for the crash's group, and no other group gets a collection.
-  claim if result is some(upload) {
+  claim if succeeds and result is some(upload) {
     upload.group == crash.group or old @uploads.row(crash.id) == upload
   }
 
@@ -60,7 +65,8 @@ pub fn Archive.offer(
   }
 
   // No other crash's upload is touched, and a place is promised for just this one's.
-  claim @uploads.differs_only_at(old @uploads, crash.id) and @uploads.row(crash.id) == result
+  claim @uploads.differs_only_at(old @uploads, crash.id)
+    and @uploads.row(crash.id) == if succeeds { result } else { none }
   claim every group: GroupId {
     @promises_in(group) - @places_held(crash.id, group)
       == (old self).promises_in(group) - (old self).places_held(crash.id, group)
@@ -79,7 +85,7 @@ pub fn Archive.offer(
 
   collection = @collection_for(crash.group, policy.allowance, fixed_in)
   var shortage = @shortage
-  chosen = @choose(edit tx, policy, crash, dump, collection, edit shortage, edit search)
+  chosen = @choose(edit tx, policy, crash, dump, collection, edit shortage, search)
   if shortage != @shortage { @shortage = shortage }
 
   plan = try chosen
@@ -100,21 +106,23 @@ fn Archive.choose(
   dump: [Section],
   collection: Collection,
   edit shortage: Shortage?,
-  edit search: Search,
-) -> Plan? {
+  search: Search,
+) -> Plan? fails NeedsLongSearch {
   proved require @is_collection_of(crash.group, policy, collection)
-  claim if result is some(plan) {
+  claim if fails { search is :short }
+  claim if succeeds and result is some(plan) {
     plan.sample.crash == crash.id and @is_sound(plan, policy, crash.group)
   }
 
-  claim if result is some(plan) {
+  claim if succeeds and result is some(plan) {
     @is_wanted(policy, crash, dump, plan.sample.sections)
       and plan.sample.build == crash.build
       and plan.sample.is_whole == (plan.sample.sections == dump)
   }
 
   claim if @is_welcome(policy, crash, dump) {
-    result is some(plan)
+    succeeds
+      and result is some(plan)
       and plan.sample.sections == wants.lacking(@samples_like(policy, crash), dump)
   }
 
@@ -137,8 +145,7 @@ fn Archive.choose(
       asked_at: tx.now,
     }
 
-    plan =
-      @plan_room(policy, crash.group, collection, sample, may_remove, edit shortage, edit search)
+    plan = @plan_room(policy, crash.group, collection, sample, may_remove, edit shortage, search)
     if plan is not none { return plan }
   }
 

@@ -33,8 +33,7 @@ fn save_old_reports(callers: [Caller]) {
         crash = Crash { ..Crash(summary), signature, group: signature.group() }
         database.change(rules.no_caller(), (state, tx) => {
           _ = state.counts.add(crash, tx.now)
-          var search = Search.long
-          _ = state.archive.offer(edit tx, policy, crash, summary.dump(), none, edit search)
+          _ = state.archive.offer(edit tx, policy, crash, summary.dump(), none, Search.long)
         })
       }
     })

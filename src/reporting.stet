@@ -7,7 +7,7 @@ import tasks
 import server/rules
 import server/saved_state { Tx }
 import server/slots
-import ./archive { Archive, Policy, Search }
+import ./archive { Archive, NeedsLongSearch, Policy, Search }
 import ./counts { Counts, Crash }
 import ./dump_files { DumpFiles }
 import ./protocol { PieceHeader }
@@ -49,6 +49,7 @@ pub fn report(policy: Policy, summary: Summary) -> Verdict {
     // The store may have room for a count but not for an upload, or the work may be stopped.
     match e {
       Rejection(_) => {}  // A conflict is refused again below.
+      NeedsLongSearch(_) => panic("only a short search is put off")
       error.Error(failure) => Log.line("can't save a decision about a dump: {failure}")
       tasks.StopReport(stop) => Log.line("deciding about a dump was stopped: {stop}")
     }
@@ -57,35 +58,36 @@ pub fn report(policy: Policy, summary: Summary) -> Verdict {
   }
 }
 
-type NeedsLongSearch { needed: Int }
-
+// Nearly every report needs a short search for space or none, and waits for no other. One that
+// needs more saves nothing at first, and starts again once it's the only one making a long search.
 fn count_with_dump(policy: Policy, crash: Crash, dump: [Section]) -> Verdict {
-  tasks.isolated(() => {
-    database.change(rules.no_caller(), (state, tx) => {
-      var search = Search.short
-      verdict = decide(edit state, edit tx, policy, crash, dump, edit search)
-      if search is :cut_short(needed) { fail NeedsLongSearch { needed } }
-      verdict
-    })
-  }) catch NeedsLongSearch(put_off) {
+  save_decision(policy, crash, dump, Search.short) catch NeedsLongSearch(put_off) {
     slots.run_when_free("long search", () => 1, forever, () => {
       count_with_long_search(policy, crash, dump, put_off.needed)
     }) else fail Rejection.busy
   }
 }
 
+// This is one caller's turn. If it fails, that's noted before the turn ends, so that the callers
+// who are waiting are declined at once, and don't each repeat the failure.
 fn count_with_long_search(policy: Policy, crash: Crash, dump: [Section], needed: Int) -> Verdict {
-  tasks.isolated(() => {
-    database.change(rules.no_caller(), (state, tx) => {
-      var search = Search.long
-      decide(edit state, edit tx, policy, crash, dump, edit search)
-    })
-  }) catch e {
+  save_decision(policy, crash, dump, Search.long) catch e {
     if e is not Rejection(_) { note_unsaved_search(needed) }
     fail e
   }
 }
 
+// It's isolated so that running out of memory ends just this change, and not the connection.
+fn save_decision(policy: Policy, crash: Crash, dump: [Section], search: Search) -> Verdict {
+  tasks.isolated(() => {
+    database.change(rules.no_caller(), (state, tx) => {
+      decide(edit state, edit tx, policy, crash, dump, search)
+    })
+  })
+}
+
+// The search's own change was thrown away, so this takes another, which may use the store's
+// reserve.
 fn note_unsaved_search(needed: Int) {
   tasks.isolated(() => {
     database.change(rules.no_caller(), (state, tx) => {
@@ -125,11 +127,16 @@ fn decide(
   policy: Policy,
   crash: Crash,
   dump: [Section],
-  edit search: Search,
-) -> Verdict fails Rejection {
-  // **Counted, even if declined.** Neither of these depends on the dump, the policy or the archive.
-  claim succeeds == not (old state.counts).conflicts_with(crash)
-  claim if succeeds { state.counts.counted_once(old state.counts, crash) }
+  search: Search,
+) -> Verdict fails Rejection | NeedsLongSearch {
+  // **Counted, even if declined.** The dump, the policy and the archive can only put a crash off
+  // until a long search, and can't refuse it.
+  claim if (old state.counts).conflicts_with(crash) {
+    fails Rejection.conflict
+  } else {
+    (succeeds or (fails NeedsLongSearch and search is :short))
+      and state.counts.counted_once(old state.counts, crash)
+  }
 
   // **Counts are hidden.** A verdict has just what `count` said, and what the archive asks for.
   // The archive isn't given the counts, or anything of them but the crash's group and its fix.
@@ -147,12 +154,10 @@ fn decide(
     }
   }
 
-  claim if fails { fails :conflict }
-
   declined = count(edit state.counts, crash, tx.now)
   counted = Crash { ..crash, group: declined.group }
   fixed_in = state.counts.fixed_in(declined.group)
-  asking_for(state.archive.offer(edit tx, policy, counted, dump, fixed_in, edit search), declined)
+  asking_for(state.archive.offer(edit tx, policy, counted, dump, fixed_in, search), declined)
 }
 
 fn asking_for(wanted: Upload?, declined: Verdict) -> Verdict {

@@ -8,6 +8,14 @@ const max_donors = 1_000
 const max_removals = 8_000
 const max_changed_sections = 100_000
 
+// How far a change may search for space. A change that fails, as when its plan doesn't fit in
+// memory, can't record its own shortage. So callers take turns at long searches, and each waits
+// until the one before it has been saved, or its failure has.
+pub type Search = short | long
+
+// A short search wasn't enough to find this many bytes. Its change has to be tried again, in turn.
+pub data NeedsLongSearch { needed: Int }
+
 // A short search stays within these, so that it's cheap even if every caller repeats it.
 const max_short_donors = 8
 const max_short_sections = 1_000
@@ -39,12 +47,16 @@ fn Archive.plan_room(
   sample: Sample,
   may_remove: Bool,
   edit shortage: Shortage?,
-  edit search: Search,
-) -> Plan? {
+  search: Search,
+) -> Plan? fails NeedsLongSearch {
   proved require @is_collection_of(group, policy, collection)
-  claim if result is some(plan) { plan.sample == sample and @is_sound(plan, policy, group) }
+  claim if fails { search is :short }
+  claim if succeeds and result is some(plan) {
+    plan.sample == sample and @is_sound(plan, policy, group)
+  }
+
   claim if @row_for(policy, group).free_places() > 0 and @has_space_for(policy, sample.sections) {
-    result is not none
+    succeeds and result is not none
   }
 
   if sample.size() > min(policy.max_dump, policy.space) { return none }
@@ -81,8 +93,7 @@ fn Archive.plan_room(
       if search is :short
           and (asked.size > max_short_donors
             or changed_sections + section_count > max_short_sections) {
-        search = :cut_short(needed)
-        return none
+        fail NeedsLongSearch { needed }
       }
 
       while excess > 0
@@ -142,13 +153,6 @@ pub data Shortage {
 pub fn Shortage.rules_out(self, needed: Int, now: Moment) -> Bool {
   needed > @spare and @found_at <= now < @found_at + lifetime
 }
-
-// How far a change may search. A change that fails can't record its own shortage, so one that needs
-// a long search has to wait until the one before it has been saved, or its failure has.
-pub type Search =
-  | short
-  | long
-  | cut_short(needed: Int)  // It was short, and that wasn't enough to find this many bytes.
 
 // ## What a plan has to be
 
