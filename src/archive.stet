@@ -223,6 +223,6 @@ pub fn Archive.set_fixed_in(edit self, group: GroupId, fixed_in: FixVersion?) {
 
   var collection = @collections.get(group) else return
   collection.set_fixed_in(fixed_in)
-  if collection.has_stale_spare() { @shortage = none }  // A search may now find more.
+  @note_new_mark(collection)
   @save(group, collection)
 }

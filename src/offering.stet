@@ -84,11 +84,7 @@ pub fn Archive.offer(
   if version.is_stale(crash.build.version, fixed_in) or @mismatches.has(crash.id) { return none }
 
   collection = @collection_for(crash.group, policy.allowance, fixed_in)
-  var shortage = @shortage
-  chosen = @choose(edit tx, policy, crash, dump, collection, edit shortage, search)
-  if shortage != @shortage { @shortage = shortage }
-
-  plan = try chosen
+  plan = try @choose(edit tx, policy, crash, dump, collection, search)
   @save_all(plan.changed)
   for spare in plan.removed { dump_files.remove_later(edit tx, spare) }
 
@@ -97,21 +93,24 @@ pub fn Archive.offer(
   upload
 }
 
-// Plans the best sample of a dump that there's room for.
+// Plans the best sample of a dump that there's room for. All that it changes is the shortage.
 fn Archive.choose(
-  self,
+  edit self,
   edit tx: Tx,
   policy: Policy,
   crash: Crash,
   dump: [Section],
   collection: Collection,
-  edit shortage: Shortage?,
   search: Search,
 ) -> Plan? fails NeedsLongSearch {
   proved require @is_collection_of(crash.group, policy, collection)
+  claim identical(self, Archive { ..old self, shortage: @shortage })
   claim if fails { search is :short }
   claim if succeeds and result is some(plan) {
-    plan.sample.crash == crash.id and @is_sound(plan, policy, crash.group)
+    plan.group == crash.group
+      and plan.sample.crash == crash.id
+      and plan.is_sound(self)
+      and plan.fits(self, policy)
   }
 
   claim if succeeds and result is some(plan) {
@@ -145,8 +144,11 @@ fn Archive.choose(
       asked_at: tx.now,
     }
 
-    plan = @plan_room(policy, crash.group, collection, sample, may_remove, edit shortage, search)
-    if plan is not none { return plan }
+    match take @plan_room(policy, crash.group, collection, sample, may_remove, search) {
+      :found(plan) => return plan
+      :fell_short(shortage) => @shortage = shortage
+      :refused => {}
+    }
   }
 
   none
