@@ -1,4 +1,4 @@
-// Decides what to take of a crash's dump, and promises it a place.
+// What a crash is asked for, and the promise of a place for it.
 part of archive
 
 // Decides what to take of a crash's dump, and promises that a place. Returns the crash's upload,
