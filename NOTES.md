@@ -22,7 +22,7 @@ None.
    group a new crash joins.
 10. A sample's file is never removed while the sample is finished or promised.
 11. No promise takes the samples over the limit on space.
-12. A frame's offset and compiler's suffixes, in the forms that README.md lists, never change which
+12. A frame's offset and compiler's suffixes, in the forms that PROTOCOL.md lists, never change which
     group a new crash joins.
 13. `returns` counts every return since the mark exactly once, however often it's reported, and even
     if its dump is declined. So a group with a return is never shown as `fixed`.
@@ -52,9 +52,9 @@ None.
 - Crashes are similar if they have the same five innermost functions, in the same order, whatever
   their build. A function counts once, and only the first 256 bytes of its name matter.
 - Module prefixes (`app.exe!`) are ignored. So are bare addresses, and the endings and handlers that
-  README.md lists. Crashes with no other frame share one group.
+  PROTOCOL.md lists. Crashes with no other frame share one group.
 - A module's name ends at the first `!` that isn't inside parentheses, so `check(!a)` has no module.
-  A `(` that's never closed encloses nothing, so `Helper (Re!draw` is `draw`. README.md has the
+  A `(` that's never closed encloses nothing, so `Helper (Re!draw` is `draw`. PROTOCOL.md has the
   exception for a `!` after `operator`, which never hides a handler, even in `db-operator! abort`.
 - Spaces around a handler's name make no difference, as in `abort ()`. Parentheses in a module's
   name aren't the frame's first `(`, so `app (x86)!abort` is a handler and `raise(1).dll!draw` isn't.

@@ -1,5 +1,5 @@
 // A server that counts crashes, and asks only for the parts of their dumps that it lacks.
-// README.md describes the protocol.
+// PROTOCOL.md describes the protocol.
 import cli
 import net
 import system

@@ -1,4 +1,4 @@
-// Parses a line into a request. README.md describes the protocol.
+// Parses a line into a request. PROTOCOL.md describes the protocol.
 import json
 import ./collection { Allowance, SampleId }
 import ./ranking { Filter, Rank }

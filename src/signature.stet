@@ -7,7 +7,7 @@ import sha256
 const max_functions = 5
 const max_name_size = 256
 
-// These run after the fault, so they say nothing about where it was. README.md lists them too.
+// These run after the fault, so they say nothing about where it was. PROTOCOL.md lists them too.
 const crash_handlers: List<Text> = [
   "abort",
   "raise",

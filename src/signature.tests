@@ -124,7 +124,7 @@ test "any stack has a small signature" (stack: List<Text>) {
 }
 
 // ## Random stacks
-// The handlers here come from the paths and from README.md, and not from the code's own list.
+// The handlers here come from the paths and from PROTOCOL.md, and not from the code's own list.
 
 const other_handlers: List<Text> = [
   "_sigtramp",
@@ -155,7 +155,7 @@ fn any_offset() -> Text {
   "{sim.one_of(["+", " + ", " +", "+  "])}{sim.one_of(["0xd3", "0x1F ", "0", "120", "8 "])}"
 }
 
-// Any of the endings that README.md lists, in any number and order that it allows.
+// Any of the endings that PROTOCOL.md lists, in any number and order that it allows.
 fn any_ending() -> Text {
   up_to(3, any_suffix) + up_to(2, any_clone_note) + up_to(1, any_offset)
 }
