@@ -3,8 +3,8 @@ These are the rules that must always hold, and then the others that SPEC.md, REA
 
 ## Rules that must always hold
 1. Every crash is counted once, whether or not its dump is wanted and however often it's reported,
-   and is never moved to another group. So is every return since a group's mark, and a group with a
-   return is never shown as `fixed`.
+   and is never moved to another group. That goes for the returns since a group's mark too, so a
+   group with a return is never shown as `fixed`.
 2. A group's finished and promised samples never exceed its allowance, and no promise takes the
    samples over the limit on space.
 3. An abandoned upload frees its place.
