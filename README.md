@@ -51,6 +51,7 @@ Then sign in as Ann on a new connection, find the group's representative sample,
 - Frames with only a module and an offset, such as `app.exe+0x1a2b`, put unrelated bugs in one group.
 - glibc's and gdb's frames keep their addresses, and so can split one bug into several groups.
 - An empty section isn't in a sample's table, and can't be fetched.
+- Just as the server's memory fills, it may reset a connection with no reply. The caller then has to send its report again.
 
 ## What's proved
 `stet prove` proves these things about what the server decides and saves. The proofs trust the libraries for the store, files, SHA-256 and tokens, and say nothing of a request that panics or is stopped.

@@ -1,4 +1,7 @@
 // Tries the built server once its memory is full of uploads.
+//
+// About one run in 25 fails with a reset connection, and the server's log then says "task stopped:
+// Memory". That's a fault of the server's, which README.md lists among its limits.
 import tasks
 import ./support/trial { check, report, with_server }
 
